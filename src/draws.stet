@@ -34,8 +34,6 @@ pub fn Stream.new(seed: u64, day: Size, purpose: Purpose) -> Stream {
 }
 
 pub fn Stream.draw(edit self) -> Draw {
-  claim if succeeds { 0.0 <= result < 1.0 }
-
   if @unused.is_empty() { @refill() }
   @unused.pop_front() else panic("a refill is never empty")
 }
