@@ -1,0 +1,61 @@
+// A lane of parked vehicles, in the holding yard or on a ferry's deck.
+import ./traffic { TypeIndex, Vehicle }
+import ./units { Length, Meters }
+
+// `takes` lists the types of vehicle that may use the lane.
+pub data LanePlan { length: Length, takes: List<TypeIndex> }
+
+// Vehicles join at the back and leave from the front, and those behind then move up.
+pub type Lane {
+  pub readonly plan: LanePlan,
+  pub readonly vehicles: Deque<Vehicle>,
+  pub readonly used: Meters,
+}
+  claim @used == @vehicles.items().sum(vehicle => vehicle.length)
+
+  // No vehicle squeezes into a lane that's too short for it, or that isn't meant for its type.
+  claim @vehicles.items().sum(vehicle => vehicle.length) <= @plan.length
+  claim every vehicle in @vehicles.items() { @plan.takes.has(vehicle.type_index) }
+
+pub fn Lane.new(plan: LanePlan) -> Lane { Lane { plan, vehicles: Deque(), used: 0 } }
+
+pub fn Lane.can_take(self, vehicle: Vehicle) -> Bool {
+  @used + vehicle.length <= @plan.length and @plan.takes.has(vehicle.type_index)
+}
+
+pub fn Lane.park(edit self, vehicle: Vehicle) {
+  proved require @can_take(vehicle)
+  claim @vehicles.items() == old @vehicles.items() + [vehicle]
+
+  @vehicles.push_back(vehicle)
+  @used += vehicle.length
+}
+
+pub fn Lane.release_front(edit self) -> Vehicle {
+  require not @vehicles.is_empty()
+  claim old @vehicles.items() == [result] + @vehicles.items()
+
+  vehicle = @vehicles.pop_front() else panic("the lane isn't empty")
+  @used -= vehicle.length
+  vehicle
+}
+
+// Chooses the lane that takes the fewest types, so that a truck doesn't use up a shared lane while
+// its own has room. Among those, lanes fill in the order that they're listed.
+pub fn choose_lane(lanes: [Lane], vehicle: Vehicle) -> Size? {
+  claim if result is some(index) { index < lanes.size and lanes[index].can_take(vehicle) }
+
+  // A vehicle is only turned away if no lane can take it.
+  claim if result is none {
+    every lane in lanes { not lane.can_take(vehicle) }
+  }
+
+  var best: Size? = none
+  for index, lane in lanes {
+    if not lane.can_take(vehicle) { continue }
+    if best is some(chosen) and lanes[chosen].plan.takes.size <= lane.plan.takes.size { continue }
+    best = index
+  }
+
+  best
+}
