@@ -59,3 +59,19 @@ pub fn choose_lane(lanes: [Lane], vehicle: Vehicle) -> Size? {
 
   best
 }
+
+// How many times this vehicle is parked in these lanes.
+pub spec fn times_parked(lanes: [Lane], vehicle: Vehicle) -> Int {
+  lanes.sum(lane => lane.vehicles.items().count_of(vehicle))
+}
+
+pub spec fn follow_plans(lanes: [Lane], plans: [LanePlan]) -> Bool {
+  lanes.size == plans.size and every index, lane in lanes { lane.plan == plans[index] }
+}
+
+pub fn empty_lanes(plans: [LanePlan]) -> List<Lane> {
+  claim follow_plans(result, plans)
+  claim every vehicle: Vehicle { times_parked(result, vehicle) == 0 }
+
+  plans.map(plan => Lane(plan))
+}

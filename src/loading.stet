@@ -1,0 +1,75 @@
+// Moves vehicles from the holding yard onto a ferry's deck.
+import ./lanes { Lane, choose_lane, times_parked }
+import ./traffic { Vehicle }
+import ./units { Meters }
+
+// Which of the vehicles at the front of the lanes is waved aboard next.
+pub type Policy =
+  | first_come     // the one that arrived first
+  | longest_first  // the longest, so that cars fill the gaps that trucks leave
+  | lane_by_lane   // the one in the first lane that's listed
+
+pub data Boarding { vehicle: Vehicle, lane: Size, deck_lane: Size }
+
+// The lowest rank boards first. Vehicles are numbered in order of arrival.
+fn Policy.rank(self, boarding: Boarding) -> (Meters, Int) {
+  match self {
+    :first_come => (0, boarding.vehicle.number)
+    :longest_first => (-boarding.vehicle.length, boarding.vehicle.number)
+    :lane_by_lane => (0, boarding.lane)
+  }
+}
+
+spec fn front_can_board(lane: Lane, deck: [Lane]) -> Bool {
+  lane.vehicles.size > 0 and any deck_lane in deck { deck_lane.can_take(lane.vehicles[0]) }
+}
+
+// Nobody can overtake within a lane, so a vehicle that doesn't fit holds up those behind it.
+fn next_boarding(yard: [Lane], deck: [Lane], policy: Policy) -> Boarding? {
+  claim if result is some(next) {
+    next.lane < yard.size
+      and yard[next.lane].vehicles.size > 0
+      and next.vehicle == yard[next.lane].vehicles[0]
+      and next.deck_lane < deck.size
+      and deck[next.deck_lane].can_take(next.vehicle)
+  }
+
+  claim if result is none {
+    every lane in yard { not front_can_board(lane, deck) }
+  }
+
+  var best: Boarding? = none
+  for index, lane in yard {
+    vehicle = lane.vehicles.first() else continue
+    deck_lane = choose_lane(deck, vehicle) else continue
+    boarding = Boarding { vehicle, lane: index, deck_lane }
+    if best is some(other) and policy.rank(other) <= policy.rank(boarding) { continue }
+    best = boarding
+  }
+
+  best
+}
+
+// Returns the vehicles that boarded, in order.
+pub fn load(edit yard: [Lane], edit deck: [Lane], policy: Policy) -> List<Boarding> {
+  // No vehicle vanishes or doubles on the ramp.
+  claim every vehicle: Vehicle {
+    times_parked(yard, vehicle) + times_parked(deck, vehicle)
+      == times_parked(old yard, vehicle) + times_parked(old deck, vehicle)
+  }
+
+  // The ferry never leaves while it has room for a vehicle at the front of a lane.
+  claim every lane in yard { not front_can_board(lane, deck) }
+
+  claim every index, lane in yard { lane.plan == (old yard)[index].plan }
+  claim every index, lane in deck { lane.plan == (old deck)[index].plan }
+
+  var boardings = List<Boarding>()
+  while next_boarding(yard, deck, policy) is some(next) {
+    vehicle = yard[next.lane].release_front()
+    deck[next.deck_lane].park(vehicle)
+    boardings.push(next)
+  }
+
+  boardings
+}
