@@ -1,0 +1,120 @@
+// Where the waiting vehicles are: in the queue, at a booth or in a holding lane. The day module
+// decides when they move.
+import ./lanes { Lane, LanePlan, choose_lane, empty_lanes, follow_plans, times_parked }
+import ./loading { Boarding, Policy }
+import ./traffic { Vehicle }
+import ./units { Meters }
+
+pub type Booths = Int where it >= 1
+pub type Approach = Meters where it >= 0
+
+// `approach` is how much of the queue for the booths fits before it reaches the public road.
+pub data Layout {
+  name: Text,
+  booths: Booths,
+  approach: Approach,
+  lanes: List<LanePlan>,
+  loading: Policy,
+}
+
+pub data Parking { vehicle: Vehicle, lane: Size }
+
+pub type Terminal {
+  pub readonly layout: Layout,
+  queue: Deque<Vehicle>,
+  queue_length: Meters,
+  checking_in: List<Vehicle>,
+  held: List<Vehicle>,  // These have checked in, and block their booths until a lane has room.
+  yard: List<Lane>,
+}
+  claim follow_plans(@yard, @layout.lanes)
+  claim @checking_in.size + @held.size <= @layout.booths
+  claim @queue_length == @queue.items().sum(vehicle => vehicle.length)
+
+pub spec fn Terminal.times_present(self, vehicle: Vehicle) -> Int {
+  @queue.items().count_of(vehicle)
+    + @checking_in.count_of(vehicle)
+    + @held.count_of(vehicle)
+    + times_parked(@yard, vehicle)
+}
+
+pub fn Terminal.new(layout: Layout) -> Terminal {
+  claim every vehicle: Vehicle { result.times_present(vehicle) == 0 }
+
+  yard = empty_lanes(layout.lanes)
+  Terminal { layout, queue: Deque(), queue_length: 0, checking_in: [], held: [], yard }
+}
+
+pub fn Terminal.blocks_road(self) -> Bool {
+  claim result == (@queue.items().sum(vehicle => vehicle.length) > @layout.approach)
+
+  @queue_length > @layout.approach
+}
+
+pub fn Terminal.join_queue(edit self, vehicle: Vehicle) {
+  claim every other: Vehicle {
+    @times_present(other) == (old self).times_present(other) + Int(other == vehicle)
+  }
+
+  @queue.push_back(vehicle)
+  @queue_length += vehicle.length
+}
+
+// Calls the front of the queue to a booth, if one is free.
+pub fn Terminal.start_check_in(edit self) -> Vehicle? {
+  claim every other: Vehicle { @times_present(other) == (old self).times_present(other) }
+
+  if @checking_in.size + @held.size == @layout.booths { return none }
+  vehicle = try @queue.pop_front()
+  @queue_length -= vehicle.length
+  @checking_in.push(vehicle)
+  vehicle
+}
+
+// Returns the lane that the vehicle parks in, or none if it's held at its booth.
+pub fn Terminal.finish_check_in(edit self, vehicle: Vehicle) -> Size? {
+  claim every other: Vehicle { @times_present(other) == (old self).times_present(other) }
+
+  booth = @checking_in.find(vehicle) else panic("only a check-in that started can finish")
+  _ = @checking_in.swap_remove(booth)
+  lane = choose_lane(@yard, vehicle)
+  if lane is some(index) { @yard[index].park(vehicle) } else { @held.push(vehicle) }
+  lane
+}
+
+pub fn Terminal.load(edit self, edit deck: [Lane]) -> List<Boarding> {
+  claim every other: Vehicle {
+    @times_present(other) + times_parked(deck, other)
+      == (old self).times_present(other) + times_parked(old deck, other)
+  }
+
+  claim every index, lane in deck { lane.plan == (old deck)[index].plan }
+
+  loading.load(edit @yard, edit deck, @layout.loading)
+}
+
+// Parks the held vehicles that now have room, starting with the one that was held first.
+pub fn Terminal.release_held(edit self) -> List<Parking> {
+  claim every other: Vehicle { @times_present(other) == (old self).times_present(other) }
+
+  var parkings = List<Parking>(), still_held = List<Vehicle>()
+  for vehicle in @held {
+    if choose_lane(@yard, vehicle) is some(lane) {
+      @yard[lane].park(vehicle)
+      parkings.push(Parking { vehicle, lane })
+    } else {
+      still_held.push(vehicle)
+    }
+  }
+
+  @held = still_held
+  parkings
+}
+
+pub fn Terminal.waiting(self) -> List<Vehicle> {
+  claim every other: Vehicle { result.count_of(other) == @times_present(other) }
+
+  var vehicles = @held + @checking_in + @queue.into_list()
+  for lane in @yard { vehicles.append(lane.vehicles.into_list()) }
+  vehicles
+}

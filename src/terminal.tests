@@ -1,0 +1,42 @@
+import ./samples { car, car_lane, shared_lane, truck, truck_lane }
+
+fn terminal_with(booths: Booths, lanes: List<LanePlan>, queue: [Vehicle]) -> Terminal {
+  var terminal = Terminal(Layout { name: "A", booths, approach: 23, lanes, loading: :first_come })
+  for vehicle in queue { terminal.join_queue(vehicle) }
+  terminal
+}
+
+test "the road is blocked only while the queue is longer than the approach" {
+  var terminal = terminal_with(booths: 1, lanes: [shared_lane(50)], queue: [car(1), truck(2)])
+  expect not terminal.blocks_road()
+  terminal.join_queue(car(3))
+  expect terminal.blocks_road()
+  expect terminal.start_check_in() == car(1)
+  expect not terminal.blocks_road()
+}
+
+test "each booth serves one vehicle at a time" {
+  var terminal = terminal_with(booths: 2, lanes: [car_lane(50)], queue: [car(1), car(2), car(3)])
+  expect terminal.start_check_in() == car(1)
+  expect terminal.start_check_in() == car(2)
+  expect terminal.start_check_in() is none
+  expect terminal.finish_check_in(car(2)) == 0
+  expect terminal.start_check_in() == car(3)
+}
+
+test "a truck with no room blocks its booth until a ferry makes room" {
+  lanes: List<LanePlan> = [car_lane(50), truck_lane(20)]
+  var terminal = terminal_with(booths: 1, lanes, queue: [truck(1), truck(2), car(3)])
+  expect terminal.start_check_in() == truck(1)
+  expect terminal.finish_check_in(truck(1)) == 1
+  expect terminal.start_check_in() == truck(2)
+  expect terminal.finish_check_in(truck(2)) is none
+  expect terminal.release_held() == []
+  expect terminal.start_check_in() is none
+  expect terminal.waiting().sorted_by(vehicle => vehicle.number) == [truck(1), truck(2), car(3)]
+
+  var deck = empty_lanes([shared_lane(100)])
+  expect terminal.load(edit deck) == [Boarding { vehicle: truck(1), lane: 1, deck_lane: 0 }]
+  expect terminal.release_held() == [Parking { vehicle: truck(2), lane: 1 }]
+  expect terminal.start_check_in() == car(3)
+}
