@@ -1,5 +1,7 @@
-// Vehicles and lanes for the other tests.
+// Vehicles, lanes and ports for the other tests.
+import ./day { Sailing, Timetable }
 import ./lanes { LanePlan }
+import ./terminal { Approach, Booths, Layout }
 import ./traffic { Vehicle }
 import ./units { Length, Seconds }
 
@@ -14,3 +16,12 @@ pub fn truck(number: Size, arrives: Seconds = 0, check_in: Seconds = 10) -> Vehi
 pub fn car_lane(length: Length) -> LanePlan { LanePlan { length, takes: [0] } }
 pub fn truck_lane(length: Length) -> LanePlan { LanePlan { length, takes: [1] } }
 pub fn shared_lane(length: Length) -> LanePlan { LanePlan { length, takes: [0, 1] } }
+
+pub fn layout_of(lanes: List<LanePlan>, booths: Booths = 1, approach: Approach = 10) -> Layout {
+  Layout { name: "A", booths, approach, lanes, loading: :first_come }
+}
+
+// The same ferry leaves at each of these times.
+pub fn timetable_of(times: [Seconds], deck: List<LanePlan>, cutoff: Seconds = 0) -> Timetable {
+  Timetable { sailings: times.map(departs => Sailing { departs, ferry: "Tern", deck }), cutoff }
+}

@@ -1,0 +1,153 @@
+// Plays one day's vehicles through one layout, by an event queue. No random number is drawn here.
+import ./lanes { Lane, LanePlan, empty_lanes, follow_plans, times_parked }
+import ./loading { Boarding }
+import ./terminal { Layout, Parking, Terminal }
+import ./traffic { Vehicle }
+import ./units { Seconds }
+
+pub data Sailing { departs: Seconds, ferry: Text, deck: List<LanePlan> }
+
+// A vehicle is in time for a sailing if it arrives more than `cutoff` before it.
+pub data Timetable { sailings: List<Sailing>, cutoff: Seconds }
+  where sailings.size > 0,
+    every i in 1..sailings.size { sailings[i - 1].departs < sailings[i].departs }
+
+// The day ends when the last ferry leaves.
+pub fn Timetable.closes(self) -> Seconds { @sailings[@sailings.size - 1].departs }
+
+// A ferry as it left.
+pub data Crossing { sailing: Sailing, deck: List<Lane> }
+
+pub type Happening =
+  | arrived(Vehicle)
+  | reached_booth(Vehicle)
+  | held(Vehicle)
+  | parked(Parking)
+  | released(Parking)  // It was held at a booth, and has now parked.
+  | boarded(Boarding)
+  | sailed(crossing: Size)
+  | road_blocked
+  | road_cleared
+
+pub data Entry { at: Seconds, happening: Happening }
+
+// `stranded` has the vehicles that were still waiting when the day ended.
+pub data Day { crossings: List<Crossing>, stranded: List<Vehicle>, log: List<Entry> }
+
+type Action = finish_check_in(Vehicle) | sail(Sailing) | arrive(Vehicle)
+type Event { at: Seconds, action: Action }
+
+// No two events tie, so the order never depends on the heap. A vehicle whose check-in ends just as
+// a ferry leaves gets to its lane first.
+fn Event.order(self) -> (Int, Int, Int) {
+  match @action {
+    :finish_check_in(vehicle) => (@at, 0, vehicle.number)
+    :sail(_) => (@at, 1, 0)
+    :arrive(vehicle) => (@at, 2, vehicle.number)
+  }
+}
+
+fn is_earlier(a: Event, b: Event) -> Bool { a.order() < b.order() }
+
+type Run {
+  terminal: Terminal,
+  events: Heap<Event>,
+  closes: Seconds,
+  crossings: List<Crossing> = [],
+  log: List<Entry> = [],
+}
+  claim every crossing in @crossings { follow_plans(crossing.deck, crossing.sailing.deck) }
+
+spec fn times_carried(crossings: [Crossing], vehicle: Vehicle) -> Int {
+  crossings.sum(crossing => times_parked(crossing.deck, vehicle))
+}
+
+spec fn times_due(events: [Event], vehicle: Vehicle) -> Int {
+  events.count(event => event.action is :arrive(due) and due == vehicle)
+}
+
+spec fn Run.times_known(self, vehicle: Vehicle) -> Int {
+  times_due(@events.items(), vehicle)
+    + @terminal.times_present(vehicle)
+    + times_carried(@crossings, vehicle)
+}
+
+pub fn play(layout: Layout, timetable: Timetable, vehicles: [Vehicle]) -> Day {
+  // Each vehicle sails or is stranded, just once, and no other vehicle appears.
+  claim every vehicle: Vehicle {
+    times_carried(result.crossings, vehicle) + result.stranded.count_of(vehicle)
+      == vehicles.count_of(vehicle)
+  }
+
+  claim every crossing in result.crossings { follow_plans(crossing.deck, crossing.sailing.deck) }
+
+  events = Heap.of(known_events(timetable, vehicles), is_earlier)
+  var run = Run { terminal: Terminal(layout), events, closes: timetable.closes() }
+  while run.events.pop(is_earlier) is some(event) {
+    invariant every vehicle: Vehicle { run.times_known(vehicle) == vehicles.count_of(vehicle) }
+
+    run.handle(event)
+  }
+
+  Day { crossings: run.crossings, stranded: run.terminal.waiting(), log: run.log }
+}
+
+// Returns the events that are known before the day begins.
+fn known_events(timetable: Timetable, vehicles: [Vehicle]) -> List<Event> {
+  claim every vehicle: Vehicle { times_due(result, vehicle) == vehicles.count_of(vehicle) }
+
+  timetable.sailings.map(sailing => Event { at: sailing.departs, action: :sail(sailing) })
+    + vehicles.map(vehicle => Event { at: vehicle.arrives, action: :arrive(vehicle) })
+}
+
+fn Run.handle(edit self, event: Event) {
+  claim every vehicle: Vehicle {
+    @times_known(vehicle) == (old self).times_known(vehicle) + times_due([event], vehicle)
+  }
+
+  now = event.at
+  was_blocking = @terminal.blocks_road()
+  match event.action {
+    :arrive(vehicle) => {
+      @terminal.join_queue(vehicle)
+      @record(now, :arrived(vehicle))
+    }
+    :finish_check_in(vehicle) => match @terminal.finish_check_in(vehicle) {
+      some(lane) => @record(now, :parked(Parking { vehicle, lane }))
+      none => @record(now, :held(vehicle))
+    }
+    :sail(sailing) => @sail(sailing)
+  }
+
+  @fill_booths(now)
+  if @terminal.blocks_road() != was_blocking {
+    @record(now, if was_blocking { :road_cleared } else { :road_blocked })
+  }
+}
+
+fn Run.sail(edit self, sailing: Sailing) {
+  claim every vehicle: Vehicle { @times_known(vehicle) == (old self).times_known(vehicle) }
+
+  now = sailing.departs
+  var deck = empty_lanes(sailing.deck)
+  for boarding in @terminal.load(edit deck) { @record(now, :boarded(boarding)) }
+  @record(now, :sailed(@crossings.size))
+  @crossings.push(Crossing { sailing, deck })
+  for parking in @terminal.release_held() { @record(now, :released(parking)) }
+}
+
+fn Run.fill_booths(edit self, now: Seconds) {
+  claim every vehicle: Vehicle { @times_known(vehicle) == (old self).times_known(vehicle) }
+
+  while @terminal.start_check_in() is some(vehicle) {
+    @record(now, :reached_booth(vehicle))
+
+    // A check-in that the end of the day cuts short leaves its vehicle stranded at the booth.
+    ends = now + vehicle.check_in
+    if ends <= @closes {
+      @events.push(Event { at: ends, action: :finish_check_in(vehicle) }, is_earlier)
+    }
+  }
+}
+
+fn Run.record(edit self, at: Seconds, happening: Happening) { @log.push(Entry { at, happening }) }

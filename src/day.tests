@@ -1,0 +1,43 @@
+import ./samples { car, layout_of, shared_lane, timetable_of, truck }
+
+test "a small day, worked out by hand" {
+  (first, second, third) = (truck(1, arrives: 5), car(2, arrives: 6), truck(3, arrives: 7))
+  timetable = timetable_of([100, 200], deck: [shared_lane(20)])
+  day = play(layout_of([shared_lane(20)]), timetable, [first, second, third])
+
+  expected: List<(Seconds, Happening)> = [
+    (5, :arrived(first)),
+    (5, :reached_booth(first)),
+    (6, :arrived(second)),
+    (7, :arrived(third)),
+    (7, :road_blocked),
+    (15, :parked(Parking { vehicle: first, lane: 0 })),
+    (15, :reached_booth(second)),
+    (25, :held(second)),
+    (100, :boarded(Boarding { vehicle: first, lane: 0, deck_lane: 0 })),
+    (100, :sailed(0)),
+    (100, :released(Parking { vehicle: second, lane: 0 })),
+    (100, :reached_booth(third)),
+    (100, :road_cleared),
+    (110, :held(third)),
+    (200, :boarded(Boarding { vehicle: second, lane: 0, deck_lane: 0 })),
+    (200, :sailed(1)),
+    (200, :released(Parking { vehicle: third, lane: 0 })),
+  ]
+
+  expect day.log.map(entry => (entry.at, entry.happening)) == expected
+  expect day.stranded == [third]
+}
+
+test "a check-in that ends as the ferry leaves makes it, and one a second later doesn't" {
+  vehicles = [car(1, arrives: 90), car(2, arrives: 91)]
+  timetable = timetable_of([100], deck: [shared_lane(20)])
+  day = play(layout_of([shared_lane(20)], booths: 2), timetable, vehicles)
+  expect day.crossings[0].deck[0].vehicles.into_list() == [vehicles[0]]
+  expect day.stranded == [vehicles[1]]
+}
+
+test "ferries sail on a day with no traffic" {
+  day = play(layout_of([shared_lane(20)]), timetable_of([0, 100], deck: [shared_lane(20)]), [])
+  expect day.crossings.size == 2 and day.stranded == []
+}
