@@ -2,10 +2,14 @@
 import ./lanes { Lane, LanePlan, empty_lanes, follow_plans, times_parked }
 import ./loading { Boarding }
 import ./terminal { Layout, Parking, Terminal }
-import ./traffic { Vehicle }
-import ./units { Seconds }
+import ./traffic { TypeIndex, Vehicle }
+import ./units { Length, Seconds }
 
 pub data Sailing { departs: Seconds, ferry: Text, deck: List<LanePlan> }
+
+pub fn Sailing.can_carry(self, type_index: TypeIndex, length: Length) -> Bool {
+  @deck.any(lane => lane.suits(type_index, length))
+}
 
 // A vehicle is in time for a sailing if it arrives more than `cutoff` before it.
 pub data Timetable { sailings: List<Sailing>, cutoff: Seconds }

@@ -5,6 +5,11 @@ import ./units { Length, Meters }
 // `takes` lists the types of vehicle that may use the lane.
 pub data LanePlan { length: Length, takes: List<TypeIndex> }
 
+// Whether the lane would take such a vehicle if it were empty.
+pub fn LanePlan.suits(self, type_index: TypeIndex, length: Length) -> Bool {
+  length <= @length and @takes.has(type_index)
+}
+
 // Vehicles join at the back and leave from the front, and those behind then move up.
 pub type Lane {
   pub readonly plan: LanePlan,
