@@ -1,0 +1,163 @@
+// Compares the event queue with a slow model, which steps through the day a second at a time and
+// shares none of its code. The worlds are tiny, so that lanes fill and events tie.
+import random { Rng }
+import ./day { Sailing, Timetable, play }
+import ./lanes { LanePlan }
+import ./loading { Policy }
+import ./scores { Score, score }
+import ./terminal { Layout }
+import ./traffic { Vehicle }
+import ./units { Meters }
+
+fn length_of(vehicles: [Vehicle]) -> Meters { vehicles.sum(vehicle => Meters(vehicle.length)) }
+
+fn lane_for(vehicle: Vehicle, plans: [LanePlan], lanes: [List<Vehicle>]) -> Size? {
+  for type_count in 1..=3 {
+    for index, plan in plans {
+      has_room = length_of(lanes[index]) + vehicle.length <= plan.length
+      if plan.takes.size == type_count and plan.takes.has(vehicle.type_index) and has_room {
+        return index
+      }
+    }
+  }
+
+  none
+}
+
+type Model {
+  layout: Layout,
+  yard: List<List<Vehicle>>,
+  queue: List<Vehicle> = [],
+  booths: List<(Vehicle, Int)> = [],  // Each with the time that its check-in ends.
+  held: List<Vehicle> = [],
+  decks: List<List<List<Vehicle>>> = [],
+  missers: Set<Size> = Set(),
+  score: Score = Score {},
+}
+
+fn Model.park_or_hold(edit self, vehicle: Vehicle) {
+  match lane_for(vehicle, @layout.lanes, @yard) {
+    some(lane) => @yard[lane].push(vehicle)
+    none => @held.push(vehicle)
+  }
+}
+
+fn Model.work_booths(edit self, now: Int) {
+  loop {
+    while @queue.size > 0 and @booths.size + @held.size < @layout.booths {
+      vehicle = @queue.remove(0)
+      @booths.push((vehicle, now + vehicle.check_in))
+    }
+
+    done = @booths.find_where(booth => booth.1 == now) else return
+    @park_or_hold(@booths.remove(done).0)
+  }
+}
+
+fn Model.waiting(self) -> List<Vehicle> {
+  @queue + @booths.map(booth => booth.0) + @held + @yard.flat_map(lane => copy lane)
+}
+
+fn Model.end_wait(edit self, vehicle: Vehicle, now: Int) {
+  @score.total_wait += now - vehicle.arrives
+  @score.longest_wait = max(@score.longest_wait, now - vehicle.arrives)
+}
+
+fn Model.sail(edit self, sailing: Sailing, cutoff: Int) {
+  var deck = sailing.deck.map(_ => List<Vehicle>())
+  loop {
+    var fronts = List<(Vehicle, Size, Size)>()
+    for index, lane in @yard {
+      if lane.size > 0 and lane_for(lane[0], sailing.deck, deck) is some(deck_lane) {
+        fronts.push((lane[0], index, deck_lane))
+      }
+    }
+
+    if @layout.loading != :lane_by_lane { fronts.sort_by(front => front.0.number) }
+    if @layout.loading == :longest_first { fronts.sort_by(front => -front.0.length) }
+    (vehicle, lane, deck_lane) = fronts.first() else break
+    deck[deck_lane].push(@yard[lane].remove(0))
+    @end_wait(vehicle, sailing.departs)
+  }
+
+  @decks.push(deck)
+  empty_deck = sailing.deck.map(_ => List<Vehicle>())
+  for vehicle in @waiting() {
+    was_in_time = sailing.departs - vehicle.arrives > cutoff
+    if was_in_time and lane_for(vehicle, sailing.deck, empty_deck) is not none {
+      @score.left_behind += 1
+      @missers.add(vehicle.number)
+    }
+  }
+
+  for vehicle in replace(edit @held, []) { @park_or_hold(vehicle) }
+}
+
+fn run_model(layout: Layout, timetable: Timetable, vehicles: [Vehicle]) -> Model {
+  var model = Model { layout, yard: layout.lanes.map(_ => List<Vehicle>()) }
+  end = timetable.sailings[timetable.sailings.size - 1].departs
+  for now in 0..=end {
+    model.work_booths(now)
+    for sailing in timetable.sailings {
+      if sailing.departs == now { model.sail(sailing, timetable.cutoff) }
+    }
+
+    model.queue.append(vehicles.filter(vehicle => vehicle.arrives == now))
+    model.work_booths(now)
+    if now < end and length_of(model.queue) > layout.approach { model.score.road_time += 1 }
+  }
+
+  for vehicle in model.waiting() { model.end_wait(vehicle, end) }
+  model.score.vehicles = vehicles.size
+  model.score.delayed = model.missers.size
+  model.score.stranded = model.waiting().size
+  model
+}
+
+fn some_lanes(edit rng: Rng) -> List<LanePlan> {
+  takes: List<List<Size>> = [[0, 1, 2], [0, 1, 2], [0, 1], [1, 2], [0], [2]]
+  List.filled_by(1 + rng.below(4), _ => LanePlan {
+    length: Meters(2 + rng.below(14)),
+    takes: takes[rng.below(takes.size)],
+  })
+}
+
+// Every vehicle arrives before the last sailing, as a port file has to promise.
+fn some_vehicles(edit rng: Rng, before: Int) -> List<Vehicle> {
+  times = List.filled_by(rng.below(40), _ => rng.below(before)).sorted()
+  List.filled_by(times.size, index => {
+    type_index = rng.below(3)
+    length = Meters(1 + 2 * type_index)
+    Vehicle { number: index + 1, type_index, length, arrives: times[index], check_in: rng.below(5) }
+  })
+}
+
+fn compare_with_model(edit rng: Rng, loading: Policy) {
+  sailings = List.filled_by(1 + rng.below(4), index => {
+    Sailing { departs: 10 * index + 1 + rng.below(10), ferry: "Tern", deck: some_lanes(edit rng) }
+  })
+
+  timetable = Timetable { sailings, cutoff: rng.below(4) }
+  approach = Meters(rng.below(12))
+  layout = Layout {
+    name: "A",
+    booths: 1 + rng.below(3),
+    approach,
+    lanes: some_lanes(edit rng),
+    loading,
+  }
+
+  vehicles = some_vehicles(edit rng, before: timetable.closes())
+
+  day = play(layout, timetable, vehicles)
+  model = run_model(layout, timetable, vehicles)
+  expect day.crossings.map(crossing => crossing.deck.map(lane => lane.vehicles.into_list()))
+    == model.decks
+  expect day.stranded.sorted_by(v => v.number) == model.waiting().sorted_by(v => v.number)
+  expect score(day, timetable) == model.score
+}
+
+test "the event queue agrees with a model that ticks" (seed: u64, loading: Policy) {
+  var rng = random.new(seed)
+  for _ in 0..20 { compare_with_model(edit rng, loading) }
+}
