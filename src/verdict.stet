@@ -1,0 +1,140 @@
+// Decides whether one layout is better than another, or only had luckier days.
+//
+// Two layouts see the same days, so they're compared day by day. If neither were better, each day's
+// difference would be as likely to fall one way as the other. By Hoeffding's inequality, the chance
+// that (sum of differences)² exceeds k × (sum of squared differences) is then at most 2 × e^(-k/2).
+// Unlike a t-test, that holds for any number of days, and for days that are mostly zero with a few
+// disasters, as these are.
+import ./scores { Measure, Score }
+
+// The most that chance alone may produce any clear difference, over all of a trial's comparisons.
+pub const false_alarm_percent = 5
+
+// The k above.
+pub type Strictness = Int where it >= 1
+
+// Each pair of layouts is compared on each measure, and they share the chance of a false alarm.
+pub fn strictness_for(layout_count: Size) -> Strictness {
+  require layout_count >= 2
+
+  comparisons = layout_count * (layout_count - 1) / 2 * Measure.all.size
+  chance_for_each = F64(false_alarm_percent) / 100.0 / F64(comparisons)
+  (2.0 * (2.0 / chance_for_each).ln()).ceil().to_int() else panic("the logarithm is finite")
+}
+
+// One layout's figure less another's, summed over the days.
+pub data Difference { total: i128, squares: i128, days: Size }
+
+spec fn gap(a: [Score], b: [Score], measure: Measure, day: Int) -> Int {
+  if 0 <= day < min(a.size, b.size) { a[day].of(measure) - b[day].of(measure) } else { 0 }
+}
+
+spec fn total_gap(a: [Score], b: [Score], measure: Measure, days: Int) -> Int {
+  range_list(0, days).sum(day => gap(a, b, measure, day))
+}
+
+spec fn squared_gaps(a: [Score], b: [Score], measure: Measure, days: Int) -> Int {
+  range_list(0, days).sum(day => gap(a, b, measure, day) * gap(a, b, measure, day))
+}
+
+pub fn difference(a: [Score], b: [Score], measure: Measure) -> Difference {
+  require a.size == b.size
+  claim result.total == total_gap(a, b, measure, a.size)
+  claim result.squares == squared_gaps(a, b, measure, a.size)
+  claim result.total == a.sum(score => score.of(measure)) - b.sum(score => score.of(measure))
+
+  var total = i128(0), squares = i128(0)
+  for day in 0..a.size {
+    invariant total == total_gap(a, b, measure, day) and squares == squared_gaps(a, b, measure, day)
+    invariant total
+      == a[..day].sum(score => score.of(measure)) - b[..day].sum(score => score.of(measure))
+
+    days_gap = i128(a[day].of(measure) - b[day].of(measure))
+    total += days_gap
+    squares += days_gap * days_gap
+  }
+
+  Difference { total, squares, days: a.size }
+}
+
+pub type Finding = lower | higher | too_close
+
+pub fn Difference.finding(self, strictness: Strictness) -> Finding {
+  if @total * @total <= @squares * i128(strictness) { return :too_close }
+  if @total < 0 { :lower } else { :higher }
+}
+
+pub fn Difference.per_day(self) -> F64 { F64(@total) / F64(@days) }
+
+// The size that `per_day` has to exceed. It's only for show, as `finding` decides in whole numbers.
+pub fn Difference.noise(self, strictness: Strictness) -> F64 {
+  (F64(@squares) * F64(strictness)).sqrt() / F64(@days)
+}
+
+spec fn stands_clear(a: [Score], b: [Score], measure: Measure, strictness: Int) -> Bool {
+  total = total_gap(a, b, measure, a.size)
+  total * total > strictness * squared_gaps(a, b, measure, a.size)
+}
+
+spec fn is_lower(a: [Score], b: [Score], measure: Measure) -> Bool {
+  a.sum(score => score.of(measure)) < b.sum(score => score.of(measure))
+}
+
+// Clearly better on at least one measure, and clearly worse on none.
+spec fn is_better(a: [Score], b: [Score], strictness: Int) -> Bool {
+  (any measure: Measure {
+    stands_clear(a, b, measure, strictness) and is_lower(a, b, measure)
+  })
+    and every measure: Measure {
+      not stands_clear(a, b, measure, strictness) or is_lower(a, b, measure)
+    }
+}
+
+pub fn beats(a: [Score], b: [Score], strictness: Strictness) -> Bool {
+  require a.size == b.size
+  claim result == is_better(a, b, strictness)
+
+  findings = Measure.all.map(measure => difference(a, b, measure).finding(strictness))
+  findings.has(:lower) and not findings.has(:higher)
+}
+
+// Returns the layout that beats every other. `layouts` has each layout's score on each day.
+pub fn winner(layouts: [List<Score>], strictness: Strictness) -> Size? {
+  require every days in layouts { days.size == layouts[0].size }
+  claim if result is some(best) { best < layouts.size and is_best(layouts, best, strictness) }
+  claim if result is none {
+    every index in 0..layouts.size { not is_best(layouts, index, strictness) }
+  }
+
+  // A layout never wins over one that did at least as well in total on both measures.
+  claim if result is some(best) {
+    every other, days in layouts {
+      other == best
+        or is_lower(layouts[best], days, :left_behind)
+        or is_lower(layouts[best], days, :road_time)
+    }
+  }
+
+  for index in 0..layouts.size {
+    if beats_the_rest(layouts, index, strictness) { return index }
+  }
+
+  none
+}
+
+spec fn is_best(layouts: [List<Score>], index: Int, strictness: Int) -> Bool {
+  0 <= index < layouts.size and every other, days in layouts {
+    other == index or is_better(layouts[index], days, strictness)
+  }
+}
+
+fn beats_the_rest(layouts: [List<Score>], index: Size, strictness: Strictness) -> Bool {
+  require index < layouts.size, every days in layouts { days.size == layouts[0].size }
+  claim result == is_best(layouts, index, strictness)
+
+  for other, days in layouts {
+    if other != index and not beats(layouts[index], days, strictness) { return false }
+  }
+
+  true
+}

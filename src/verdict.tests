@@ -1,0 +1,66 @@
+import random
+import ./units { Seconds }
+
+fn days_of(count: Size, left_behind: Size, road_time: Seconds = 0) -> List<Score> {
+  List.filled(count, Score { left_behind, road_time })
+}
+
+fn winner_of(layouts: [List<Score>]) -> Size? { winner(layouts, strictness_for(layouts.size)) }
+
+// These are 2 ln(80), 2 ln(240) and 2 ln(3,600), rounded up.
+expect [2, 3, 10].map(count => Int(strictness_for(count))) == [9, 11, 17]
+
+test "a steady difference wins once there are enough days" {
+  expect winner_of([days_of(9, left_behind: 50), days_of(9, left_behind: 1)]) is none
+  expect winner_of([days_of(10, left_behind: 50), days_of(10, left_behind: 1)]) == 1
+}
+
+test "a few freak days don't make a winner, however bad they were" {
+  unlucky = days_of(5, left_behind: 1_000_000_000_000) + days_of(995, left_behind: 0)
+  expect winner_of([unlucky, days_of(1000, left_behind: 0)]) is none
+}
+
+test "a tie for first place has no winner" {
+  (good, bad) = (days_of(100, left_behind: 1), days_of(100, left_behind: 9))
+  expect winner_of([good, bad, good]) is none
+  expect winner_of([bad, good, bad]) == 1
+}
+
+test "the road alone can decide, but a trade-off has no winner" {
+  clear_road = days_of(100, left_behind: 5)
+  expect winner_of([clear_road, days_of(100, left_behind: 5, road_time: 60)]) == 0
+  expect winner_of([clear_road, days_of(100, left_behind: 4, road_time: 60)]) is none
+}
+
+test "the noise that's shown agrees with the finding" (gaps: List<i8>) {
+  if gaps.is_empty() { return }
+  days = gaps.map(gap => Score { left_behind: 200 + Int(gap) })
+  found = difference(days, days_of(gaps.size, left_behind: 200), :left_behind)
+  margin = found.per_day().abs() - found.noise(9)
+  expect if found.finding(9) == :too_close { margin < 1e-9 } else { margin > 0.0 }
+}
+
+// Returns in how many of 500 trials each of three layouts won. Most days are fine, and a few are
+// dreadful. The first layout's bad days come with the given chance, and the others' with 0.3.
+fn wins(days: Size, chance_of_bad_day: F64) -> List<Int> {
+  var rng = random.new(7), counts = List.filled(3, 0)
+  for _ in 0..500 {
+    layouts = [chance_of_bad_day, 0.3, 0.3].map(chance => List.filled_by(days, _ => {
+      badness = if rng.chance(chance) { rng.below(20).pow(2) } else { 0 }
+      Score { left_behind: badness, road_time: badness * rng.below(60) }
+    }))
+
+    if winner_of(layouts) is some(best) { counts[best] += 1 }
+  }
+
+  counts
+}
+
+test "layouts that differ only by luck seldom have a winner" {
+  expect wins(days: each(2, 20, 300), chance_of_bad_day: 0.3).sum() <= 5
+}
+
+test "a layout that really is better nearly always wins" {
+  counts = wins(days: 500, chance_of_bad_day: 0.1)
+  expect counts[0] >= 475 and counts[1] + counts[2] == 0
+}
