@@ -25,3 +25,12 @@ pub fn layout_of(lanes: List<LanePlan>, booths: Booths = 1, approach: Approach =
 pub fn timetable_of(times: [Seconds], deck: List<LanePlan>, cutoff: Seconds = 0) -> Timetable {
   Timetable { sailings: times.map(departs => Sailing { departs, ferry: "Tern", deck }), cutoff }
 }
+
+// A morning at a small port, where the second layout has room for more trucks.
+pub const small_port: [u8] = embed "../test/small_port.json"
+
+pub fn small_port_with(old_text: Str, new_text: Str) -> List<u8> {
+  require small_port.contains(old_text)
+
+  small_port.replace(old_text, new_text)
+}

@@ -1,0 +1,158 @@
+// Reads the planner's description of her port, and refuses one that couldn't give a fair trial.
+import json { Json }
+import system
+import ./day { Sailing, Timetable }
+import ./lanes { LanePlan }
+import ./loading { Policy }
+import ./terminal { Approach, Booths, Layout }
+import ./traffic { CheckIn, Flow, Percent, Rate, Share, Traffic, TypeIndex, VehicleType, Weight }
+import ./units { Length, TimeOfDay, longest_day, minute }
+
+pub data Port { name: Text, traffic: Traffic, timetable: Timetable, layouts: List<Layout> }
+  where layouts.size >= 2
+
+pub data InvalidPort { message: Text }
+
+pub InvalidPort is Shown {
+  fn text(self) -> LogLine { system.unquoted_line(@message) }
+}
+
+type Name = Text
+  where not it.is_blank(), "can't be blank",
+    not it.char_list().any(c => c.is_unsafe_to_print()), "can't have control characters"
+
+type Minutes = Int where 0 <= it <= longest_day / minute
+
+data PortEntry is Json {
+  name: Name,
+  vehicle_types: List<TypeEntry>,
+  traffic: List<FlowEntry>,
+  daily_swing_percent: Percent = 0,
+  ferries: List<FerryEntry>,
+  cutoff_minutes: Minutes = 0,
+  layouts: List<LayoutEntry>,
+} where layouts.size >= 2, "needs at least two layouts to compare"
+
+data TypeEntry { name: Name, length_m: Length, check_in_seconds: CheckIn }
+
+data FlowEntry { from: TimeOfDay, to: TimeOfDay, per_hour: Rate, mix: Map<Text, Weight> }
+  where from.seconds < to.seconds, "must end after it starts",
+    mix.size > 0, "needs a type of vehicle in its mix"
+
+data FerryEntry { name: Name, deck: List<LaneEntry>, departs: List<TimeOfDay> }
+
+// A lane with no `takes` is open to every type.
+data LaneEntry { length_m: Length, takes: List<Text>? }
+
+data LayoutEntry {
+  name: Name,
+  booths: Booths,
+  approach_m: Approach,
+  lanes: List<LaneEntry>,
+  loading: Policy = :first_come,
+}
+
+pub fn read(source: [u8]) -> Port {
+  entry = json.decode_strict<PortEntry>(source) catch e { fail InvalidPort { message: "{e}" } }
+  check_unique("vehicle types", entry.vehicle_types.map(each => Text(each.name)))
+  check_unique("layouts", entry.layouts.map(each => Text(each.name)))
+
+  types = entry.vehicle_types.map(each => {
+    VehicleType { name: each.name, length: each.length_m, check_in: each.check_in_seconds }
+  })
+
+  flows = entry.traffic.map(flow => flow.resolve(types))
+  described = Port {
+    name: entry.name,
+    traffic: Traffic { types, flows, daily_swing: entry.daily_swing_percent },
+    timetable: entry.timetable(types),
+    layouts: entry.layouts.map(layout => layout.resolve(types)),
+  }
+
+  for flow in flows {
+    for share in flow.mix { described.check_served(flow, share.type_index) }
+  }
+
+  described
+}
+
+fn check_unique(what: Str, names: [Text]) {
+  var seen = Set<Text>()
+  for name in names {
+    if not seen.add(name) {
+      fail InvalidPort { message: "two {what} are named \"{name}\"" }
+    }
+  }
+}
+
+fn find_type(types: [VehicleType], name: Str) -> TypeIndex {
+  types.find_where(each => each.name == name)
+    else fail InvalidPort { message: "there's no vehicle type named \"{name}\"" }
+}
+
+fn FlowEntry.resolve(self, types: [VehicleType]) -> Flow {
+  var mix = List<Share>()
+  for name, weight in @mix {
+    mix.push(Share { type_index: find_type(types, name), weight })
+  }
+
+  // The order of a JSON object's names means nothing, so it mustn't change the result.
+  mix.sort_by(share => share.type_index)
+  Flow { from: @from.seconds, to: @to.seconds, per_hour: @per_hour, mix }
+}
+
+fn LaneEntry.resolve(self, types: [VehicleType]) -> LanePlan {
+  var takes = List<TypeIndex>()
+  for name in @takes else types.map(each => each.name) { takes.push_unique(find_type(types, name)) }
+  LanePlan { length: @length_m, takes }
+}
+
+fn LayoutEntry.resolve(self, types: [VehicleType]) -> Layout {
+  lanes = @lanes.map(lane => lane.resolve(types))
+  Layout { name: @name, booths: @booths, approach: @approach_m, lanes, loading: @loading }
+}
+
+fn PortEntry.timetable(self, types: [VehicleType]) -> Timetable {
+  var sailings = List<Sailing>()
+  for ferry in @ferries {
+    deck = ferry.deck.map(lane => lane.resolve(types))
+    for time in ferry.departs {
+      sailings.push(Sailing { departs: time.seconds, ferry: ferry.name, deck })
+    }
+  }
+
+  if sailings.is_empty() { fail InvalidPort { message: "no ferry ever departs" } }
+  sailings.sort_by(sailing => sailing.departs)
+  for index in 1..sailings.size {
+    departs = sailings[index].departs
+    if departs == sailings[index - 1].departs {
+      fail InvalidPort { message: "two sailings depart at {TimeOfDay { seconds: departs }}" }
+    }
+  }
+
+  Timetable { sailings, cutoff: @cutoff_minutes * minute }
+}
+
+// A vehicle with no lane would block a booth all day, and one with no ferry would be stranded
+// without ever missing a sailing. Either would make the figures meaningless.
+fn Port.check_served(self, flow: Flow, type_index: TypeIndex) {
+  VehicleType { name, length, .. } = @traffic.types[type_index]
+  for layout in @layouts {
+    if not layout.lanes.any(lane => lane.suits(type_index, length)) {
+      fail InvalidPort {
+        message: "layout \"{layout.name}\" has no lane that can take a {name} of {length} m",
+      }
+    }
+  }
+
+  has_ferry = @timetable.sailings.any(sailing => {
+    sailing.departs - @timetable.cutoff >= flow.to and sailing.can_carry(type_index, length)
+  })
+
+  if not has_ferry {
+    until = TimeOfDay { seconds: flow.to }
+    fail InvalidPort {
+      message: "a {name} may arrive until {until}, which isn't in time for any ferry that can carry it",
+    }
+  }
+}

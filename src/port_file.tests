@@ -1,0 +1,76 @@
+import ./samples { car_lane, shared_lane, small_port, small_port_with, truck_lane }
+import ./units { hour }
+
+test "a port is read, with its sailings in order" {
+  cove = read(small_port)
+  mix: List<Share> = [Share { type_index: 0, weight: 3 }, Share { type_index: 1, weight: 1 }]
+  expect cove.traffic.flows == [Flow { from: 7 * hour, to: 530 * minute, per_hour: 20.0, mix }]
+  expect cove.traffic.types[1].check_in == CheckIn { fastest: 60, typical: 90, slowest: 200 }
+  expect cove.timetable
+    == samples.timetable_of([8 * hour, 9 * hour], [shared_lane(300)], cutoff: 600)
+  expect cove.layouts == [
+    Layout {
+      name: "old",
+      booths: 1,
+      approach: 20,
+      lanes: [car_lane(150), truck_lane(60)],
+      loading: :first_come,
+    },
+    Layout {
+      name: "new",
+      booths: 1,
+      approach: 20,
+      lanes: [shared_lane(210)],
+      loading: :longest_first,
+    },
+  ]
+}
+
+test "the order of a mix, and a repeat in `takes`, change nothing" {
+  expect read(small_port_with(`"car": 3, "truck": 1`, `"truck": 1, "car": 3`)) == read(small_port)
+  expect read(small_port_with(`["car"]`, `["car", "car"]`)) == read(small_port)
+}
+
+fn refusal(old_text: Str, new_text: Str) -> Text {
+  _ = read(small_port_with(old_text, new_text)) catch e { return e.message }
+  "accepted"
+}
+
+test "a port that couldn't give a fair trial is refused" {
+  expect refusal(`"new"`, `"old"`) == `two layouts are named "old"`
+  expect refusal(`"name": "truck"`, `"name": "car"`) == `two vehicle types are named "car"`
+  expect refusal(`["car"]`, `["bus"]`) == `there's no vehicle type named "bus"`
+  expect refusal(`"car": 3`, `"bus": 3`) == `there's no vehicle type named "bus"`
+  expect refusal(`"09:00", "08:00"`, "") == "no ferry ever departs"
+  expect refusal(`"08:00"`, `"9:00"`) == "two sailings depart at 09:00"
+  expect refusal(`"length_m": 60`, `"length_m": 17.99`)
+    == `layout "old" has no lane that can take a truck of 18.00 m`
+  expect refusal(`"08:50"`, `"08:51"`)
+    == "a car may arrive until 08:51, which isn't in time for any ferry that can carry it"
+  expect refusal(`"length_m": 300`, `"length_m": 17`)
+    == "a truck may arrive until 08:50, which isn't in time for any ferry that can carry it"
+}
+
+test "a bad value is refused, with its place in the file" {
+  expect refusal(`"booths": 1`, `"booths": 0`) == `"layouts[0].booths": must be at least 1`
+  expect refusal(`"booths"`, `"boths"`)
+    == `"layouts[0]": line 11: boths isn't allowed here. Did you mean booths?`
+  expect refusal(`"length_m": 5`, `"length_m": 0`)
+    == `"vehicle_types[0].length_m": must be 0.01 to 100000`
+  expect refusal(`"length_m": 5`, `"length_m": 5.001`)
+    == `"vehicle_types[0].length_m": must have at most 2 digits after the point`
+  expect refusal(`"per_hour": 20`, `"per_hour": -1`)
+    == `"traffic[0].per_hour": must be 0.0 to 100000.0`
+  expect refusal(`"typical": 20`, `"typical": 61`)
+    == `"vehicle_types[0].check_in_seconds": must have fastest <= typical <= slowest`
+  expect refusal(`"07:00"`, `"7am"`) == `"traffic[0].from": must be a time from 00:00 to 48:00`
+  expect refusal(`"07:00"`, `"08:50"`) == `"traffic[0]": must end after it starts`
+  expect refusal(`"Cove"`, `"\u001b[2J"`) == `"name": can't have control characters`
+}
+
+test "a damaged file is read or refused, and never panics" (position: u16, new_byte: u8?) {
+  var source = copy small_port
+  index = Int(position) % source.size
+  if new_byte is some(byte) { source[index] = byte } else { source.truncate(index) }
+  _ = read(source) catch _ { return }
+}
