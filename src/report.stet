@@ -1,0 +1,114 @@
+// Words a trial's results for the planner.
+import unicode
+import ./port_file { Port }
+import ./scores { Measure, Score }
+import ./trial { Trial }
+import ./units { minute }
+import ./verdict { Strictness }
+
+pub fn comparison(ferry_port: Port, trial: Trial) -> Text {
+  names = ferry_port.layouts.map(layout => layout.name)
+  strictness = verdict.strictness_for(names.size)
+  vehicles = average(trial.scores[0].sum(day => day.vehicles), trial.days)
+  sections: List<Text> = [
+    "{ferry_port.name}: {trial.days.with_noun("day", "days")}, seed {trial.seed}, {vehicles.to_fixed(1)} vehicles a day\n",
+    averages(names, trial),
+    head_to_head(names, trial, :left_behind, strictness),
+    head_to_head(names, trial, :road_time, strictness),
+    conclusion(names, trial, strictness),
+  ]
+
+  sections.join("\n")
+}
+
+fn average(total: Int, count: Size) -> F64 { F64(total) / F64(count) }
+fn minutes(seconds: F64) -> F64 { seconds / F64(minute) }
+
+fn averages(names: [Text], trial: Trial) -> Text {
+  var rows: List<List<Text>> = [
+    ["", "Left behind", "Stranded", "Missed a", "Mean wait", "Longest wait", "On the road"],
+    ["Layout", "a day", "a day", "sailing", "min", "min", "min a day"],
+  ]
+
+  for index, days in trial.scores {
+    vehicles = days.sum(day => day.vehicles)
+    delayed = 100.0 * average(days.sum(day => day.delayed), vehicles)
+    mean_wait = minutes(average(days.sum(day => day.total_wait), vehicles))
+    longest_wait = days.map(day => day.longest_wait).max() else panic("a trial has a day")
+    rows.push([
+      names[index],
+      average(days.sum(day => day.left_behind), days.size).to_fixed(2),
+      average(days.sum(day => day.stranded), days.size).to_fixed(2),
+      if vehicles == 0 { "-" } else { "{delayed.to_fixed(1)}%" },
+      if vehicles == 0 { "-" } else { mean_wait.to_fixed(1) },
+      if vehicles == 0 { "-" } else { minutes(F64(longest_wait)).to_fixed(0) },
+      minutes(average(days.sum(day => day.road_time), days.size)).to_fixed(2),
+    ])
+  }
+
+  unicode.format_table(rows, [:left, :right, :right, :right, :right, :right, :right])
+}
+
+table heading(measure: Measure) -> Str {
+  :left_behind => "Vehicles left behind a day"
+  :road_time   => "Minutes on the road a day"
+}
+
+// A small amount gets more places, so that a real difference is never shown as zero.
+fn in_shown_unit(amount: F64, measure: Measure) -> Text {
+  shown = match measure {
+    :left_behind => amount
+    :road_time => minutes(amount)
+  }
+
+  var places = 2
+  while 0.0 < shown.abs() < 10.0.powi(1 - places) { places += 1 }
+  shown.to_fixed(places)
+}
+
+expect [0.0, 0.004, -0.05, 0.5, 12.345].map(amount => in_shown_unit(amount, :left_behind))
+  == ["0.00", "0.0040", "-0.050", "0.50", "12.35"]
+
+fn head_to_head(names: [Text], trial: Trial, measure: Measure, strictness: Strictness) -> Text {
+  var rows: List<List<Text>> = [[heading(measure), "Difference", "Noise", "Clearly better"]]
+  for base in 0..names.size {
+    for rival in base + 1..names.size {
+      difference = verdict.difference(trial.scores[rival], trial.scores[base], measure)
+      sign = if difference.total > 0 { "+" } else { "" }
+      better: Text = match difference.finding(strictness) {
+        :lower => names[rival]
+        :higher => names[base]
+        :too_close => "(too close to call)"
+      }
+
+      rows.push([
+        "{names[rival]} vs {names[base]}",
+        "{sign}{in_shown_unit(difference.per_day(), measure)}",
+        in_shown_unit(difference.noise(strictness), measure),
+        better,
+      ])
+    }
+  }
+
+  unicode.format_table(rows, [:left, :right, :right, :left])
+}
+
+fn conclusion(names: [Text], trial: Trial, strictness: Strictness) -> Text {
+  if verdict.winner(trial.scores, strictness) is some(best) {
+    return "Winner: {names[best]}\nAgainst every other layout, it's clearly better on at least one measure and clearly worse on neither.\n"
+  }
+
+  var text = "No winner: no layout stands clear of all the others.\n"
+  for index, days in trial.scores {
+    if trial.scores.find_where(rival => verdict.beats(rival, days, strictness)) is some(rival) {
+      text.add("Ruled out: {names[index]}, which is beaten by {names[rival]}.\n")
+    }
+  }
+
+  // Even the steadiest difference needs more days than this to stand clear.
+  if trial.days <= strictness {
+    text.add("It takes at least {strictness + 1} days to tell {names.size} layouts apart.\n")
+  }
+
+  text
+}

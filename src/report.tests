@@ -1,0 +1,30 @@
+fn steady_days(left_behind: Size) -> List<Score> { List.filled(50, Score { left_behind }) }
+
+test "with no winner, the layouts that were beaten are still ruled out" {
+  trial = Trial { seed: 1, days: 50, scores: [steady_days(9), steady_days(1), steady_days(1)] }
+  expect conclusion(["a", "b", "c"], trial, strictness: 11)
+    == "No winner: no layout stands clear of all the others.\nRuled out: a, which is beaten by b.\n"
+}
+
+test "each column has its own average" {
+  first = Score {
+    vehicles: 10,
+    left_behind: 5,
+    delayed: 3,
+    stranded: 1,
+    total_wait: 6000,
+    longest_wait: 1200,
+    road_time: 90,
+  }
+
+  second = Score {
+    vehicles: 30,
+    left_behind: 2,
+    delayed: 2,
+    total_wait: 30_000,
+    longest_wait: 3000,
+  }
+
+  row = averages(["a"], Trial { seed: 1, days: 2, scores: [[first, second]] }).lines()[2]
+  expect row.words().list() == ["a", "3.50", "0.50", "12.5%", "15.0", "50", "0.75"]
+}
