@@ -28,6 +28,7 @@ pub type Happening =
   | held(Vehicle)
   | parked(Parking)
   | released(Parking)  // It was held at a booth, and has now parked.
+  | began_loading(crossing: Size)
   | boarded(Boarding)
   | sailed(crossing: Size)
   | road_blocked
@@ -134,6 +135,7 @@ fn Run.sail(edit self, sailing: Sailing) {
 
   now = sailing.departs
   var deck = empty_lanes(sailing.deck)
+  @record(now, :began_loading(@crossings.size))
   for boarding in @terminal.load(edit deck) { @record(now, :boarded(boarding)) }
   @record(now, :sailed(@crossings.size))
   @crossings.push(Crossing { sailing, deck })

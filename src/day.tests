@@ -14,12 +14,14 @@ test "a small day, worked out by hand" {
     (15, :parked(Parking { vehicle: first, lane: 0 })),
     (15, :reached_booth(second)),
     (25, :held(second)),
+    (100, :began_loading(0)),
     (100, :boarded(Boarding { vehicle: first, lane: 0, deck_lane: 0 })),
     (100, :sailed(0)),
     (100, :released(Parking { vehicle: second, lane: 0 })),
     (100, :reached_booth(third)),
     (100, :road_cleared),
     (110, :held(third)),
+    (200, :began_loading(1)),
     (200, :boarded(Boarding { vehicle: second, lane: 0, deck_lane: 0 })),
     (200, :sailed(1)),
     (200, :released(Parking { vehicle: third, lane: 0 })),

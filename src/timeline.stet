@@ -1,0 +1,117 @@
+// Tells the story of one day in one layout, from the day's log.
+import unicode { Align }
+import ./day { Crossing, Day, Happening }
+import ./port_file { Port }
+import ./scores
+import ./terminal { Layout }
+import ./traffic { Vehicle }
+import ./units { Meters, Seconds, TimeOfDay, minute }
+
+// The terminal's state is shown this often, even if nothing notable happens.
+const snapshot_interval = 30 * minute
+
+// The terminal as the log has left it so far. `lanes` has the length that's in use in each.
+type Snapshot { queue: Size = 0, held: Size = 0, lanes: List<Meters> }
+
+fn Snapshot.apply(edit self, happening: Happening) {
+  match happening {
+    :arrived(_) => @queue += 1
+    :reached_booth(_) => @queue -= 1
+    :held(_) => @held += 1
+    :parked(parking) => @lanes[parking.lane] += parking.vehicle.length
+    :released(parking) => {
+      @held -= 1
+      @lanes[parking.lane] += parking.vehicle.length
+    }
+    :boarded(boarding) => @lanes[boarding.lane] -= boarding.vehicle.length
+    :began_loading(_) | :sailed(_) | :road_blocked | :road_cleared => {}
+  }
+}
+
+fn Snapshot.row(self, at: Seconds, note: Str) -> List<Text> {
+  var cells: List<Text> = [
+    "{TimeOfDay { seconds: at }}:{(at % minute).zero_pad(2)}",
+    "{@queue}",
+    "{@held}",
+  ]
+  for used in @lanes { cells.push(short(used)) }
+  cells.push(note)
+  cells
+}
+
+fn short(length: Meters) -> Text { length.text().without_trailing_zeros() }
+
+// Whether it's shown even when the planner hasn't asked for every vehicle's moves.
+fn is_notable(happening: Happening) -> Bool {
+  match happening {
+    :held(_) | :released(_) | :began_loading(_) | :sailed(_) | :road_blocked | :road_cleared => true
+    :arrived(_) | :reached_booth(_) | :parked(_) | :boarded(_) => false
+  }
+}
+
+// `left_behind` has a count for each crossing.
+type Narrator { ferry_port: read Port, crossings: [Crossing], left_behind: List<Size> }
+
+fn Narrator.name(self, vehicle: Vehicle) -> Text {
+  "{@ferry_port.traffic.types[vehicle.type_index].name} {vehicle.number}"
+}
+
+fn Narrator.describe(self, happening: Happening) -> Text {
+  match happening {
+    :arrived(vehicle) => "{@name(vehicle)} arrives"
+    :reached_booth(vehicle) => "{@name(vehicle)} reaches a booth"
+    :held(vehicle) => "{@name(vehicle)} finds no room, and blocks its booth"
+    :parked(parking) => "{@name(parking.vehicle)} parks in lane {parking.lane + 1}"
+    :released(parking) => "{@name(parking.vehicle)} frees its booth for lane {parking.lane + 1}"
+    :began_loading(index) => "{@crossings[index].sailing.ferry} loads"
+    :boarded(boarding) => "{@name(boarding.vehicle)} boards from lane {boarding.lane + 1} to deck lane {boarding.deck_lane + 1}"
+    :sailed(index) => @describe_sailing(index)
+    :road_blocked => "THE QUEUE REACHES THE ROAD"
+    :road_cleared => "the road is clear"
+  }
+}
+
+fn Narrator.describe_sailing(self, index: Size) -> Text {
+  Crossing { sailing, deck } = @crossings[index]
+  aboard = deck.sum(lane => lane.vehicles.size)
+  used = short(deck.sum(lane => lane.used))
+  length = short(deck.sum(lane => Meters(lane.plan.length)))
+  "{sailing.ferry} sails with {aboard} ({used} of {length} m), leaving {@left_behind[index]} behind"
+}
+
+pub fn tell(ferry_port: Port, layout: Layout, day: Day, shows_every_move: Bool) -> Text {
+  var left_behind = List.filled(day.crossings.size, Size(0))
+  scores.for_each_wait(day, ferry_port.timetable, (_, _, missed) => {
+    for index in missed { left_behind[index] += 1 }
+  })
+
+  narrator = Narrator { ferry_port, crossings: day.crossings, left_behind }
+  var snapshot = Snapshot { lanes: layout.lanes.map(_ => Meters(0)) }
+  var rows = headings(layout)
+  var next_snapshot = day.log[0].at.round_up(snapshot_interval)
+  for entry in day.log {
+    while next_snapshot < entry.at {
+      rows.push(snapshot.row(next_snapshot, ""))
+      next_snapshot += snapshot_interval
+    }
+
+    snapshot.apply(entry.happening)
+    if shows_every_move or is_notable(entry.happening) {
+      rows.push(snapshot.row(entry.at, narrator.describe(entry.happening)))
+      if entry.at == next_snapshot { next_snapshot += snapshot_interval }
+    }
+  }
+
+  unicode.format_table(rows, List.filled(rows[0].size - 1, Align.right))
+}
+
+fn headings(layout: Layout) -> List<List<Text>> {
+  var names: List<Text> = ["Time", "Queue", "Blocked"], units: List<Text> = ["", "", "booths"]
+  for index, lane in layout.lanes {
+    names.push("L{index + 1}")
+    units.push("{short(lane.length)}m")
+  }
+
+  names.push("")
+  [names, units]
+}
