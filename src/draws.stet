@@ -25,9 +25,9 @@ pub BadDraw is Shown {
 pub type Stream { state: State, unused: Deque<Draw> }
 
 // Each day has its own streams, so a day can be replayed without the days before it.
-pub fn Stream.new(seed: u64, day: Size, purpose: Purpose) -> Stream {
+pub fn Stream.new(seed: u64, day: Int, purpose: Purpose) -> Stream {
   var bits = seed
-  for part in [day, Int(purpose)] { bits = splitmix.next(edit bits) ^ u64(part) }
+  for part in [day, Int(purpose)] { bits = splitmix.next(edit bits) ^ u64.wrap(part) }
   bits = splitmix.next(edit bits)
   state = State { low: u16.wrap(bits), middle: u16.wrap(bits >> 16), high: u16.wrap(bits >> 32) }
   Stream { state, unused: Deque() }

@@ -4,21 +4,36 @@
 // C gave a bad random number.
 import cli
 import io
+import system
 import ./draws
 import ./port_file { Port }
 import ./report
-import ./trial { DayCount }
+import ./trial { DayCount, DayNumber }
+
+// Both commands have the same defaults, so that a replay shows one of the days that were compared.
+const default_days = 500
+const default_seed: u64 = 1
 
 // Plays the same simulated traffic through competing ferry terminal layouts.
 type Command =
   | compare(port_file: cli.File, Compare)  // score every layout, and say whether one wins
+  | replay(port_file: cli.File, Replay)    // show a layout's worst day as a timeline
 
 data Compare {
-  days: DayCount = 500,  // how many days to play
-  seed: u64 = 1,         // the same seed gives the same days
+  days: DayCount = default_days,  // how many days to play
+  seed: u64 = default_seed,       // the same seed gives the same days
+}
+
+data Replay {
+  layout: Text?,                  // the layout to show, if not the first
+  days: DayCount = default_days,  // how many days to search for the worst
+  seed: u64 = default_seed,       // the same seed gives the same days
+  day: DayNumber?,                // show this day and not the worst
+  every_move: Bool,               // show each vehicle's every move
 }
 
 Command is cli.Cli
+Replay is cli.Cli { layout as "--layout NAME" }
 
 type Failure { exit_code: u8, message: LogLine }
 
@@ -27,12 +42,33 @@ fn read_port(file: cli.File) -> Port {
   port_file.read(source) catch e { fail Failure { exit_code: 1, message: "{file}: {e}" } }
 }
 
+fn find_layout(ferry_port: Port, name: Str) -> Size {
+  ferry_port.layouts.find_where(layout => layout.name == name) else {
+    names = ferry_port.layouts.map(layout => "\"{layout.name}\"").join(", ")
+    message = system.unquoted_line("there's no layout named \"{name}\", only {names}")
+    fail Failure { exit_code: 2, message }
+  }
+}
+
+fn replay(ferry_port: Port, options: Replay) -> Text {
+  index = if options.layout is some(name) { find_layout(ferry_port, name) } else { 0 }
+  day_number = options.day
+    else trial.worst_day(trial.run(ferry_port, options.seed, options.days).scores[index])
+  worst_of = if options.day is none { ", the worst of {options.days}" } else { "" }
+  which_day = "day {day_number}{worst_of}, seed {options.seed}"
+
+  layout = ferry_port.layouts[index]
+  played = trial.replay(ferry_port, layout, options.seed, day_number)
+  report.replay(ferry_port, layout, played, which_day, options.every_move)
+}
+
 fn run(command: Command) -> Text {
   match command {
     :compare(file, options) => {
       ferry_port = read_port(file)
       report.comparison(ferry_port, trial.run(ferry_port, options.seed, options.days))
     }
+    :replay(file, options) => replay(read_port(file), options)
   }
 }
 

@@ -19,6 +19,26 @@ test "a comparison, in full" with scenarios {
   })
 }
 
+const expected_replay: [u8] = embed "../test/small_port.replay.txt"
+
+test "the worst day, in full, and the same day by its number" with scenarios {
+  with_tool(() => {
+    worst = expected_replay.utf8_lossy()
+    expect run_command("replay cove.json --layout new --days 100")
+      == CommandResult { stdout: worst }
+    expect run_command("replay cove.json --layout new --day 4")
+      == CommandResult { stdout: worst.replace(", the worst of 100", "") }
+  })
+}
+
+test "a replay shows the first layout unless it's told otherwise, on any day" with scenarios {
+  with_tool(() => {
+    output = run_command("replay cove.json --day {Int.max_value()} --seed 7 --every-move").stdout
+    expect output.starts_with("Cove, layout \"old\": day {Int.max_value()}, seed 7\n")
+    expect output.contains(" 1 arrives\n")
+  })
+}
+
 test "too few days have no winner, and the report says why" with scenarios {
   with_tool(() => {
     expect run_command("compare cove.json --days 9").stdout.ends_with("""
@@ -51,6 +71,11 @@ test "a bad file or option stops the program" with scenarios {
     expect run_command("compare gone.json") == CommandResult {
       exit_code: 1,
       stderr: "ferry-trials: \"gone.json\": no such file or folder\n",
+    }
+
+    expect run_command("replay cove.json --layout newer") == CommandResult {
+      exit_code: 2,
+      stderr: "ferry-trials: there's no layout named \"newer\", only \"old\", \"new\"\n",
     }
 
     expect run_command("compare cove.json --days 0").exit_code == 2

@@ -1,7 +1,10 @@
 // Words a trial's results for the planner.
 import unicode
+import ./day { Day }
 import ./port_file { Port }
 import ./scores { Measure, Score }
+import ./terminal { Layout }
+import ./timeline
 import ./trial { Trial }
 import ./units { minute }
 import ./verdict { Strictness }
@@ -111,4 +114,24 @@ fn conclusion(names: [Text], trial: Trial, strictness: Strictness) -> Text {
   }
 
   text
+}
+
+// `which_day` says how the day was chosen.
+pub fn replay(
+  ferry_port: Port,
+  layout: Layout,
+  played: Day,
+  which_day: Str,
+  shows_every_move: Bool,
+) -> Text {
+  score = scores.score(played, ferry_port.timetable)
+  road = minutes(F64(score.road_time)).to_fixed(1)
+  """
+    {ferry_port.name}, layout "{layout.name}": {which_day}
+    Vehicles: {score.vehicles}, of which {score.delayed} missed a sailing and {score.stranded} never sailed
+    Left behind, over all sailings: {score.left_behind}
+    Minutes on the road: {road}
+
+    {timeline.tell(ferry_port, layout, played, shows_every_move)}
+    """
 }

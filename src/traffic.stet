@@ -35,7 +35,7 @@ pub data Vehicle {
 }
 
 // Returns the day's vehicles in order of arrival, numbered from 1.
-pub fn Traffic.vehicles(self, seed: u64, day: Size) -> List<Vehicle> {
+pub fn Traffic.vehicles(self, seed: u64, day: Int) -> List<Vehicle> {
   var arrivals = Stream(seed, day, :arrivals)
   var vehicle_types = Stream(seed, day, :vehicle_types)
   var check_in_times = Stream(seed, day, :check_in_times)
