@@ -5,21 +5,27 @@ import ./terminal { Layout, Parking, Terminal }
 import ./traffic { TypeIndex, Vehicle }
 import ./units { Length, Seconds }
 
-pub data Sailing { departs: Seconds, ferry: Text, deck: List<LanePlan> }
+// The ferry's ramp is open from `loads_from` until it departs.
+pub data Sailing { loads_from: Seconds, departs: Seconds, ferry: Text, deck: List<LanePlan> }
+  where loads_from <= departs
 
 pub fn Sailing.can_carry(self, type_index: TypeIndex, length: Length) -> Bool {
   @deck.any(lane => lane.suits(type_index, length))
 }
 
+// There's one berth, so a ferry only starts loading once the one before it has left.
+pub fn Sailing.can_follow(self, earlier: Sailing) -> Bool {
+  earlier.departs <= @loads_from and earlier.departs < @departs
+}
+
 // A vehicle is in time for a sailing if it arrives more than `cutoff` before it.
 pub data Timetable { sailings: List<Sailing>, cutoff: Seconds }
-  where sailings.size > 0,
-    every i in 1..sailings.size { sailings[i - 1].departs < sailings[i].departs }
+  where sailings.size > 0, every i in 1..sailings.size { sailings[i].can_follow(sailings[i - 1]) }
 
 // The day ends when the last ferry leaves.
 pub fn Timetable.closes(self) -> Seconds { @sailings[@sailings.size - 1].departs }
 
-// A ferry as it left.
+// A sailing, and the vehicles aboard it.
 pub data Crossing { sailing: Sailing, deck: List<Lane> }
 
 pub type Happening =
@@ -39,15 +45,16 @@ pub data Entry { at: Seconds, happening: Happening }
 // `stranded` has the vehicles that were still waiting when the day ended.
 pub data Day { crossings: List<Crossing>, stranded: List<Vehicle>, log: List<Entry> }
 
-type Action = finish_check_in(Vehicle) | sail(Sailing) | arrive(Vehicle)
+type Action = finish_check_in(Vehicle) | open_ramp(Sailing) | sail(Sailing) | arrive(Vehicle)
 type Event { at: Seconds, action: Action }
 
 // No two events tie, so the order never depends on the heap. A vehicle whose check-in ends just as
-// a ferry leaves gets to its lane first.
+// a ferry leaves can still board it.
 fn Event.order(self) -> (Int, Int, Int) {
   match @action {
     :finish_check_in(vehicle) => (@at, 0, vehicle.number)
-    :sail(_) => (@at, 1, 0)
+    :open_ramp(sailing) => (@at, 1, 2 * sailing.departs)
+    :sail(sailing) => (@at, 1, 2 * sailing.departs + 1)
     :arrive(vehicle) => (@at, 2, vehicle.number)
   }
 }
@@ -59,6 +66,7 @@ type Run {
   events: Heap<Event>,
   closes: Seconds,
   crossings: List<Crossing> = [],
+  is_ramp_open: Bool = false,  // If it is, the last crossing is still loading.
   log: List<Entry> = [],
 }
   claim every crossing in @crossings { follow_plans(crossing.deck, crossing.sailing.deck) }
@@ -101,7 +109,8 @@ pub fn play(layout: Layout, timetable: Timetable, vehicles: [Vehicle]) -> Day {
 fn known_events(timetable: Timetable, vehicles: [Vehicle]) -> List<Event> {
   claim every vehicle: Vehicle { times_due(result, vehicle) == vehicles.count_of(vehicle) }
 
-  timetable.sailings.map(sailing => Event { at: sailing.departs, action: :sail(sailing) })
+  timetable.sailings.map(sailing => Event { at: sailing.loads_from, action: :open_ramp(sailing) })
+    + timetable.sailings.map(sailing => Event { at: sailing.departs, action: :sail(sailing) })
     + vehicles.map(vehicle => Event { at: vehicle.arrives, action: :arrive(vehicle) })
 }
 
@@ -121,25 +130,34 @@ fn Run.handle(edit self, event: Event) {
       some(lane) => @record(now, :parked(Parking { vehicle, lane }))
       none => @record(now, :held(vehicle))
     }
-    :sail(sailing) => @sail(sailing)
+    :open_ramp(sailing) => {
+      @crossings.push(Crossing { sailing, deck: empty_lanes(sailing.deck) })
+      @is_ramp_open = true
+      @record(now, :began_loading(@crossings.size - 1))
+    }
+    :sail(_) => {
+      @is_ramp_open = false
+      @record(now, :sailed(@crossings.size - 1))
+    }
   }
 
+  if @is_ramp_open { @load_ferry(now) }
   @fill_booths(now)
   if @terminal.blocks_road() != was_blocking {
     @record(now, if was_blocking { :road_cleared } else { :road_blocked })
   }
 }
 
-fn Run.sail(edit self, sailing: Sailing) {
+// Boarding makes room for vehicles that are held at the booths, which may then board in turn.
+fn Run.load_ferry(edit self, now: Seconds) {
   claim every vehicle: Vehicle { @times_known(vehicle) == (old self).times_known(vehicle) }
 
-  now = sailing.departs
-  var deck = empty_lanes(sailing.deck)
-  @record(now, :began_loading(@crossings.size))
-  for boarding in @terminal.load(edit deck) { @record(now, :boarded(boarding)) }
-  @record(now, :sailed(@crossings.size))
-  @crossings.push(Crossing { sailing, deck })
-  for parking in @terminal.release_held() { @record(now, :released(parking)) }
+  loop {
+    boardings = @terminal.load(edit @crossings[@crossings.size - 1].deck)
+    if boardings.is_empty() { return }
+    for boarding in boardings { @record(now, :boarded(boarding)) }
+    for parking in @terminal.release_held() { @record(now, :released(parking)) }
+  }
 }
 
 fn Run.fill_booths(edit self, now: Seconds) {

@@ -16,15 +16,15 @@ test "a small day, worked out by hand" {
     (25, :held(second)),
     (100, :began_loading(0)),
     (100, :boarded(Boarding { vehicle: first, lane: 0, deck_lane: 0 })),
-    (100, :sailed(0)),
     (100, :released(Parking { vehicle: second, lane: 0 })),
     (100, :reached_booth(third)),
     (100, :road_cleared),
+    (100, :sailed(0)),
     (110, :held(third)),
     (200, :began_loading(1)),
     (200, :boarded(Boarding { vehicle: second, lane: 0, deck_lane: 0 })),
-    (200, :sailed(1)),
     (200, :released(Parking { vehicle: third, lane: 0 })),
+    (200, :sailed(1)),
   ]
 
   expect day.log.map(entry => (entry.at, entry.happening)) == expected
@@ -37,6 +37,19 @@ test "a check-in that ends as the ferry leaves makes it, and one a second later 
   day = play(layout_of([shared_lane(20)], booths: 2), timetable, vehicles)
   expect day.crossings[0].deck[0].vehicles.into_list() == [vehicles[0]]
   expect day.stranded == [vehicles[1]]
+}
+
+test "while the ramp is open, more can board than the yard holds" {
+  trucks = [truck(1), truck(2), truck(3), truck(4)]
+  loading = each(0, 19, 20)
+  day = play(
+    layout_of([shared_lane(20)]),
+    timetable_of([100], [shared_lane(100)], loading: loading),
+    trucks,
+  )
+
+  // One is in the lane and one at the booth, and the others need 10 seconds each to check in.
+  expect day.crossings[0].deck[0].vehicles.size == 2 + loading / 10
 }
 
 test "ferries sail on a day with no traffic" {

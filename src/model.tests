@@ -31,6 +31,7 @@ type Model {
   booths: List<(Vehicle, Int)> = [],  // Each with the time that its check-in ends.
   held: List<Vehicle> = [],
   decks: List<List<List<Vehicle>>> = [],
+  at_berth: Sailing? = none,
   missers: Set<Size> = Set(),
   score: Score = Score {},
 }
@@ -51,6 +52,7 @@ fn Model.work_booths(edit self, now: Int) {
 
     done = @booths.find_where(booth => booth.1 == now) else return
     @park_or_hold(@booths.remove(done).0)
+    @load()
   }
 }
 
@@ -63,24 +65,40 @@ fn Model.end_wait(edit self, vehicle: Vehicle, now: Int) {
   @score.longest_wait = max(@score.longest_wait, now - vehicle.arrives)
 }
 
-fn Model.sail(edit self, sailing: Sailing, cutoff: Int) {
-  var deck = sailing.deck.map(_ => List<Vehicle>())
-  loop {
-    var fronts = List<(Vehicle, Size, Size)>()
-    for index, lane in @yard {
-      if lane.size > 0 and lane_for(lane[0], sailing.deck, deck) is some(deck_lane) {
-        fronts.push((lane[0], index, deck_lane))
-      }
+fn Model.board_one(edit self, sailing: Sailing) -> Bool {
+  edit deck = @decks[@decks.size - 1]
+  var fronts = List<(Vehicle, Size, Size)>()
+  for index, lane in @yard {
+    if lane.size > 0 and lane_for(lane[0], sailing.deck, deck) is some(deck_lane) {
+      fronts.push((lane[0], index, deck_lane))
     }
-
-    if @layout.loading != :lane_by_lane { fronts.sort_by(front => front.0.number) }
-    if @layout.loading == :longest_first { fronts.sort_by(front => -front.0.length) }
-    (vehicle, lane, deck_lane) = fronts.first() else break
-    deck[deck_lane].push(@yard[lane].remove(0))
-    @end_wait(vehicle, sailing.departs)
   }
 
-  @decks.push(deck)
+  if @layout.loading != :lane_by_lane { fronts.sort_by(front => front.0.number) }
+  if @layout.loading == :longest_first { fronts.sort_by(front => -front.0.length) }
+  (vehicle, lane, deck_lane) = fronts.first() else return false
+  deck[deck_lane].push(@yard[lane].remove(0))
+  @end_wait(vehicle, sailing.departs)
+  true
+}
+
+fn Model.load(edit self) {
+  sailing = @at_berth else return
+  while @board_one(sailing) {
+    while @board_one(sailing) {}
+    for vehicle in replace(edit @held, []) { @park_or_hold(vehicle) }
+  }
+}
+
+fn Model.dock(edit self, sailing: Sailing) {
+  @at_berth = sailing
+  @decks.push(sailing.deck.map(_ => List<Vehicle>()))
+  @load()
+  @work_booths(sailing.loads_from)
+}
+
+fn Model.sail(edit self, sailing: Sailing, cutoff: Int) {
+  @at_berth = none
   empty_deck = sailing.deck.map(_ => List<Vehicle>())
   for vehicle in @waiting() {
     was_in_time = sailing.departs - vehicle.arrives > cutoff
@@ -89,8 +107,6 @@ fn Model.sail(edit self, sailing: Sailing, cutoff: Int) {
       @missers.add(vehicle.number)
     }
   }
-
-  for vehicle in replace(edit @held, []) { @park_or_hold(vehicle) }
 }
 
 fn run_model(layout: Layout, timetable: Timetable, vehicles: [Vehicle]) -> Model {
@@ -99,6 +115,7 @@ fn run_model(layout: Layout, timetable: Timetable, vehicles: [Vehicle]) -> Model
   for now in 0..=end {
     model.work_booths(now)
     for sailing in timetable.sailings {
+      if sailing.loads_from == now { model.dock(sailing) }
       if sailing.departs == now { model.sail(sailing, timetable.cutoff) }
     }
 
@@ -134,7 +151,9 @@ fn some_vehicles(edit rng: Rng, before: Int) -> List<Vehicle> {
 
 fn compare_with_model(edit rng: Rng, loading: Policy) {
   sailings = List.filled_by(1 + rng.below(4), index => {
-    Sailing { departs: 10 * index + 1 + rng.below(10), ferry: "Tern", deck: some_lanes(edit rng) }
+    departs = 10 * index + 1 + rng.below(10)
+    loads_from = 10 * index + rng.below(departs - 10 * index + 1)
+    Sailing { loads_from, departs, ferry: "Tern", deck: some_lanes(edit rng) }
   })
 
   timetable = Timetable { sailings, cutoff: rng.below(4) }

@@ -6,7 +6,7 @@ import ./lanes { LanePlan }
 import ./loading { Policy }
 import ./terminal { Approach, Booths, Layout }
 import ./traffic { CheckIn, Flow, Percent, Rate, Share, Traffic, TypeIndex, VehicleType, Weight }
-import ./units { Length, TimeOfDay, longest_day, minute }
+import ./units { Length, Seconds, TimeOfDay, longest_day, minute }
 
 pub data Port { name: Text, traffic: Traffic, timetable: Timetable, layouts: List<Layout> }
   where layouts.size >= 2
@@ -39,7 +39,12 @@ data FlowEntry { from: TimeOfDay, to: TimeOfDay, per_hour: Rate, mix: Map<Text, 
   where from.seconds < to.seconds, "must end after it starts",
     mix.size > 0, "needs a type of vehicle in its mix"
 
-data FerryEntry { name: Name, deck: List<LaneEntry>, departs: List<TimeOfDay> }
+data FerryEntry {
+  name: Name,
+  deck: List<LaneEntry>,
+  departs: List<TimeOfDay>,
+  loading_minutes: Minutes = 0,
+}
 
 // A lane with no `takes` is open to every type.
 data LaneEntry { length_m: Length, takes: List<Text>? }
@@ -117,16 +122,20 @@ fn PortEntry.timetable(self, types: [VehicleType]) -> Timetable {
   for ferry in @ferries {
     deck = ferry.deck.map(lane => lane.resolve(types))
     for time in ferry.departs {
-      sailings.push(Sailing { departs: time.seconds, ferry: ferry.name, deck })
+      loads_from = Seconds.of(time.seconds - ferry.loading_minutes * minute)
+        else fail InvalidPort { message: "the {time} sailing would start loading before 00:00" }
+      sailings.push(Sailing { loads_from, departs: time.seconds, ferry: ferry.name, deck })
     }
   }
 
   if sailings.is_empty() { fail InvalidPort { message: "no ferry ever departs" } }
   sailings.sort_by(sailing => sailing.departs)
   for index in 1..sailings.size {
-    departs = sailings[index].departs
-    if departs == sailings[index - 1].departs {
-      fail InvalidPort { message: "two sailings depart at {TimeOfDay { seconds: departs }}" }
+    if sailings[index].can_follow(sailings[index - 1]) { continue }
+    first = TimeOfDay { seconds: sailings[index - 1].departs }
+    second = TimeOfDay { seconds: sailings[index].departs }
+    fail InvalidPort {
+      message: "the {first} and {second} sailings need the berth at the same time",
     }
   }
 

@@ -42,7 +42,13 @@ test "a port that couldn't give a fair trial is refused" {
   expect refusal(`["car"]`, `["bus"]`) == `there's no vehicle type named "bus"`
   expect refusal(`"car": 3`, `"bus": 3`) == `there's no vehicle type named "bus"`
   expect refusal(`"09:00", "08:00"`, "") == "no ferry ever departs"
-  expect refusal(`"08:00"`, `"9:00"`) == "two sailings depart at 09:00"
+  expect refusal(`"08:00"`, `"9:00"`)
+    == "the 09:00 and 09:00 sailings need the berth at the same time"
+  expect refusal(`"departs"`, `"loading_minutes": 60, "departs"`) == "accepted"
+  expect refusal(`"departs"`, `"loading_minutes": 61, "departs"`)
+    == "the 08:00 and 09:00 sailings need the berth at the same time"
+  expect refusal(`"departs"`, `"loading_minutes": 481, "departs"`)
+    == "the 08:00 sailing would start loading before 00:00"
   expect refusal(`"length_m": 60`, `"length_m": 17.99`)
     == `layout "old" has no lane that can take a truck of 18.00 m`
   expect refusal(`"08:50"`, `"08:51"`)

@@ -22,8 +22,21 @@ pub fn layout_of(lanes: List<LanePlan>, booths: Booths = 1, approach: Approach =
 }
 
 // The same ferry leaves at each of these times.
-pub fn timetable_of(times: [Seconds], deck: List<LanePlan>, cutoff: Seconds = 0) -> Timetable {
-  Timetable { sailings: times.map(departs => Sailing { departs, ferry: "Tern", deck }), cutoff }
+pub fn timetable_of(
+  times: [Seconds],
+  deck: List<LanePlan>,
+  cutoff: Seconds = 0,
+  loading: Seconds = 0,
+) -> Timetable {
+  Timetable {
+    sailings: times.map(departs => Sailing {
+      loads_from: departs - loading,
+      departs,
+      ferry: "Tern",
+      deck,
+    }),
+    cutoff,
+  }
 }
 
 // A morning at a small port, where the second layout has room for more trucks.

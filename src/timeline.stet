@@ -63,7 +63,7 @@ fn Narrator.describe(self, happening: Happening) -> Text {
     :held(vehicle) => "{@name(vehicle)} finds no room, and blocks its booth"
     :parked(parking) => "{@name(parking.vehicle)} parks in lane {parking.lane + 1}"
     :released(parking) => "{@name(parking.vehicle)} frees its booth for lane {parking.lane + 1}"
-    :began_loading(index) => "{@crossings[index].sailing.ferry} loads"
+    :began_loading(index) => "{@crossings[index].sailing.ferry} starts loading"
     :boarded(boarding) => "{@name(boarding.vehicle)} boards from lane {boarding.lane + 1} to deck lane {boarding.deck_lane + 1}"
     :sailed(index) => @describe_sailing(index)
     :road_blocked => "THE QUEUE REACHES THE ROAD"

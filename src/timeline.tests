@@ -15,15 +15,15 @@ test "a timeline has what's notable, and the state every half hour" {
                       booths  20m
     00:00:07      2        0    0  THE QUEUE REACHES THE ROAD
     00:00:25      1        1   18  car 2 finds no room, and blocks its booth
-    00:30:00      1        1   18  Tern loads
-    00:30:00      1        1    0  Tern sails with 1 (18 of 20.5 m), leaving 2 behind
+    00:30:00      1        1   18  Tern starts loading
     00:30:00      1        0    5  car 2 frees its booth for lane 1
     00:30:00      0        0    5  the road is clear
+    00:30:00      0        0    5  Tern sails with 1 (18 of 20.5 m), leaving 2 behind
     00:30:10      0        1    5  truck 3 finds no room, and blocks its booth
     01:00:00      0        1    5
-    01:06:40      0        1    5  Tern loads
-    01:06:40      0        1    0  Tern sails with 1 (5 of 20.5 m), leaving 1 behind
+    01:06:40      0        1    5  Tern starts loading
     01:06:40      0        0   18  truck 3 frees its booth for lane 1
+    01:06:40      0        0   18  Tern sails with 1 (5 of 20.5 m), leaving 1 behind
 
     """
 }
