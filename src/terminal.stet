@@ -28,6 +28,7 @@ pub type Terminal {
   yard: List<Lane>,
 }
   claim follow_plans(@yard, @layout.lanes)
+  claim every method { @layout == old @layout }
   claim @checking_in.size + @held.size <= @layout.booths
   claim @queue_length == @queue.items().sum(vehicle => vehicle.length)
 
@@ -39,6 +40,7 @@ pub spec fn Terminal.times_present(self, vehicle: Vehicle) -> Int {
 }
 
 pub fn Terminal.new(layout: Layout) -> Terminal {
+  claim result.layout == layout
   claim every vehicle: Vehicle { result.times_present(vehicle) == 0 }
 
   yard = empty_lanes(layout.lanes)
