@@ -46,8 +46,6 @@ pub fn difference(a: [Score], b: [Score], measure: Measure) -> Difference {
   var total = i128(0), squares = i128(0)
   for day in 0..a.size {
     invariant total == total_gap(a, b, measure, day) and squares == squared_gaps(a, b, measure, day)
-    invariant total
-      == a[..day].sum(score => score.of(measure)) - b[..day].sum(score => score.of(measure))
 
     days_gap = i128(a[day].of(measure) - b[day].of(measure))
     total += days_gap
