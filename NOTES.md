@@ -1,13 +1,13 @@
-# Notes
 
-## Open questions
-- SPEC.md asks for fewer vehicles left behind and a clear road, but not which matters more. The program doesn't weigh one against the other: when two layouts each win one, it shows that and names no winner.
-- SPEC.md doesn't say how long loading takes. Here a ferry loads in an instant, from the holding lanes alone, so a yard that's smaller than the deck never fills the ferry. A port that keeps checking in while it loads will do better than the figures say.
-
-## Rules that must always hold
-1. Every layout faces the very same vehicles, arriving at the same moments.
-2. The same port file and seed give the same result, and a replay shows the very day that was scored.
-3. No vehicle vanishes or is counted twice. Each one sails, or is still waiting when the day ends.
-4. No vehicle squeezes into a holding lane or a deck lane that's too short for it, or that isn't meant for its type.
-5. A winner is only named when the difference stands clear of the day-to-day noise.
-6. No random number from C is used until it has been checked to be at least 0 and below 1.
+## Other rules
+- Each day starts with an empty terminal, and ends at the last sailing. Stranded vehicles aren't carried over.
+- In the yard and on deck, a vehicle goes to the lane with room that takes the fewest types, and then to the first that's listed.
+- Nobody overtakes in the queue or in a lane, so a vehicle that doesn't fit aboard holds up those behind it.
+- Vehicles that block booths get new room in the order that they were held.
+- A vehicle that misses the cutoff still boards if it gets to the ramp and fits. It just doesn't count as left behind.
+- A check-in that ends in the second that a ferry leaves can still board it. A vehicle that arrives in that second can't.
+- The worst day is the one with the most left behind. A tie goes to the longer time on the road, and then to the earlier day.
+- A day's vehicles depend only on the seed, the day's number, and the port's vehicle types, traffic and daily swing. Adding days or layouts doesn't change them, though more layouts raise the noise that a difference has to clear.
+- A port is refused if a type in its traffic has no lane in some layout, or may arrive too late for every ferry that can carry it.
+- There's one berth, so a port is refused if two ferries would load or leave at the same time.
+- A port is refused if it has a field that isn't known, or two layouts or vehicle types with the same name.
