@@ -25,6 +25,11 @@ pub type Lane {
 pub fn Lane.new(plan: LanePlan) -> Lane { Lane { plan, vehicles: Deque(), used: 0 } }
 
 pub fn Lane.can_take(self, vehicle: Vehicle) -> Bool {
+  // Other claims rely on this function, so it mustn't be too strict either.
+  claim result
+    == (@plan.takes.has(vehicle.type_index)
+      and vehicle.length <= @plan.length - @vehicles.items().sum(parked => parked.length))
+
   @used + vehicle.length <= @plan.length and @plan.takes.has(vehicle.type_index)
 }
 

@@ -21,6 +21,9 @@ pub data Score {
 pub type Measure = left_behind | road_time
 
 pub fn Score.of(self, measure: Measure) -> Size {
+  // The claims about the winner rely on this function.
+  claim result == if measure == :left_behind { @left_behind } else { @road_time }
+
   match measure {
     :left_behind => @left_behind
     :road_time => @road_time
