@@ -1,5 +1,18 @@
+# Notes
+
+## Open questions
+None.
+
+## Rules that must always hold
+1. Every layout faces the very same vehicles, arriving at the same moments.
+2. The same port file and seed give the same result, and a replay shows the very day that was scored.
+3. No vehicle vanishes or is counted twice. Each one sails, or is still waiting when the day ends.
+4. No vehicle squeezes into a holding lane or a deck lane that's too short for it, or that isn't meant for its type.
+5. A winner is only named when the difference stands clear of the day-to-day noise.
+6. No random number from C is used until it has been checked to be at least 0 and below 1.
 
 ## Other rules
+- Vehicles left behind and time on the road aren't weighed against each other, so a trade-off between them has no winner.
 - Each day starts with an empty terminal, and ends at the last sailing. Stranded vehicles aren't carried over.
 - In the yard and on deck, a vehicle goes to the lane with room that takes the fewest types, and then to the first that's listed.
 - Nobody overtakes in the queue or in a lane, so a vehicle that doesn't fit aboard holds up those behind it.
