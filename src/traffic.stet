@@ -34,8 +34,37 @@ pub data Vehicle {
   check_in: Seconds,
 }
 
+// The vehicle has its type's length, and a check-in time within its type's range.
+spec fn Vehicle.is_true_to_type(self, types: [VehicleType]) -> Bool {
+  types.get(@type_index) is some(its_type)
+    and @length == its_type.length
+    and its_type.check_in.fastest <= @check_in <= its_type.check_in.slowest
+}
+
+spec fn Flow.may_bring(self, type_index: Int, arrives: Int) -> Bool {
+  @from <= arrives < @to and any share in @mix { share.type_index == type_index }
+}
+
+// The vehicle is true to its type, and comes with a flow that has that type in its mix.
+pub spec fn Traffic.may_bring(self, vehicle: Vehicle) -> Bool {
+  vehicle.is_true_to_type(@types)
+    and any flow in @flows { flow.may_bring(vehicle.type_index, vehicle.arrives) }
+}
+
 // Returns the day's vehicles in order of arrival, numbered from 1.
 pub fn Traffic.vehicles(self, seed: u64, day: Int) -> List<Vehicle> {
+  claim if succeeds {
+    every vehicle in result { @may_bring(vehicle) }
+  }
+
+  claim if succeeds {
+    every index, vehicle in result { vehicle.number == index + 1 }
+  }
+
+  claim if succeeds {
+    every i in 1..result.size { result[i - 1].arrives <= result[i].arrives }
+  }
+
   var arrivals = Stream(seed, day, :arrivals)
   var vehicle_types = Stream(seed, day, :vehicle_types)
   var check_in_times = Stream(seed, day, :check_in_times)
@@ -64,6 +93,10 @@ pub fn Traffic.vehicles(self, seed: u64, day: Int) -> List<Vehicle> {
 
 // A Poisson process: the gaps between vehicles are exponential.
 fn Flow.arrival_times(self, busyness: F64, edit stream: Stream) -> List<Seconds> {
+  claim if succeeds {
+    every time in result { @from <= time < @to }
+  }
+
   per_second = @per_hour * busyness / F64(hour)
   var times = List<Seconds>(), time = F64(@from)
   if per_second == 0.0 { return times }
@@ -75,6 +108,8 @@ fn Flow.arrival_times(self, busyness: F64, edit stream: Stream) -> List<Seconds>
 }
 
 fn Flow.pick_type(self, draw: Draw) -> TypeIndex {
+  claim any share in @mix { share.type_index == result }
+
   target = draw * F64(@mix.sum(share => Int(share.weight)))
   var reached = 0
   for share in @mix {
@@ -86,6 +121,8 @@ fn Flow.pick_type(self, draw: Draw) -> TypeIndex {
 }
 
 fn CheckIn.pick(self, draw: Draw) -> Seconds {
+  claim @fastest <= result <= @slowest
+
   range = F64(@slowest - @fastest)
   rise = F64(@typical - @fastest)
   seconds = if draw * range < rise {
