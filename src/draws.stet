@@ -39,6 +39,18 @@ pub fn Stream.draw(edit self) -> Draw {
 }
 
 fn Stream.refill(edit self) {
+  // A batch is taken whole if all of it is in range, and no number is changed to make it fit.
+  claim last Erand48.generate(state, _) returned batch
+    and state == old @state
+    and succeeds
+      == (batch.numbers.size == batch_size
+        and every number in batch.numbers { 0.0 <= number < 1.0 })
+  claim if succeeds {
+    last Erand48.generate returned batch
+      and @state == batch.next_state
+      and identical(@unused.items(), old @unused.items() + batch.numbers)
+  }
+
   batch = Erand48.generate(@state, batch_size)
   if batch.numbers.size != batch_size { fail BadDraw.wrong_count(batch.numbers.size) }
   for number in batch.numbers {

@@ -6,9 +6,13 @@ import cli
 import io
 import system
 import ./draws
+import ./erand48 { Erand48 }
 import ./port_file { Port }
 import ./report
 import ./trial { DayCount, DayNumber }
+
+// C's numbers only come in through the one function that checks them.
+claim never uses Erand48 except [draws.Stream.refill]
 
 // Both commands have the same defaults, so that a replay shows one of the days that were compared.
 const default_days = 500

@@ -96,3 +96,22 @@ test "the lowest and highest draws pick the first and last types" (flow: Flow) {
   expect flow.pick_type(0.0) == flow.mix[0].type_index
   expect flow.pick_type(highest_draw) == flow.mix[flow.mix.size - 1].type_index
 }
+
+test "arrivals, types and check-in times each come from their own stream" (seed: u64, day: u16) {
+  var traffic = cars_and_trucks()
+  traffic.flows.truncate(1)
+  flow = traffic.flows[0]
+  vehicles = traffic.vehicles(seed, day)
+
+  var arrivals = Stream(seed, day, :arrivals)
+  _ = arrivals.draw()  // The first draw is for the daily swing.
+  expect vehicles.map(vehicle => vehicle.arrives) == flow.arrival_times(1.0, edit arrivals)
+
+  var vehicle_types = Stream(seed, day, :vehicle_types)
+  var check_in_times = Stream(seed, day, :check_in_times)
+  for vehicle in vehicles {
+    expect vehicle.type_index == flow.pick_type(vehicle_types.draw())
+    expect vehicle.check_in
+      == traffic.types[vehicle.type_index].check_in.pick(check_in_times.draw())
+  }
+}

@@ -1,5 +1,6 @@
 // Plays many days through every layout.
 import ./day { Day, play }
+import ./erand48 { Erand48 }
 import ./port_file { Port }
 import ./scores { Score, score }
 import ./terminal { Layout }
@@ -11,7 +12,8 @@ pub type DayNumber = Int where it >= 1
 // `scores` has a list for each layout, with its score on each day. Days are numbered from 1.
 pub data Trial { seed: u64, days: DayCount, scores: List<List<Score>> }
 
-pub fn run(ferry_port: Port, seed: u64, days: DayCount) -> Trial {
+// It can't reach a clock, a file or any other source of chance than erand48, and nor can `replay`.
+pub fn run(ferry_port: Port, seed: u64, days: DayCount) -> Trial uses Erand48 {
   var scores = ferry_port.layouts.map(_ => List<Score>())
   for day_number in 1..=days {
     for layout, day_score in score_layouts(ferry_port, seed, day_number) {
@@ -53,6 +55,7 @@ pub fn worst_day(days: [Score]) -> DayNumber {
   index + 1
 }
 
-pub fn replay(ferry_port: Port, layout: Layout, seed: u64, day_number: DayNumber) -> Day {
+pub fn replay(ferry_port: Port, layout: Layout, seed: u64, day_number: DayNumber) -> Day
+    uses Erand48 {
   play(layout, ferry_port.timetable, ferry_port.traffic.vehicles(seed, day_number))
 }
