@@ -4,7 +4,7 @@ import ./erand48 { Erand48 }
 import ./port_file { Port }
 import ./scores { Score, score }
 import ./terminal { Layout }
-import ./traffic { Traffic }
+import ./traffic { Traffic, Vehicle }
 
 pub type DayCount = Int where it >= 1
 pub type DayNumber = Int where it >= 1
@@ -14,8 +14,41 @@ pub data Trial { seed: u64, days: DayCount, scores: List<List<Score>> }
 
 // It can't reach a clock, a file or any other source of chance than erand48, and nor can `replay`.
 pub fn run(ferry_port: Port, seed: u64, days: DayCount) -> Trial uses Erand48 {
+  // Each day's vehicles are drawn once, in order, from this port's traffic and this seed.
+  claim before Traffic.vehicles(traffic, used_seed, day) {
+    identical(traffic, ferry_port.traffic)
+      and used_seed == seed
+      and day == Traffic.vehicles.calls.size + 1
+  }
+
+  claim if succeeds { Traffic.vehicles.calls.size == days }
+  claim if succeeds { play.calls.size == days * ferry_port.layouts.size }
+
+  // What's filed under a layout and a day is that layout's score with that day's vehicles.
+  claim if succeeds { result.seed == seed and result.days == days }
+  claim if succeeds { result.scores.size == ferry_port.layouts.size }
+  claim if succeeds {
+    every filed in result.scores { filed.size == days }
+  }
+
+  claim if succeeds {
+    every day in 1..=days {
+      any Traffic.vehicles(_, _, drawn_for) returned drawn {
+        drawn_for == day and are_filed(result.scores, day, ferry_port, drawn)
+      }
+    }
+  }
+
   var scores = ferry_port.layouts.map(_ => List<Score>())
   for day_number in 1..=days {
+    invariant scores.size == ferry_port.layouts.size
+    invariant every filed in scores { filed.size == day_number - 1 }
+    invariant every day in 1..day_number {
+      any Traffic.vehicles(_, _, drawn_for) returned drawn {
+        drawn_for == day and are_filed(scores, day, ferry_port, drawn)
+      }
+    }
+
     for layout, day_score in score_layouts(ferry_port, seed, day_number) {
       scores[layout].push(day_score)
     }
@@ -24,11 +57,32 @@ pub fn run(ferry_port: Port, seed: u64, days: DayCount) -> Trial uses Erand48 {
   Trial { seed, days, scores }
 }
 
+spec fn are_filed(scores: [List<Score>], day: Int, ferry_port: Port, drawn: [Vehicle]) -> Bool {
+  every index, layout in ferry_port.layouts {
+    scores.get(index) is some(filed)
+      and filed.get(day - 1)
+        == score(play(layout, ferry_port.timetable, drawn), ferry_port.timetable)
+  }
+}
+
 fn score_layouts(ferry_port: Port, seed: u64, day_number: DayNumber) -> List<Score> {
   // The day's vehicles are drawn once, and every layout is given exactly those.
   claim Traffic.vehicles.calls.size <= 1
   claim before play(_, timetable, given) {
     timetable == ferry_port.timetable and last Traffic.vehicles returned drawn and given == drawn
+  }
+
+  claim if succeeds {
+    Traffic.vehicles.calls.size == 1 and play.calls.size == ferry_port.layouts.size
+  }
+
+  claim if succeeds { result.size == ferry_port.layouts.size }
+  claim if succeeds {
+    any Traffic.vehicles(_, _, drawn_for) returned drawn {
+      drawn_for == day_number and every index, layout in ferry_port.layouts {
+        result[index] == score(play(layout, ferry_port.timetable, drawn), ferry_port.timetable)
+      }
+    }
   }
 
   vehicles = ferry_port.traffic.vehicles(seed, day_number)
