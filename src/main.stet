@@ -55,6 +55,22 @@ fn find_layout(ferry_port: Port, name: Str) -> Size {
 }
 
 fn replay(ferry_port: Port, options: Replay) -> Text {
+  // The day that's replayed is the one that was asked for, or else the worst of this layout's.
+  claim before trial.replay(_, layout, seed, day) {
+    seed == options.seed and any index, listed in ferry_port.layouts {
+      listed == layout
+        and (if options.layout is some(name) { listed.name == name } else { index == 0 })
+        and if options.day is some(asked) {
+          day == asked
+        } else {
+          last trial.run(_, run_seed, days) returned played
+            and run_seed == seed
+            and days == options.days
+            and day == trial.worst_day(played.scores[index])
+        }
+    }
+  }
+
   index = if options.layout is some(name) { find_layout(ferry_port, name) } else { 0 }
   day_number = options.day
     else trial.worst_day(trial.run(ferry_port, options.seed, options.days).scores[index])
@@ -67,6 +83,16 @@ fn replay(ferry_port: Port, options: Replay) -> Text {
 }
 
 fn run(command: Command) -> Text {
+  // What's compared is the trial of this port, with the seed and the days that were asked for.
+  claim before report.comparison(reported, results) {
+    command is :compare(_, options)
+      and last trial.run(tried, seed, days) returned played
+      and identical(tried, reported)
+      and played == results
+      and seed == options.seed
+      and days == options.days
+  }
+
   match command {
     :compare(file, options) => {
       ferry_port = read_port(file)

@@ -10,6 +10,15 @@ import ./units { minute }
 import ./verdict { Strictness }
 
 pub fn comparison(ferry_port: Port, trial: Trial) -> Text {
+  // It ends with the conclusion for these layouts, at the strictness for this many of them.
+  claim result.ends_with(
+    conclusion(
+      ferry_port.layouts.map(layout => layout.name),
+      trial,
+      verdict.strictness_for(ferry_port.layouts.size),
+    )
+  )
+
   names = ferry_port.layouts.map(layout => layout.name)
   strictness = verdict.strictness_for(names.size)
   vehicles = average(trial.scores[0].sum(day => day.vehicles), trial.days)
@@ -97,6 +106,11 @@ fn head_to_head(names: [Text], trial: Trial, measure: Measure, strictness: Stric
 }
 
 fn conclusion(names: [Text], trial: Trial, strictness: Strictness) -> Text {
+  claim match verdict.winner(trial.scores, strictness) {
+    some(best) => result.starts_with("Winner: {names[best]}\n")
+    none => result.starts_with("No winner:")
+  }
+
   if verdict.winner(trial.scores, strictness) is some(best) {
     return "Winner: {names[best]}\nAgainst every other layout, it's clearly better on at least one measure and clearly worse on neither.\n"
   }

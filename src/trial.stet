@@ -105,6 +105,11 @@ pub fn worst_day(days: [Score]) -> DayNumber {
       or (other.left_behind == worst.left_behind and other.road_time <= worst.road_time)
   }
 
+  claim every earlier in days[..result - 1] {
+    worst = days[result - 1]
+    earlier.left_behind != worst.left_behind or earlier.road_time != worst.road_time
+  }
+
   index = days.find_min_by(each => (-each.left_behind, -each.road_time)) else panic("there's a day")
   index + 1
 }
