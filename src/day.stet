@@ -1,4 +1,6 @@
 // Plays one day's vehicles through one layout, by an event queue. No random number is drawn here.
+part proofs/day
+
 import ./lanes { Lane, LanePlan, empty_lanes, follow_plans, times_parked }
 import ./loading { Boarding }
 import ./terminal { Layout, Parking, Terminal }
@@ -45,7 +47,12 @@ pub data Entry { at: Seconds, happening: Happening }
 // `stranded` has the vehicles that were still waiting when the day ended.
 pub data Day { crossings: List<Crossing>, stranded: List<Vehicle>, log: List<Entry> }
 
-type Action = finish_check_in(Vehicle) | open_ramp(Sailing) | sail(Sailing) | arrive(Vehicle)
+type Action =
+  | finish_check_in(Vehicle)
+  | open_ramp(sailing: Size)
+  | sail(sailing: Size)
+  | arrive(Vehicle)
+
 type Event { at: Seconds, action: Action }
 
 // No two events tie, so the order never depends on the heap. A vehicle whose check-in ends just as
@@ -53,8 +60,8 @@ type Event { at: Seconds, action: Action }
 fn Event.order(self) -> (Int, Int, Int) {
   match @action {
     :finish_check_in(vehicle) => (@at, 0, vehicle.number)
-    :open_ramp(sailing) => (@at, 1, 2 * sailing.departs)
-    :sail(sailing) => (@at, 1, 2 * sailing.departs + 1)
+    :open_ramp(sailing) => (@at, 1, 2 * sailing)
+    :sail(sailing) => (@at, 1, 2 * sailing + 1)
     :arrive(vehicle) => (@at, 2, vehicle.number)
   }
 }
@@ -63,26 +70,34 @@ fn is_earlier(a: Event, b: Event) -> Bool { a.order() < b.order() }
 
 type Run {
   terminal: Terminal,
+  timetable: Timetable,
   events: Heap<Event>,
-  closes: Seconds,
+  now: Seconds = 0,
   crossings: List<Crossing> = [],
   is_ramp_open: Bool = false,  // If it is, the last crossing is still loading.
   log: List<Entry> = [],
 }
   claim every crossing in @crossings { follow_plans(crossing.deck, crossing.sailing.deck) }
 
+  // Time never runs backward, and each event is due at its proper time.
+  claim is_heap(@events.items(), is_earlier)
+  claim every event in @events.items() { @now <= event.at and event.is_on_time(@timetable) }
+
+  // The crossings are the timetable's first sailings, and the rest are still to come.
+  claim Int(@is_ramp_open) <= @crossings.size <= @timetable.sailings.size
+  claim every index, crossing in @crossings { crossing.sailing == @timetable.sailings[index] }
+  claim every index: Size {
+    times_scheduled(@events.items(), :open_ramp(index))
+      == Int(@crossings.size <= index < @timetable.sailings.size)
+  }
+  claim every index: Size {
+    times_scheduled(@events.items(), :sail(index))
+      == Int(@crossings.size - Int(@is_ramp_open) <= index < @timetable.sailings.size)
+  }
+  claim every method { @timetable == old @timetable }
+
 spec fn times_carried(crossings: [Crossing], vehicle: Vehicle) -> Int {
   crossings.sum(crossing => times_parked(crossing.deck, vehicle))
-}
-
-spec fn times_due(events: [Event], vehicle: Vehicle) -> Int {
-  events.count(event => event.action is :arrive(due) and due == vehicle)
-}
-
-spec fn Run.times_known(self, vehicle: Vehicle) -> Int {
-  times_due(@events.items(), vehicle)
-    + @terminal.times_present(vehicle)
-    + times_carried(@crossings, vehicle)
 }
 
 pub fn play(layout: Layout, timetable: Timetable, vehicles: [Vehicle]) -> Day {
@@ -92,14 +107,20 @@ pub fn play(layout: Layout, timetable: Timetable, vehicles: [Vehicle]) -> Day {
       == vehicles.count_of(vehicle)
   }
 
-  claim every crossing in result.crossings { follow_plans(crossing.deck, crossing.sailing.deck) }
+  // Each sailing in the timetable is made once, in order, and with its own deck.
+  claim result.crossings.size == timetable.sailings.size
+  claim every index, crossing in result.crossings {
+    crossing.sailing == timetable.sailings[index]
+      and follow_plans(crossing.deck, timetable.sailings[index].deck)
+  }
 
   events = Heap.of(known_events(timetable, vehicles), is_earlier)
-  var run = Run { terminal: Terminal(layout), events, closes: timetable.closes() }
-  while run.events.pop(is_earlier) is some(event) {
+  var run = Run { terminal: Terminal(layout), timetable, events }
+  while not run.events.is_empty() {
+    invariant run.timetable == timetable
     invariant every vehicle: Vehicle { run.times_known(vehicle) == vehicles.count_of(vehicle) }
 
-    run.handle(event)
+    run.step()
   }
 
   Day { crossings: run.crossings, stranded: run.terminal.waiting(), log: run.log }
@@ -107,71 +128,94 @@ pub fn play(layout: Layout, timetable: Timetable, vehicles: [Vehicle]) -> Day {
 
 // Returns the events that are known before the day begins.
 fn known_events(timetable: Timetable, vehicles: [Vehicle]) -> List<Event> {
-  claim every vehicle: Vehicle { times_due(result, vehicle) == vehicles.count_of(vehicle) }
-
-  timetable.sailings.map(sailing => Event { at: sailing.loads_from, action: :open_ramp(sailing) })
-    + timetable.sailings.map(sailing => Event { at: sailing.departs, action: :sail(sailing) })
-    + vehicles.map(vehicle => Event { at: vehicle.arrives, action: :arrive(vehicle) })
-}
-
-fn Run.handle(edit self, event: Event) {
+  claim every event in result { event.is_on_time(timetable) }
   claim every vehicle: Vehicle {
-    @times_known(vehicle) == (old self).times_known(vehicle) + times_due([event], vehicle)
+    times_scheduled(result, :arrive(vehicle)) == vehicles.count_of(vehicle)
   }
 
-  now = event.at
+  claim every index: Size {
+    times_scheduled(result, :open_ramp(index)) == Int(index < timetable.sailings.size)
+      and times_scheduled(result, :sail(index)) == Int(index < timetable.sailings.size)
+  }
+
+  var events = vehicles.map(vehicle => Event { at: vehicle.arrives, action: :arrive(vehicle) })
+  for index, sailing in timetable.sailings {
+    events.push(Event { at: sailing.loads_from, action: :open_ramp(index) })
+    events.push(Event { at: sailing.departs, action: :sail(index) })
+  }
+
+  events
+}
+
+// Plays the next event, and all that follows from it at once.
+fn Run.step(edit self) {
+  require not @events.is_empty()
+  claim every vehicle: Vehicle { @times_known(vehicle) == (old self).times_known(vehicle) }
+
   was_blocking = @terminal.blocks_road()
+  @handle_next_event()
+  if @is_ramp_open { @load_ferry() }
+  @fill_booths()
+  if @terminal.blocks_road() != was_blocking {
+    record(edit @log, @now, if was_blocking { :road_cleared } else { :road_blocked })
+  }
+}
+
+fn Run.handle_next_event(edit self) {
+  require not @events.is_empty()
+  claim every vehicle: Vehicle { @times_known(vehicle) == (old self).times_known(vehicle) }
+
+  event = @events.pop(is_earlier) else panic("there's an event")
+  proof ferries_keep_order(old self, event)
+  @now = event.at
   match event.action {
     :arrive(vehicle) => {
       @terminal.join_queue(vehicle)
-      @record(now, :arrived(vehicle))
+      record(edit @log, @now, :arrived(vehicle))
     }
     :finish_check_in(vehicle) => match @terminal.finish_check_in(vehicle) {
-      some(lane) => @record(now, :parked(Parking { vehicle, lane }))
-      none => @record(now, :held(vehicle))
+      some(lane) => record(edit @log, @now, :parked(Parking { vehicle, lane }))
+      none => record(edit @log, @now, :held(vehicle))
     }
-    :open_ramp(sailing) => {
+    :open_ramp(index) => {
+      sailing = @timetable.sailings[index]
       @crossings.push(Crossing { sailing, deck: empty_lanes(sailing.deck) })
       @is_ramp_open = true
-      @record(now, :began_loading(@crossings.size - 1))
+      record(edit @log, @now, :began_loading(index))
     }
-    :sail(_) => {
+    :sail(index) => {
       @is_ramp_open = false
-      @record(now, :sailed(@crossings.size - 1))
+      record(edit @log, @now, :sailed(index))
     }
-  }
-
-  if @is_ramp_open { @load_ferry(now) }
-  @fill_booths(now)
-  if @terminal.blocks_road() != was_blocking {
-    @record(now, if was_blocking { :road_cleared } else { :road_blocked })
   }
 }
 
 // Boarding makes room for vehicles that are held at the booths, which may then board in turn.
-fn Run.load_ferry(edit self, now: Seconds) {
+fn Run.load_ferry(edit self) {
   claim every vehicle: Vehicle { @times_known(vehicle) == (old self).times_known(vehicle) }
 
   loop {
     boardings = @terminal.load(edit @crossings[@crossings.size - 1].deck)
     if boardings.is_empty() { return }
-    for boarding in boardings { @record(now, :boarded(boarding)) }
-    for parking in @terminal.release_held() { @record(now, :released(parking)) }
+    for boarding in boardings { record(edit @log, @now, :boarded(boarding)) }
+    for parking in @terminal.release_held() { record(edit @log, @now, :released(parking)) }
   }
 }
 
-fn Run.fill_booths(edit self, now: Seconds) {
+fn Run.fill_booths(edit self) {
   claim every vehicle: Vehicle { @times_known(vehicle) == (old self).times_known(vehicle) }
 
   while @terminal.start_check_in() is some(vehicle) {
-    @record(now, :reached_booth(vehicle))
+    record(edit @log, @now, :reached_booth(vehicle))
 
     // A check-in that the end of the day cuts short leaves its vehicle stranded at the booth.
-    ends = now + vehicle.check_in
-    if ends <= @closes {
+    ends = @now + vehicle.check_in
+    if ends <= @timetable.closes() {
       @events.push(Event { at: ends, action: :finish_check_in(vehicle) }, is_earlier)
     }
   }
 }
 
-fn Run.record(edit self, at: Seconds, happening: Happening) { @log.push(Entry { at, happening }) }
+fn record(edit log: List<Entry>, at: Seconds, happening: Happening) {
+  log.push(Entry { at, happening })
+}

@@ -1,0 +1,50 @@
+// Terms and lemmas that the proof of `play` uses along the way. None of this is built.
+part of day
+
+spec fn times_scheduled(events: [Event], action: Action) -> Int {
+  events.count(event => event.action == action)
+}
+
+spec fn Event.is_on_time(self, timetable: Timetable) -> Bool {
+  match @action {
+    :finish_check_in(_) => true
+    :open_ramp(index) =>
+      index < timetable.sailings.size and @at == timetable.sailings[index].loads_from
+    :sail(index) => index < timetable.sailings.size and @at == timetable.sailings[index].departs
+    :arrive(vehicle) => @at == vehicle.arrives
+  }
+}
+
+spec fn Run.times_known(self, vehicle: Vehicle) -> Int {
+  times_scheduled(@events.items(), :arrive(vehicle))
+    + @terminal.times_present(vehicle)
+    + times_carried(@crossings, vehicle)
+}
+
+proof fn berth_is_free(timetable: Timetable, earlier: Int, later: Int) {
+  require 0 <= earlier < later < timetable.sailings.size
+  decreases later
+  claim timetable.sailings[earlier].departs <= timetable.sailings[later].loads_from
+
+  if earlier < later - 1 { berth_is_free(timetable, earlier, later - 1) }
+}
+
+// A ramp only opens for the next sailing, once the berth is free, and only that ferry sails.
+proof fn ferries_keep_order(run: Run, next: Event) {
+  require run.events.items().has(next)
+  require every event in run.events.items() { not is_earlier(event, next) }
+  claim if next.action is :open_ramp(index) { index == run.crossings.size and not run.is_ramp_open }
+  claim if next.action is :sail(index) { index == run.crossings.size - 1 and run.is_ramp_open }
+
+  last = run.crossings.size - 1
+  if next.action is :open_ramp(index) | :sail(index) {
+    prove times_scheduled(run.events.items(), next.action) > 0
+    if run.is_ramp_open {
+      prove times_scheduled(run.events.items(), :sail(last)) > 0
+      if last < index { berth_is_free(run.timetable, last, index) }
+    } else {
+      prove times_scheduled(run.events.items(), :open_ramp(last + 1)) > 0
+      if last + 1 < index { berth_is_free(run.timetable, last + 1, index) }
+    }
+  }
+}
