@@ -96,8 +96,25 @@ type Run {
   }
   claim every method { @timetable == old @timetable }
 
+  // No vehicle is further along than it has had time to get.
+  claim every vehicle: Vehicle {
+    @terminal.times_queued(vehicle) <= 0 or vehicle.arrives <= @now
+  }
+  claim every vehicle: Vehicle {
+    @terminal.times_ready(vehicle) <= 0 or earliest_ready(vehicle) <= @now
+  }
+  claim every crossing in @crossings { crossing.has_nobody_early() }
+
 spec fn times_carried(crossings: [Crossing], vehicle: Vehicle) -> Int {
   crossings.sum(crossing => times_parked(crossing.deck, vehicle))
+}
+
+spec fn earliest_ready(vehicle: Vehicle) -> Int { vehicle.arrives + vehicle.check_in }
+
+spec fn Crossing.has_nobody_early(self) -> Bool {
+  every vehicle: Vehicle {
+    times_parked(@deck, vehicle) <= 0 or earliest_ready(vehicle) <= @sailing.departs
+  }
 }
 
 pub fn play(layout: Layout, timetable: Timetable, vehicles: [Vehicle]) -> Day {
@@ -113,6 +130,9 @@ pub fn play(layout: Layout, timetable: Timetable, vehicles: [Vehicle]) -> Day {
     crossing.sailing == timetable.sailings[index]
       and follow_plans(crossing.deck, timetable.sailings[index].deck)
   }
+
+  // No vehicle sails before it has arrived and had the time to check in.
+  claim every crossing in result.crossings { crossing.has_nobody_early() }
 
   events = Heap.of(known_events(timetable, vehicles), is_earlier)
   var run = Run { terminal: Terminal(layout), timetable, events }
@@ -192,8 +212,10 @@ fn Run.handle_next_event(edit self) {
 
 // Boarding makes room for vehicles that are held at the booths, which may then board in turn.
 fn Run.load_ferry(edit self) {
+  require @is_ramp_open
   claim every vehicle: Vehicle { @times_known(vehicle) == (old self).times_known(vehicle) }
 
+  proof ferry_is_still_here(self)
   loop {
     boardings = @terminal.load(edit @crossings[@crossings.size - 1].deck)
     if boardings.is_empty() { return }

@@ -58,6 +58,10 @@ pub fn load(edit yard: [Lane], edit deck: [Lane], policy: Policy) -> List<Boardi
       == times_parked(old yard, vehicle) + times_parked(old deck, vehicle)
   }
 
+  claim every vehicle: Vehicle {
+    times_parked(yard, vehicle) <= times_parked(old yard, vehicle)
+  }
+
   // The ferry never leaves while it has room for a vehicle at the front of a lane.
   claim every lane in yard { not front_can_board(lane, deck) }
 

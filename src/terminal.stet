@@ -32,11 +32,17 @@ pub type Terminal {
   claim @checking_in.size + @held.size <= @layout.booths
   claim @queue_length == @queue.items().sum(vehicle => vehicle.length)
 
-pub spec fn Terminal.times_present(self, vehicle: Vehicle) -> Int {
+pub spec fn Terminal.times_queued(self, vehicle: Vehicle) -> Int {
   @queue.items().count_of(vehicle)
-    + @checking_in.count_of(vehicle)
-    + @held.count_of(vehicle)
-    + times_parked(@yard, vehicle)
+}
+
+// A vehicle that has checked in is either held at its booth or in the yard.
+pub spec fn Terminal.times_ready(self, vehicle: Vehicle) -> Int {
+  @held.count_of(vehicle) + times_parked(@yard, vehicle)
+}
+
+pub spec fn Terminal.times_present(self, vehicle: Vehicle) -> Int {
+  @times_queued(vehicle) + @checking_in.count_of(vehicle) + @times_ready(vehicle)
 }
 
 pub fn Terminal.new(layout: Layout) -> Terminal {
@@ -90,6 +96,7 @@ pub fn Terminal.load(edit self, edit deck: [Lane]) -> List<Boarding> {
       == (old self).times_present(other) + times_parked(old deck, other)
   }
 
+  claim every other: Vehicle { @times_ready(other) <= (old self).times_ready(other) }
   claim every index, lane in deck { lane.plan == (old deck)[index].plan }
 
   loading.load(edit @yard, edit deck, @layout.loading)
@@ -98,6 +105,7 @@ pub fn Terminal.load(edit self, edit deck: [Lane]) -> List<Boarding> {
 // Parks the held vehicles that now have room, starting with the one that was held first.
 pub fn Terminal.release_held(edit self) -> List<Parking> {
   claim every other: Vehicle { @times_present(other) == (old self).times_present(other) }
+  claim every other: Vehicle { @times_ready(other) == (old self).times_ready(other) }
 
   var parkings = List<Parking>(), still_held = List<Vehicle>()
   for vehicle in @held {

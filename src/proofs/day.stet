@@ -7,7 +7,7 @@ spec fn times_scheduled(events: [Event], action: Action) -> Int {
 
 spec fn Event.is_on_time(self, timetable: Timetable) -> Bool {
   match @action {
-    :finish_check_in(_) => true
+    :finish_check_in(vehicle) => earliest_ready(vehicle) <= @at
     :open_ramp(index) =>
       index < timetable.sailings.size and @at == timetable.sailings[index].loads_from
     :sail(index) => index < timetable.sailings.size and @at == timetable.sailings[index].departs
@@ -47,4 +47,11 @@ proof fn ferries_keep_order(run: Run, next: Event) {
       if last + 1 < index { berth_is_free(run.timetable, last + 1, index) }
     }
   }
+}
+
+proof fn ferry_is_still_here(run: Run) {
+  require run.is_ramp_open
+  claim run.now <= run.crossings[run.crossings.size - 1].sailing.departs
+
+  prove times_scheduled(run.events.items(), :sail(run.crossings.size - 1)) > 0
 }
