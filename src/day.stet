@@ -2,7 +2,10 @@
 part proofs/day
 
 import ./lanes { Lane, LanePlan, empty_lanes, follow_plans, times_parked }
-import ./loading { Boarding }
+import ./logbook {
+  Entry, booths_in_use, check_ins_due, record, record_loading, times_arrived, times_called,
+  times_checked_in, up_to,
+}
 import ./terminal { Layout, Parking, Terminal }
 import ./traffic { TypeIndex, Vehicle }
 import ./units { Length, Seconds }
@@ -29,20 +32,6 @@ pub fn Timetable.closes(self) -> Seconds { @sailings[@sailings.size - 1].departs
 
 // A sailing, and the vehicles aboard it.
 pub data Crossing { sailing: Sailing, deck: List<Lane> }
-
-pub type Happening =
-  | arrived(Vehicle)
-  | reached_booth(Vehicle)
-  | held(Vehicle)
-  | parked(Parking)
-  | released(Parking)  // It was held at a booth, and has now parked.
-  | began_loading(crossing: Size)
-  | boarded(Boarding)
-  | sailed(crossing: Size)
-  | road_blocked
-  | road_cleared
-
-pub data Entry { at: Seconds, happening: Happening }
 
 // `stranded` has the vehicles that were still waiting when the day ended.
 pub data Day { crossings: List<Crossing>, stranded: List<Vehicle>, log: List<Entry> }
@@ -94,7 +83,12 @@ type Run {
     times_scheduled(@events.items(), :sail(index))
       == Int(@crossings.size - Int(@is_ramp_open) <= index < @timetable.sailings.size)
   }
-  claim every method { @timetable == old @timetable }
+  claim every method {
+    @timetable == old @timetable and @terminal.layout == old @terminal.layout
+  }
+  claim every method {
+    every vehicle: Vehicle { @times_known(vehicle) == (old self).times_known(vehicle) }
+  }
 
   // No vehicle is further along than it has had time to get.
   claim every vehicle: Vehicle {
@@ -105,6 +99,29 @@ type Run {
   }
   claim every crossing in @crossings { crossing.has_nobody_early() }
 
+  // The log agrees with the terminal, and what it says of the past stays as it is.
+  claim every entry in @log { entry.at <= @now }
+  claim every vehicle: Vehicle { times_arrived(@log, vehicle) <= 0 or vehicle.arrives <= @now }
+  claim every vehicle: Vehicle {
+    times_arrived(@log, vehicle) == times_called(@log, vehicle) + @terminal.times_queued(vehicle)
+  }
+  claim every vehicle: Vehicle {
+    times_arrived(@log, vehicle)
+      == @terminal.times_present(vehicle) + times_carried(@crossings, vehicle)
+  }
+  claim booths_in_use(@log) == @terminal.booths_in_use()
+  claim every method {
+    old @now <= @now and every second in 0..@now { up_to(@log, second) == up_to(old @log, second) }
+  }
+
+  // Each check-in that has begun is either over, or scheduled to end on time.
+  claim every vehicle: Vehicle {
+    every second in @now..=@timetable.closes() {
+      check_ins_due(@log, vehicle, second)
+        == times_checked_in(@log, vehicle) + check_ins_ending(@events.items(), vehicle, second)
+    }
+  }
+
 spec fn times_carried(crossings: [Crossing], vehicle: Vehicle) -> Int {
   crossings.sum(crossing => times_parked(crossing.deck, vehicle))
 }
@@ -114,6 +131,21 @@ spec fn earliest_ready(vehicle: Vehicle) -> Int { vehicle.arrives + vehicle.chec
 spec fn Crossing.has_nobody_early(self) -> Bool {
   every vehicle: Vehicle {
     times_parked(@deck, vehicle) <= 0 or earliest_ready(vehicle) <= @sailing.departs
+  }
+}
+
+// What the log shows when a second is over. Nobody is kept from checking in without a reason.
+spec fn keeps_moving(log: [Entry], second: Int, layout: Layout, vehicles: [Vehicle]) -> Bool {
+  booths_in_use(log) <= layout.booths and every vehicle: Vehicle {
+    arrived = times_arrived(log, vehicle)
+    called = times_called(log, vehicle)
+
+    // A vehicle arrives just when it's due.
+    arrived == (if vehicle.arrives <= second { vehicles.count_of(vehicle) } else { 0 })
+      // It only queues while every booth is in use.
+      and (called == arrived or (called < arrived and booths_in_use(log) == layout.booths))
+      // Its check-in takes its own check-in time, no more and no less.
+      and times_checked_in(log, vehicle) == check_ins_due(log, vehicle, second)
   }
 }
 
@@ -134,21 +166,36 @@ pub fn play(layout: Layout, timetable: Timetable, vehicles: [Vehicle]) -> Day {
   // No vehicle sails before it has arrived and had the time to check in.
   claim every crossing in result.crossings { crossing.has_nobody_early() }
 
+  claim every second in 0..=timetable.closes() {
+    keeps_moving(up_to(result.log, second), second, layout, vehicles)
+  }
+
   events = Heap.of(known_events(timetable, vehicles), is_earlier)
   var run = Run { terminal: Terminal(layout), timetable, events }
   while not run.events.is_empty() {
-    invariant run.timetable == timetable
+    invariant run.timetable == timetable and run.terminal.layout == layout
+    invariant run.terminal.has_no_idle_booth()
+    invariant every second in 0..min(run.now, timetable.closes() + 1) {
+      keeps_moving(up_to(run.log, second), second, layout, vehicles)
+    }
+
     invariant every vehicle: Vehicle { run.times_known(vehicle) == vehicles.count_of(vehicle) }
 
+    proof keeps_moving_until_next_event(run, vehicles)
     run.step()
   }
+
+  proof keeps_moving_until_next_event(run, vehicles)
 
   Day { crossings: run.crossings, stranded: run.terminal.waiting(), log: run.log }
 }
 
 // Returns the events that are known before the day begins.
 fn known_events(timetable: Timetable, vehicles: [Vehicle]) -> List<Event> {
-  claim every event in result { event.is_on_time(timetable) }
+  claim every event in result {
+    event.is_on_time(timetable) and event.action is not :finish_check_in(_)
+  }
+
   claim every vehicle: Vehicle {
     times_scheduled(result, :arrive(vehicle)) == vehicles.count_of(vehicle)
   }
@@ -170,7 +217,8 @@ fn known_events(timetable: Timetable, vehicles: [Vehicle]) -> List<Event> {
 // Plays the next event, and all that follows from it at once.
 fn Run.step(edit self) {
   require not @events.is_empty()
-  claim every vehicle: Vehicle { @times_known(vehicle) == (old self).times_known(vehicle) }
+  claim every event in old @events.items() { @now <= event.at }
+  claim @terminal.has_no_idle_booth()
 
   was_blocking = @terminal.blocks_road()
   @handle_next_event()
@@ -183,7 +231,7 @@ fn Run.step(edit self) {
 
 fn Run.handle_next_event(edit self) {
   require not @events.is_empty()
-  claim every vehicle: Vehicle { @times_known(vehicle) == (old self).times_known(vehicle) }
+  claim every event in old @events.items() { @now <= event.at }
 
   event = @events.pop(is_earlier) else panic("there's an event")
   proof ferries_keep_order(old self, event)
@@ -213,31 +261,39 @@ fn Run.handle_next_event(edit self) {
 // Boarding makes room for vehicles that are held at the booths, which may then board in turn.
 fn Run.load_ferry(edit self) {
   require @is_ramp_open
-  claim every vehicle: Vehicle { @times_known(vehicle) == (old self).times_known(vehicle) }
+
+  while @load_one_round() {}
+}
+
+// Returns whether any vehicle boarded.
+fn Run.load_one_round(edit self) -> Bool {
+  require @is_ramp_open
 
   proof ferry_is_still_here(self)
-  loop {
-    boardings = @terminal.load(edit @crossings[@crossings.size - 1].deck)
-    if boardings.is_empty() { return }
-    for boarding in boardings { record(edit @log, @now, :boarded(boarding)) }
-    for parking in @terminal.release_held() { record(edit @log, @now, :released(parking)) }
-  }
+  boarded = @terminal.load(edit @crossings[@crossings.size - 1].deck)
+  if boarded.is_empty() { return false }
+  record_loading(edit @log, @now, boarded, @terminal.release_held())
+  true
 }
 
 fn Run.fill_booths(edit self) {
-  claim every vehicle: Vehicle { @times_known(vehicle) == (old self).times_known(vehicle) }
+  claim @terminal.has_no_idle_booth()
 
-  while @terminal.start_check_in() is some(vehicle) {
-    record(edit @log, @now, :reached_booth(vehicle))
-
-    // A check-in that the end of the day cuts short leaves its vehicle stranded at the booth.
-    ends = @now + vehicle.check_in
-    if ends <= @timetable.closes() {
-      @events.push(Event { at: ends, action: :finish_check_in(vehicle) }, is_earlier)
-    }
-  }
+  while @call_to_booth() {}
 }
 
-fn record(edit log: List<Entry>, at: Seconds, happening: Happening) {
-  log.push(Entry { at, happening })
+// Returns whether there was both a free booth and a vehicle to call to it.
+fn Run.call_to_booth(edit self) -> Bool {
+  claim result or @terminal.has_no_idle_booth()
+
+  vehicle = @terminal.start_check_in() else return false
+  record(edit @log, @now, :reached_booth(vehicle))
+
+  // A check-in that the end of the day cuts short leaves its vehicle stranded at the booth.
+  ends = @now + vehicle.check_in
+  if ends <= @timetable.closes() {
+    @events.push(Event { at: ends, action: :finish_check_in(vehicle) }, is_earlier)
+  }
+
+  true
 }

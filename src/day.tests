@@ -1,3 +1,5 @@
+import ./loading { Boarding }
+import ./logbook { Happening }
 import ./samples { car, layout_of, shared_lane, timetable_of, truck }
 
 test "a small day, worked out by hand" {

@@ -45,6 +45,12 @@ pub spec fn Terminal.times_present(self, vehicle: Vehicle) -> Int {
   @times_queued(vehicle) + @checking_in.count_of(vehicle) + @times_ready(vehicle)
 }
 
+pub spec fn Terminal.booths_in_use(self) -> Int { @checking_in.size + @held.size }
+
+pub spec fn Terminal.has_no_idle_booth(self) -> Bool {
+  @queue.size == 0 or @booths_in_use() == @layout.booths
+}
+
 pub fn Terminal.new(layout: Layout) -> Terminal {
   claim result.layout == layout
   claim every vehicle: Vehicle { result.times_present(vehicle) == 0 }
@@ -106,6 +112,7 @@ pub fn Terminal.load(edit self, edit deck: [Lane]) -> List<Boarding> {
 pub fn Terminal.release_held(edit self) -> List<Parking> {
   claim every other: Vehicle { @times_present(other) == (old self).times_present(other) }
   claim every other: Vehicle { @times_ready(other) == (old self).times_ready(other) }
+  claim @booths_in_use() == (old self).booths_in_use() - result.size
 
   var parkings = List<Parking>(), still_held = List<Vehicle>()
   for vehicle in @held {

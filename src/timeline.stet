@@ -1,6 +1,7 @@
 // Tells the story of one day in one layout, from the day's log.
 import unicode { Align }
-import ./day { Crossing, Day, Happening }
+import ./day { Crossing, Day }
+import ./logbook { Happening }
 import ./port_file { Port }
 import ./scores
 import ./terminal { Layout }

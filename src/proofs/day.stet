@@ -5,6 +5,10 @@ spec fn times_scheduled(events: [Event], action: Action) -> Int {
   events.count(event => event.action == action)
 }
 
+spec fn check_ins_ending(events: [Event], vehicle: Vehicle, second: Int) -> Int {
+  events.count(event => event.action == :finish_check_in(vehicle) and event.at <= second)
+}
+
 spec fn Event.is_on_time(self, timetable: Timetable) -> Bool {
   match @action {
     :finish_check_in(vehicle) => earliest_ready(vehicle) <= @at
@@ -54,4 +58,31 @@ proof fn ferry_is_still_here(run: Run) {
   claim run.now <= run.crossings[run.crossings.size - 1].sailing.departs
 
   prove times_scheduled(run.events.items(), :sail(run.crossings.size - 1)) > 0
+}
+
+// Nothing changes between events, so the log stands as it is for each of those seconds.
+proof fn keeps_moving_until_next_event(run: Run, vehicles: [Vehicle]) {
+  require run.terminal.has_no_idle_booth()
+  require every vehicle: Vehicle { run.times_known(vehicle) == vehicles.count_of(vehicle) }
+  claim every second in run.now..=run.timetable.closes() {
+    if every event in run.events.items() { second < event.at } {
+      keeps_moving(up_to(run.log, second), second, run.terminal.layout, vehicles)
+    }
+  } by {
+    keeps_moving_at(run, vehicles, second)
+  }
+}
+
+proof fn keeps_moving_at(run: Run, vehicles: [Vehicle], second: Int) {
+  require run.terminal.has_no_idle_booth()
+  require every vehicle: Vehicle { run.times_known(vehicle) == vehicles.count_of(vehicle) }
+  require run.now <= second <= run.timetable.closes()
+  require every event in run.events.items() { second < event.at }
+  claim keeps_moving(up_to(run.log, second), second, run.terminal.layout, vehicles)
+
+  prove up_to(run.log, second) == run.log
+  prove every vehicle: Vehicle { check_ins_ending(run.events.items(), vehicle, second) == 0 }
+  prove every vehicle: Vehicle {
+    vehicle.arrives > second or times_scheduled(run.events.items(), :arrive(vehicle)) == 0
+  }
 }

@@ -1,0 +1,86 @@
+// A day's log, and the terms in which claims read it.
+import ./loading { Boarding }
+import ./terminal { Parking }
+import ./traffic { Vehicle }
+import ./units { Seconds }
+
+pub type Happening =
+  | arrived(Vehicle)
+  | reached_booth(Vehicle)
+  | held(Vehicle)
+  | parked(Parking)
+  | released(Parking)  // It was held at a booth, and has now parked.
+  | began_loading(crossing: Size)
+  | boarded(Boarding)
+  | sailed(crossing: Size)
+  | road_blocked
+  | road_cleared
+
+pub data Entry { at: Seconds, happening: Happening }
+
+pub fn record(edit log: List<Entry>, at: Seconds, happening: Happening) {
+  log.push(Entry { at, happening })
+}
+
+pub fn record_loading(
+  edit log: List<Entry>,
+  at: Seconds,
+  boarded: [Boarding],
+  released: [Parking],
+) {
+  claim booths_in_use(log) == booths_in_use(old log) - released.size
+  claim every entry in log { entry.at == at or (old log).has(entry) }
+  claim every second in 0..at { up_to(log, second) == up_to(old log, second) }
+  claim every vehicle: Vehicle {
+    times_arrived(log, vehicle) == times_arrived(old log, vehicle)
+  }
+
+  claim every vehicle: Vehicle { times_called(log, vehicle) == times_called(old log, vehicle) }
+  claim every vehicle: Vehicle {
+    times_checked_in(log, vehicle) == times_checked_in(old log, vehicle)
+  }
+
+  claim every vehicle: Vehicle {
+    every second: Seconds {
+      check_ins_due(log, vehicle, second) == check_ins_due(old log, vehicle, second)
+    }
+  }
+
+  for boarding in boarded { record(edit log, at, :boarded(boarding)) }
+  for parking in released { record(edit log, at, :released(parking)) }
+}
+
+// The log as it stood when this second was over.
+pub spec fn up_to(log: [Entry], second: Int) -> [Entry] { log.filter(entry => entry.at <= second) }
+
+pub spec fn times_arrived(log: [Entry], vehicle: Vehicle) -> Int {
+  log.count(entry => entry.happening == :arrived(vehicle))
+}
+
+pub spec fn times_called(log: [Entry], vehicle: Vehicle) -> Int {
+  log.count(entry => entry.happening == :reached_booth(vehicle))
+}
+
+pub spec fn times_checked_in(log: [Entry], vehicle: Vehicle) -> Int {
+  log.count(entry => match entry.happening {
+    :parked(parking) => parking.vehicle == vehicle
+    :held(held) => held == vehicle
+    else => false
+  })
+}
+
+// How many times this vehicle reached a booth soon enough to have checked in by this second.
+pub spec fn check_ins_due(log: [Entry], vehicle: Vehicle, second: Int) -> Int {
+  log.count(
+    entry => entry.happening == :reached_booth(vehicle) and entry.at + vehicle.check_in <= second
+  )
+}
+
+// A vehicle keeps its booth until it parks.
+pub spec fn booths_in_use(log: [Entry]) -> Int {
+  log.sum(entry => match entry.happening {
+    :reached_booth(_) => 1
+    :parked(_) | :released(_) => -1
+    else => 0
+  })
+}
