@@ -1,12 +1,12 @@
 // Plays one day's vehicles through one layout, by an event queue. No random number is drawn here.
 part proofs/day
 
-import ./lanes { Lane, LanePlan, empty_lanes, follow_plans, times_parked }
+import ./lanes { Lane, LanePlan, empty_lanes, follow_plans, has_room, times_parked }
 import ./logbook {
   Entry, booths_in_use, check_ins_due, record, record_loading, times_arrived, times_called,
   times_checked_in, up_to,
 }
-import ./terminal { Layout, Parking, Terminal }
+import ./terminal { Layout, Parking, Terminal, is_held_up }
 import ./traffic { TypeIndex, Vehicle }
 import ./units { Length, Seconds }
 
@@ -99,6 +99,10 @@ type Run {
   }
   claim every crossing in @crossings { crossing.has_nobody_early() }
 
+  claim @terminal.has_no_needless_hold()
+  claim every crossing in @sailed() { crossing.sailing.departs <= @now }
+  claim every method { (old @log).is_prefix_of(@log) }
+
   // The log agrees with the terminal, and what it says of the past stays as it is.
   claim every entry in @log { entry.at <= @now }
   claim every vehicle: Vehicle { times_arrived(@log, vehicle) <= 0 or vehicle.arrives <= @now }
@@ -108,6 +112,10 @@ type Run {
   claim every vehicle: Vehicle {
     times_arrived(@log, vehicle)
       == @terminal.times_present(vehicle) + times_carried(@crossings, vehicle)
+  }
+  claim every vehicle: Vehicle {
+    times_checked_in(@log, vehicle)
+      == @terminal.times_ready(vehicle) + times_carried(@crossings, vehicle)
   }
   claim booths_in_use(@log) == @terminal.booths_in_use()
   claim every method {
@@ -149,6 +157,29 @@ spec fn keeps_moving(log: [Entry], second: Int, layout: Layout, vehicles: [Vehic
   }
 }
 
+// The last of these crossings only takes vehicles that have checked in. It only leaves one of those
+// behind if the layout has no lane for it, or if the deck has no room for a vehicle that's waiting
+// too and may be in front of it. That may be the vehicle itself.
+spec fn sails_fairly(crossings: [Crossing], log: [Entry], layout: Layout) -> Bool {
+  Crossing { sailing, deck } = crossings.last() else return true
+  before = up_to(log, sailing.departs - 1)
+  by_then = up_to(log, sailing.departs)
+  every vehicle: Vehicle {
+    times_carried(crossings, vehicle) <= times_checked_in(by_then, vehicle)
+      and if is_waiting(vehicle, crossings, before) and layout.has_lane_for(vehicle) {
+        any front: Vehicle {
+          is_waiting(front, crossings, by_then)
+            and layout.has_lane_for_both(vehicle, front)
+            and not has_room(deck, front)
+        }
+      }
+  }
+}
+
+spec fn is_waiting(vehicle: Vehicle, crossings: [Crossing], log: [Entry]) -> Bool {
+  times_carried(crossings, vehicle) < times_checked_in(log, vehicle)
+}
+
 pub fn play(layout: Layout, timetable: Timetable, vehicles: [Vehicle]) -> Day {
   // Each vehicle sails or is stranded, just once, and no other vehicle appears.
   claim every vehicle: Vehicle {
@@ -170,11 +201,16 @@ pub fn play(layout: Layout, timetable: Timetable, vehicles: [Vehicle]) -> Day {
     keeps_moving(up_to(result.log, second), second, layout, vehicles)
   }
 
+  claim every count in 1..=result.crossings.size {
+    sails_fairly(result.crossings[..count], result.log, layout)
+  }
+
   events = Heap.of(known_events(timetable, vehicles), is_earlier)
   var run = Run { terminal: Terminal(layout), timetable, events }
   while not run.events.is_empty() {
     invariant run.timetable == timetable and run.terminal.layout == layout
-    invariant run.terminal.has_no_idle_booth()
+    invariant run.terminal.has_no_idle_booth() and run.is_done_loading()
+    invariant run.has_sailed_fairly()
     invariant every second in 0..min(run.now, timetable.closes() + 1) {
       keeps_moving(up_to(run.log, second), second, layout, vehicles)
     }
@@ -182,7 +218,9 @@ pub fn play(layout: Layout, timetable: Timetable, vehicles: [Vehicle]) -> Day {
     invariant every vehicle: Vehicle { run.times_known(vehicle) == vehicles.count_of(vehicle) }
 
     proof keeps_moving_until_next_event(run, vehicles)
+    spec before = run
     run.step()
+    proof still_sails_fairly(before, run)
   }
 
   proof keeps_moving_until_next_event(run, vehicles)
@@ -218,7 +256,8 @@ fn known_events(timetable: Timetable, vehicles: [Vehicle]) -> List<Event> {
 fn Run.step(edit self) {
   require not @events.is_empty()
   claim every event in old @events.items() { @now <= event.at }
-  claim @terminal.has_no_idle_booth()
+  claim @has_sailed_in_step(old self)
+  claim @terminal.has_no_idle_booth() and @is_done_loading()
 
   was_blocking = @terminal.blocks_road()
   @handle_next_event()
@@ -232,6 +271,7 @@ fn Run.step(edit self) {
 fn Run.handle_next_event(edit self) {
   require not @events.is_empty()
   claim every event in old @events.items() { @now <= event.at }
+  claim @has_sailed_in_step(old self)
 
   event = @events.pop(is_earlier) else panic("there's an event")
   proof ferries_keep_order(old self, event)
@@ -261,6 +301,8 @@ fn Run.handle_next_event(edit self) {
 // Boarding makes room for vehicles that are held at the booths, which may then board in turn.
 fn Run.load_ferry(edit self) {
   require @is_ramp_open
+  claim identical(@sailed(), (old self).sailed())
+  claim @is_done_loading()
 
   while @load_one_round() {}
 }
@@ -268,6 +310,8 @@ fn Run.load_ferry(edit self) {
 // Returns whether any vehicle boarded.
 fn Run.load_one_round(edit self) -> Bool {
   require @is_ramp_open
+  claim identical(@sailed(), (old self).sailed())
+  claim result or @is_done_loading()
 
   proof ferry_is_still_here(self)
   boarded = @terminal.load(edit @crossings[@crossings.size - 1].deck)

@@ -70,6 +70,10 @@ pub fn choose_lane(lanes: [Lane], vehicle: Vehicle) -> Size? {
   best
 }
 
+pub spec fn has_room(lanes: [Lane], vehicle: Vehicle) -> Bool {
+  any lane in lanes { lane.can_take(vehicle) }
+}
+
 // How many times this vehicle is parked in these lanes.
 pub spec fn times_parked(lanes: [Lane], vehicle: Vehicle) -> Int {
   lanes.sum(lane => lane.vehicles.items().count_of(vehicle))

@@ -1,5 +1,5 @@
 // Moves vehicles from the holding yard onto a ferry's deck.
-import ./lanes { Lane, choose_lane, times_parked }
+import ./lanes { Lane, choose_lane, has_room, times_parked }
 import ./traffic { Vehicle }
 import ./units { Meters }
 
@@ -20,8 +20,8 @@ fn Policy.rank(self, boarding: Boarding) -> (Meters, Int) {
   }
 }
 
-spec fn front_can_board(lane: Lane, deck: [Lane]) -> Bool {
-  lane.vehicles.size > 0 and any deck_lane in deck { deck_lane.can_take(lane.vehicles[0]) }
+pub spec fn front_can_board(lane: Lane, deck: [Lane]) -> Bool {
+  lane.vehicles.size > 0 and has_room(deck, lane.vehicles[0])
 }
 
 // Nobody can overtake within a lane, so a vehicle that doesn't fit holds up those behind it.
@@ -65,6 +65,7 @@ pub fn load(edit yard: [Lane], edit deck: [Lane], policy: Policy) -> List<Boardi
   // The ferry never leaves while it has room for a vehicle at the front of a lane.
   claim every lane in yard { not front_can_board(lane, deck) }
 
+  claim if result.is_empty() { identical(yard, old yard) }
   claim every index, lane in yard { lane.plan == (old yard)[index].plan }
   claim every index, lane in deck { lane.plan == (old deck)[index].plan }
 

@@ -28,6 +28,7 @@ pub fn record_loading(
   boarded: [Boarding],
   released: [Parking],
 ) {
+  claim (old log).is_prefix_of(log)
   claim booths_in_use(log) == booths_in_use(old log) - released.size
   claim every entry in log { entry.at == at or (old log).has(entry) }
   claim every second in 0..at { up_to(log, second) == up_to(old log, second) }

@@ -1,7 +1,7 @@
 // Where the waiting vehicles are: in the queue, at a booth or in a holding lane. The day module
 // decides when they move.
-import ./lanes { Lane, LanePlan, choose_lane, empty_lanes, follow_plans, times_parked }
-import ./loading { Boarding, Policy }
+import ./lanes { Lane, LanePlan, choose_lane, empty_lanes, follow_plans, has_room, times_parked }
+import ./loading { Boarding, Policy, front_can_board }
 import ./traffic { Vehicle }
 import ./units { Meters }
 
@@ -15,6 +15,16 @@ pub data Layout {
   approach: Approach,
   lanes: List<LanePlan>,
   loading: Policy,
+}
+
+pub spec fn Layout.has_lane_for(self, vehicle: Vehicle) -> Bool {
+  any lane in @lanes { lane.suits(vehicle.type_index, vehicle.length) }
+}
+
+pub spec fn Layout.has_lane_for_both(self, one: Vehicle, other: Vehicle) -> Bool {
+  any lane in @lanes {
+    lane.takes.has(one.type_index) and lane.takes.has(other.type_index)
+  }
 }
 
 pub data Parking { vehicle: Vehicle, lane: Size }
@@ -49,6 +59,14 @@ pub spec fn Terminal.booths_in_use(self) -> Int { @checking_in.size + @held.size
 
 pub spec fn Terminal.has_no_idle_booth(self) -> Bool {
   @queue.size == 0 or @booths_in_use() == @layout.booths
+}
+
+pub spec fn Terminal.has_no_needless_hold(self) -> Bool {
+  every vehicle in @held { not has_room(@yard, vehicle) }
+}
+
+pub spec fn Terminal.is_done_loading(self, deck: [Lane]) -> Bool {
+  every lane in @yard { not front_can_board(lane, deck) }
 }
 
 pub fn Terminal.new(layout: Layout) -> Terminal {
@@ -88,6 +106,7 @@ pub fn Terminal.start_check_in(edit self) -> Vehicle? {
 // Returns the lane that the vehicle parks in, or none if it's held at its booth.
 pub fn Terminal.finish_check_in(edit self, vehicle: Vehicle) -> Size? {
   claim every other: Vehicle { @times_present(other) == (old self).times_present(other) }
+  claim if (old self).has_no_needless_hold() { @has_no_needless_hold() }
 
   booth = @checking_in.find(vehicle) else panic("only a check-in that started can finish")
   _ = @checking_in.swap_remove(booth)
@@ -104,6 +123,8 @@ pub fn Terminal.load(edit self, edit deck: [Lane]) -> List<Boarding> {
 
   claim every other: Vehicle { @times_ready(other) <= (old self).times_ready(other) }
   claim every index, lane in deck { lane.plan == (old deck)[index].plan }
+  claim @is_done_loading(deck)
+  claim if result.is_empty() { identical(self, old self) }
 
   loading.load(edit @yard, edit deck, @layout.loading)
 }
@@ -113,6 +134,7 @@ pub fn Terminal.release_held(edit self) -> List<Parking> {
   claim every other: Vehicle { @times_present(other) == (old self).times_present(other) }
   claim every other: Vehicle { @times_ready(other) == (old self).times_ready(other) }
   claim @booths_in_use() == (old self).booths_in_use() - result.size
+  claim @has_no_needless_hold()
 
   var parkings = List<Parking>(), still_held = List<Vehicle>()
   for vehicle in @held {
@@ -134,4 +156,31 @@ pub fn Terminal.waiting(self) -> List<Vehicle> {
   var vehicles = @held + @checking_in + @queue.into_list()
   for lane in @yard { vehicles.append(lane.vehicles.into_list()) }
   vehicles
+}
+
+// Once loading is done, a vehicle that's still here is held up by the front of a lane: its own, or
+// one that it's waiting to get into.
+pub proof fn is_held_up(terminal: Terminal, deck: [Lane], vehicle: Vehicle) {
+  require terminal.has_no_needless_hold(), terminal.is_done_loading(deck)
+  require terminal.times_ready(vehicle) > 0, terminal.layout.has_lane_for(vehicle)
+  claim any front: Vehicle {
+    terminal.times_ready(front) > 0
+      and terminal.layout.has_lane_for_both(vehicle, front)
+      and not has_room(deck, front)
+  }
+
+  prove any lane in terminal.yard {
+    lane.vehicles.size > 0 and lane.plan.takes.has(vehicle.type_index)
+  } by {
+    cases terminal.held.has(vehicle)
+  }
+
+  if terminal.yard.first_where(
+    lane => lane.vehicles.size > 0 and lane.plan.takes.has(vehicle.type_index)
+  ) is some(lane) {
+    front = lane.vehicles[0]
+    prove terminal.times_ready(front) > 0
+    prove terminal.layout.has_lane_for_both(vehicle, front)
+    prove not has_room(deck, front)
+  }
 }

@@ -25,6 +25,28 @@ spec fn Run.times_known(self, vehicle: Vehicle) -> Int {
     + times_carried(@crossings, vehicle)
 }
 
+spec fn Run.sailed(self) -> [Crossing] {
+  @crossings[..max(@crossings.size - Int(@is_ramp_open), 0)]
+}
+
+spec fn Run.is_done_loading(self) -> Bool {
+  if @is_ramp_open and @crossings.last() is some(crossing) {
+    @terminal.is_done_loading(crossing.deck)
+  } else {
+    true
+  }
+}
+
+spec fn Run.has_sailed_fairly(self) -> Bool {
+  every count in 1..=@sailed().size { sails_fairly(@sailed()[..count], @log, @terminal.layout) }
+}
+
+// Either no ferry has left since then, or the one that was loading has left just as it was.
+spec fn Run.has_sailed_in_step(self, before: Run) -> Bool {
+  identical(@sailed(), before.sailed())
+    or (before.is_ramp_open and identical(@sailed(), before.crossings))
+}
+
 proof fn berth_is_free(timetable: Timetable, earlier: Int, later: Int) {
   require 0 <= earlier < later < timetable.sailings.size
   decreases later
@@ -84,5 +106,67 @@ proof fn keeps_moving_at(run: Run, vehicles: [Vehicle], second: Int) {
   prove every vehicle: Vehicle { check_ins_ending(run.events.items(), vehicle, second) == 0 }
   prove every vehicle: Vehicle {
     vehicle.arrives > second or times_scheduled(run.events.items(), :arrive(vehicle)) == 0
+  }
+}
+
+proof fn may_sail_now(run: Run) {
+  require run.is_ramp_open, run.is_done_loading()
+  claim sails_fairly(run.crossings, run.log, run.terminal.layout)
+
+  ferry_is_still_here(run)
+  Crossing { sailing, deck } = run.crossings[run.crossings.size - 1]
+  prove up_to(run.log, sailing.departs) == run.log
+  prove every vehicle: Vehicle {
+    times_checked_in(up_to(run.log, sailing.departs - 1), vehicle)
+      <= times_checked_in(run.log, vehicle)
+  }
+
+  prove every vehicle: Vehicle {
+    if run.terminal.times_ready(vehicle) > 0 and run.terminal.layout.has_lane_for(vehicle) {
+      any front: Vehicle {
+        run.terminal.times_ready(front) > 0
+          and run.terminal.layout.has_lane_for_both(vehicle, front)
+          and not has_room(deck, front)
+      }
+    }
+  } by {
+    is_held_up(run.terminal, deck, vehicle)
+  }
+}
+
+// What's logged once a ferry has left doesn't change whether it left fairly.
+proof fn stays_fair(crossings: [Crossing], log: [Entry], later: [Entry], layout: Layout) {
+  require crossings.size > 0, sails_fairly(crossings, log, layout), log.is_prefix_of(later)
+  require every second in 0..crossings[crossings.size - 1].sailing.departs {
+    up_to(later, second) == up_to(log, second)
+  }
+
+  claim sails_fairly(crossings, later, layout)
+
+  departs = crossings[crossings.size - 1].sailing.departs
+  prove up_to(later, departs - 1) == up_to(log, departs - 1) by { cases departs == 0 }
+  prove later == log + later[log.size..]
+  prove up_to(later, departs) == up_to(log, departs) + up_to(later[log.size..], departs)
+  prove every vehicle: Vehicle {
+    times_checked_in(up_to(log, departs), vehicle)
+      <= times_checked_in(up_to(later, departs), vehicle)
+  }
+}
+
+proof fn still_sails_fairly(before: Run, run: Run) {
+  require before.has_sailed_fairly(), before.is_done_loading(), run.has_sailed_in_step(before)
+  require run.terminal.layout == before.terminal.layout, before.log.is_prefix_of(run.log)
+  require every second in 0..run.now { up_to(run.log, second) == up_to(before.log, second) }
+  claim run.has_sailed_fairly()
+
+  if before.is_ramp_open { may_sail_now(before) }
+  prove every count in 1..=run.sailed().size {
+    sails_fairly(run.sailed()[..count], run.log, run.terminal.layout)
+  } by {
+    prove sails_fairly(run.sailed()[..count], before.log, run.terminal.layout) by {
+      cases count <= before.sailed().size
+    }
+
+    stays_fair(run.sailed()[..count], before.log, run.log, run.terminal.layout)
   }
 }
