@@ -130,7 +130,7 @@ type Run {
     }
   }
 
-spec fn times_carried(crossings: [Crossing], vehicle: Vehicle) -> Int {
+pub spec fn times_carried(crossings: [Crossing], vehicle: Vehicle) -> Int {
   crossings.sum(crossing => times_parked(crossing.deck, vehicle))
 }
 

@@ -1,5 +1,7 @@
 // Measures how a day went.
-import ./day { Day, Timetable }
+import ./day { Day, Timetable, play, times_carried }
+import ./lanes { times_parked }
+import ./terminal { Layout }
 import ./traffic { Vehicle }
 import ./units { Seconds }
 
@@ -30,42 +32,70 @@ pub fn Score.of(self, measure: Measure) -> Size {
   }
 }
 
-// Returns the sailings that a vehicle missed, which are those among the first `gone` that it
+// A vehicle waits from its arrival until it sails, or until the day ends if it's stranded. `gone`
+// is the number of ferries that left before its own, which is all of them if it's stranded.
+pub data Wait { vehicle: Vehicle, ended: Seconds, gone: Size }
+
+spec fn Wait.is_from(self, day: Day, timetable: Timetable) -> Bool {
+  match day.crossings.get(@gone) {
+    some(crossing) =>
+      times_parked(crossing.deck, @vehicle) > 0 and @ended == crossing.sailing.departs
+    none =>
+      day.stranded.has(@vehicle) and @gone == day.crossings.size and @ended == timetable.closes()
+  }
+}
+
+spec fn times_listed(waits: [Wait], vehicle: Vehicle) -> Int {
+  waits.count(wait => wait.vehicle == vehicle)
+}
+
+// Returns a wait for each of the day's vehicles.
+pub fn list_waits(day: Day, timetable: Timetable) -> List<Wait> {
+  claim every vehicle: Vehicle {
+    times_listed(result, vehicle)
+      == times_carried(day.crossings, vehicle) + day.stranded.count_of(vehicle)
+  }
+
+  claim every wait in result { wait.is_from(day, timetable) }
+  claim result.count(wait => wait.gone == day.crossings.size) == day.stranded.size
+
+  var waits = List<Wait>()
+  for gone, crossing in day.crossings {
+    for lane in crossing.deck {
+      for vehicle in lane.vehicles {
+        waits.push(Wait { vehicle, ended: crossing.sailing.departs, gone })
+      }
+    }
+  }
+
+  for vehicle in day.stranded {
+    waits.push(Wait { vehicle, ended: timetable.closes(), gone: day.crossings.size })
+  }
+
+  waits
+}
+
+// Returns the sailings that the vehicle missed, which are those among the first `gone` that it
 // was in time for and that could have carried it. It makes no difference whether the vehicle was
 // in a lane or out on the road, so slow booths can't hide a miss.
-fn missed_sailings(timetable: Timetable, vehicle: Vehicle, gone: Size) -> List<Size> {
-  sailings = timetable.sailings[..gone]
-  first = sailings.partition_point(sailing => sailing.departs - timetable.cutoff <= vehicle.arrives)
+pub fn Wait.missed_sailings(self, timetable: Timetable) -> List<Size> {
+  sailings = timetable.sailings[..@gone]
+  first =
+    sailings.partition_point(sailing => sailing.departs - timetable.cutoff <= @vehicle.arrives)
   var missed = List<Size>()
-  for index in first..gone {
-    if sailings[index].can_carry(vehicle.type_index, vehicle.length) { missed.push(index) }
+  for index in first..@gone {
+    if sailings[index].can_carry(@vehicle.type_index, @vehicle.length) { missed.push(index) }
   }
 
   missed
 }
 
-// A vehicle waits from its arrival until it sails, or until the day ends if it's stranded.
 fn Score.add_vehicle(edit self, wait: Seconds, missed: Size) {
   @vehicles += 1
   @left_behind += missed
   if missed > 0 { @delayed += 1 }
   @total_wait += wait
   @longest_wait = max(@longest_wait, wait)
-}
-
-// Calls `visit` with each vehicle, when its wait ended, and the sailings that it missed.
-pub fn for_each_wait(day: Day, timetable: Timetable, visit: fn(Vehicle, Seconds, [Size])) {
-  for index, crossing in day.crossings {
-    for lane in crossing.deck {
-      for vehicle in lane.vehicles {
-        visit(vehicle, crossing.sailing.departs, missed_sailings(timetable, vehicle, gone: index))
-      }
-    }
-  }
-
-  for vehicle in day.stranded {
-    visit(vehicle, timetable.closes(), missed_sailings(timetable, vehicle, day.crossings.size))
-  }
 }
 
 fn road_time(day: Day, closes: Seconds) -> Seconds {
@@ -83,10 +113,37 @@ fn road_time(day: Day, closes: Seconds) -> Seconds {
 
 // Every vehicle has to have arrived by the end of the day.
 pub fn score(day: Day, timetable: Timetable) -> Score {
+  claim result.vehicles == list_waits(day, timetable).size
+  claim result.stranded == day.stranded.size
+
   var score = Score { stranded: day.stranded.size, road_time: road_time(day, timetable.closes()) }
-  for_each_wait(day, timetable, (vehicle, wait_ended, missed) => {
-    score.add_vehicle(wait: wait_ended - vehicle.arrives, missed: missed.size)
-  })
+  for wait in list_waits(day, timetable) {
+    missed = wait.missed_sailings(timetable).size
+    score.add_vehicle(wait: wait.ended - wait.vehicle.arrives, missed)
+  }
 
   score
+}
+
+pub fn play_and_score(layout: Layout, timetable: Timetable, vehicles: [Vehicle]) -> Score {
+  spec played = play(layout, timetable, vehicles)
+  claim result == score(played, timetable)
+
+  // The waits that are scored are those of the vehicles that were given, each just once.
+  claim is_permutation(list_waits(played, timetable).map(wait => wait.vehicle), vehicles)
+  claim result.vehicles == vehicles.size
+
+  day = play(layout, timetable, vehicles)
+  day_score = score(day, timetable)
+  proof lists_each_once(list_waits(day, timetable), vehicles)
+  day_score
+}
+
+proof fn lists_each_once(waits: [Wait], vehicles: [Vehicle]) {
+  require every vehicle: Vehicle { times_listed(waits, vehicle) == vehicles.count_of(vehicle) }
+  claim is_permutation(waits.map(wait => wait.vehicle), vehicles) and waits.size == vehicles.size
+
+  listed = waits.map(wait => wait.vehicle)
+  prove every vehicle: Vehicle { listed.count_of(vehicle) == times_listed(waits, vehicle) }
+  permutation_size(listed, vehicles)
 }

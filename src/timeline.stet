@@ -82,9 +82,9 @@ fn Narrator.describe_sailing(self, index: Size) -> Text {
 
 pub fn tell(ferry_port: Port, layout: Layout, day: Day, shows_every_move: Bool) -> Text {
   var left_behind = List.filled(day.crossings.size, Size(0))
-  scores.for_each_wait(day, ferry_port.timetable, (_, _, missed) => {
-    for index in missed { left_behind[index] += 1 }
-  })
+  for wait in scores.list_waits(day, ferry_port.timetable) {
+    for index in wait.missed_sailings(ferry_port.timetable) { left_behind[index] += 1 }
+  }
 
   narrator = Narrator { ferry_port, crossings: day.crossings, left_behind }
   var snapshot = Snapshot { lanes: layout.lanes.map(_ => Meters(0)) }

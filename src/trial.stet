@@ -2,7 +2,7 @@
 import ./day { Day, play }
 import ./erand48 { Erand48 }
 import ./port_file { Port }
-import ./scores { Score, score }
+import ./scores { Score, play_and_score, score }
 import ./terminal { Layout }
 import ./traffic { Traffic, Vehicle }
 
@@ -88,7 +88,7 @@ fn score_layouts(ferry_port: Port, seed: u64, day_number: DayNumber) -> List<Sco
   vehicles = ferry_port.traffic.vehicles(seed, day_number)
   var scores = List<Score>()
   for layout in ferry_port.layouts {
-    scores.push(score(play(layout, ferry_port.timetable, vehicles), ferry_port.timetable))
+    scores.push(play_and_score(layout, ferry_port.timetable, vehicles))
   }
 
   scores
