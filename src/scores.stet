@@ -1,5 +1,5 @@
 // Measures how a day went.
-import ./day { Day, Timetable, play, times_carried }
+import ./day { Day, Sailing, Timetable, departures_are_in_order, play, times_carried }
 import ./lanes { times_parked }
 import ./terminal { Layout }
 import ./traffic { Vehicle }
@@ -75,10 +75,32 @@ pub fn list_waits(day: Day, timetable: Timetable) -> List<Wait> {
   waits
 }
 
+// The vehicle was in time for this sailing, and one of its deck lanes is meant for such a vehicle.
+spec fn could_have_taken(vehicle: Vehicle, sailing: Sailing, cutoff: Int) -> Bool {
+  sailing.departs - vehicle.arrives > cutoff and any lane in sailing.deck {
+    vehicle.length <= lane.length and lane.takes.has(vehicle.type_index)
+  }
+}
+
+spec fn Wait.misses(self, timetable: Timetable) -> Int {
+  timetable.sailings[..min(@gone, timetable.sailings.size)].count(
+    sailing => could_have_taken(@vehicle, sailing, timetable.cutoff)
+  )
+}
+
+spec fn Wait.seconds(self) -> Int { @ended - @vehicle.arrives }
+
 // Returns the sailings that the vehicle missed, which are those among the first `gone` that it
 // was in time for and that could have carried it. It makes no difference whether the vehicle was
 // in a lane or out on the road, so slow booths can't hide a miss.
 pub fn Wait.missed_sailings(self, timetable: Timetable) -> List<Size> {
+  claim result.size == @misses(timetable)
+  claim every index: Size {
+    result.has(index)
+      == (index < @gone and could_have_taken(@vehicle, timetable.sailings[index], timetable.cutoff))
+  }
+
+  proof departures_are_in_order(timetable)
   sailings = timetable.sailings[..@gone]
   first =
     sailings.partition_point(sailing => sailing.departs - timetable.cutoff <= @vehicle.arrives)
@@ -113,7 +135,13 @@ fn road_time(day: Day, closes: Seconds) -> Seconds {
 
 // Every vehicle has to have arrived by the end of the day.
 pub fn score(day: Day, timetable: Timetable) -> Score {
-  claim result.vehicles == list_waits(day, timetable).size
+  spec waits = list_waits(day, timetable)
+  claim result.vehicles == waits.size
+  claim result.left_behind == waits.sum(wait => wait.misses(timetable))
+  claim result.delayed == waits.count(wait => wait.misses(timetable) > 0)
+  claim result.total_wait == waits.sum(wait => wait.seconds())
+  claim every wait in waits { wait.seconds() <= result.longest_wait }
+  claim result.longest_wait == 0 or any wait in waits { wait.seconds() == result.longest_wait }
   claim result.stranded == day.stranded.size
 
   var score = Score { stranded: day.stranded.size, road_time: road_time(day, timetable.closes()) }

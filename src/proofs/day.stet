@@ -55,6 +55,16 @@ proof fn berth_is_free(timetable: Timetable, earlier: Int, later: Int) {
   if earlier < later - 1 { berth_is_free(timetable, earlier, later - 1) }
 }
 
+pub proof fn departures_are_in_order(timetable: Timetable) {
+  claim every later in 0..timetable.sailings.size {
+    every earlier in 0..later {
+      timetable.sailings[earlier].departs <= timetable.sailings[later].departs
+    }
+  } by {
+    berth_is_free(timetable, earlier, later)
+  }
+}
+
 // A ramp only opens for the next sailing, once the berth is free, and only that ferry sails.
 proof fn ferries_keep_order(run: Run, next: Event) {
   require run.events.items().has(next)
