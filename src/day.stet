@@ -3,8 +3,8 @@ part proofs/day
 
 import ./lanes { Lane, LanePlan, empty_lanes, follow_plans, has_room, times_parked }
 import ./logbook {
-  Entry, booths_in_use, check_ins_due, record, record_loading, times_arrived, times_called,
-  times_checked_in, up_to,
+  Entry, booths_in_use, check_ins_due, queue_length, record, road_blocks, road_entries_alternate,
+  record_loading, times_arrived, times_called, times_checked_in, up_to,
 }
 import ./terminal { Layout, Parking, Terminal, is_held_up }
 import ./traffic { TypeIndex, Vehicle }
@@ -29,6 +29,10 @@ pub data Timetable { sailings: List<Sailing>, cutoff: Seconds }
 
 // The day ends when the last ferry leaves.
 pub fn Timetable.closes(self) -> Seconds { @sailings[@sailings.size - 1].departs }
+
+pub spec fn Timetable.outlasts(self, vehicles: [Vehicle]) -> Bool {
+  every vehicle in vehicles { vehicle.arrives <= @closes() }
+}
 
 // A sailing, and the vehicles aboard it.
 pub data Crossing { sailing: Sailing, deck: List<Lane> }
@@ -118,6 +122,8 @@ type Run {
       == @terminal.times_ready(vehicle) + times_carried(@crossings, vehicle)
   }
   claim booths_in_use(@log) == @terminal.booths_in_use()
+  claim queue_length(@log) == @terminal.queue_length
+  claim road_entries_alternate(@log)
   claim every method {
     old @now <= @now and every second in 0..@now { up_to(@log, second) == up_to(old @log, second) }
   }
@@ -155,6 +161,10 @@ spec fn keeps_moving(log: [Entry], second: Int, layout: Layout, vehicles: [Vehic
       // Its check-in takes its own check-in time, no more and no less.
       and times_checked_in(log, vehicle) == check_ins_due(log, vehicle, second)
   }
+}
+
+pub spec fn is_right_about_road(log: [Entry], layout: Layout) -> Bool {
+  road_blocks(log) == Int(queue_length(log) > layout.approach)
 }
 
 // The last of these crossings only takes vehicles that have checked in. It only leaves one of those
@@ -205,19 +215,35 @@ pub fn play(layout: Layout, timetable: Timetable, vehicles: [Vehicle]) -> Day {
     sails_fairly(result.crossings[..count], result.log, layout)
   }
 
+  // The log has the road as blocked just while the queue is longer than the approach.
+  claim every second in 0..=timetable.closes() {
+    is_right_about_road(up_to(result.log, second), layout)
+  }
+
+  claim road_entries_alternate(result.log)
+
+  // Nothing happens after the last sailing, unless a vehicle arrives later than that.
+  claim if timetable.outlasts(vehicles) {
+    every entry in result.log { entry.at <= timetable.closes() }
+  }
+
   events = Heap.of(known_events(timetable, vehicles), is_earlier)
   var run = Run { terminal: Terminal(layout), timetable, events }
   while not run.events.is_empty() {
     invariant run.timetable == timetable and run.terminal.layout == layout
     invariant run.terminal.has_no_idle_booth() and run.is_done_loading()
     invariant run.has_sailed_fairly()
+    invariant if timetable.outlasts(vehicles) { run.now <= timetable.closes() }
+    invariant is_right_about_road(run.log, layout)
     invariant every second in 0..min(run.now, timetable.closes() + 1) {
       keeps_moving(up_to(run.log, second), second, layout, vehicles)
+        and is_right_about_road(up_to(run.log, second), layout)
     }
 
     invariant every vehicle: Vehicle { run.times_known(vehicle) == vehicles.count_of(vehicle) }
 
     proof keeps_moving_until_next_event(run, vehicles)
+    proof ends_at_closing(run, vehicles)
     spec before = run
     run.step()
     proof still_sails_fairly(before, run)
@@ -255,7 +281,10 @@ fn known_events(timetable: Timetable, vehicles: [Vehicle]) -> List<Event> {
 // Plays the next event, and all that follows from it at once.
 fn Run.step(edit self) {
   require not @events.is_empty()
+  proved require is_right_about_road(@log, @terminal.layout)
+  claim is_right_about_road(@log, @terminal.layout)
   claim every event in old @events.items() { @now <= event.at }
+  claim any event in old @events.items() { @now == event.at }
   claim @has_sailed_in_step(old self)
   claim @terminal.has_no_idle_booth() and @is_done_loading()
 
@@ -271,7 +300,9 @@ fn Run.step(edit self) {
 fn Run.handle_next_event(edit self) {
   require not @events.is_empty()
   claim every event in old @events.items() { @now <= event.at }
+  claim any event in old @events.items() { @now == event.at }
   claim @has_sailed_in_step(old self)
+  claim road_blocks(@log) == road_blocks(old @log)
 
   event = @events.pop(is_earlier) else panic("there's an event")
   proof ferries_keep_order(old self, event)
@@ -303,6 +334,7 @@ fn Run.load_ferry(edit self) {
   require @is_ramp_open
   claim identical(@sailed(), (old self).sailed())
   claim @is_done_loading()
+  claim road_blocks(@log) == road_blocks(old @log)
 
   while @load_one_round() {}
 }
@@ -312,6 +344,7 @@ fn Run.load_one_round(edit self) -> Bool {
   require @is_ramp_open
   claim identical(@sailed(), (old self).sailed())
   claim result or @is_done_loading()
+  claim road_blocks(@log) == road_blocks(old @log)
 
   proof ferry_is_still_here(self)
   boarded = @terminal.load(edit @crossings[@crossings.size - 1].deck)
@@ -322,6 +355,7 @@ fn Run.load_one_round(edit self) -> Bool {
 
 fn Run.fill_booths(edit self) {
   claim @terminal.has_no_idle_booth()
+  claim road_blocks(@log) == road_blocks(old @log)
 
   while @call_to_booth() {}
 }
@@ -329,6 +363,7 @@ fn Run.fill_booths(edit self) {
 // Returns whether there was both a free booth and a vehicle to call to it.
 fn Run.call_to_booth(edit self) -> Bool {
   claim result or @terminal.has_no_idle_booth()
+  claim road_blocks(@log) == road_blocks(old @log)
 
   vehicle = @terminal.start_check_in() else return false
   record(edit @log, @now, :reached_booth(vehicle))

@@ -2,7 +2,7 @@
 import ./loading { Boarding }
 import ./terminal { Parking }
 import ./traffic { Vehicle }
-import ./units { Seconds }
+import ./units { Meters, Seconds }
 
 pub type Happening =
   | arrived(Vehicle)
@@ -19,6 +19,11 @@ pub type Happening =
 pub data Entry { at: Seconds, happening: Happening }
 
 pub fn record(edit log: List<Entry>, at: Seconds, happening: Happening) {
+  claim log == old log + [Entry { at, happening }]
+  claim if road_entries_alternate(old log) and may_follow(old log, happening) {
+    road_entries_alternate(log)
+  }
+
   log.push(Entry { at, happening })
 }
 
@@ -30,6 +35,8 @@ pub fn record_loading(
 ) {
   claim (old log).is_prefix_of(log)
   claim booths_in_use(log) == booths_in_use(old log) - released.size
+  claim queue_length(log) == queue_length(old log) and road_blocks(log) == road_blocks(old log)
+  claim if road_entries_alternate(old log) { road_entries_alternate(log) }
   claim every entry in log { entry.at == at or (old log).has(entry) }
   claim every second in 0..at { up_to(log, second) == up_to(old log, second) }
   claim every vehicle: Vehicle {
@@ -84,4 +91,33 @@ pub spec fn booths_in_use(log: [Entry]) -> Int {
     :parked(_) | :released(_) => -1
     else => 0
   })
+}
+
+pub spec fn queue_length(log: [Entry]) -> Meters {
+  log.sum(entry => match entry.happening {
+    :arrived(vehicle) => Meters(vehicle.length)
+    :reached_booth(vehicle) => -Meters(vehicle.length)
+    else => Meters(0)
+  })
+}
+
+// This is 1 while the road is blocked, and 0 while it's clear.
+pub spec fn road_blocks(log: [Entry]) -> Int { log.sum(entry => road_change(entry.happening)) }
+
+pub spec fn road_change(happening: Happening) -> Int {
+  match happening {
+    :road_blocked => 1
+    :road_cleared => -1
+    else => 0
+  }
+}
+
+// Only a clear road is blocked, and only a blocked one clears.
+pub spec fn road_entries_alternate(log: [Entry]) -> Bool {
+  opaque
+  every index, entry in log { may_follow(log[..index], entry.happening) }
+}
+
+spec fn may_follow(log: [Entry], happening: Happening) -> Bool {
+  road_change(happening) == 0 or 0 <= road_blocks(log) + road_change(happening) <= 1
 }

@@ -1,6 +1,9 @@
 // Measures how a day went.
+part proofs/scores
+
 import ./day { Day, Sailing, Timetable, departures_are_in_order, play, times_carried }
 import ./lanes { times_parked }
+import ./logbook { Entry, queue_length, road_blocks, road_change, road_entries_alternate, up_to }
 import ./terminal { Layout }
 import ./traffic { Vehicle }
 import ./units { Seconds }
@@ -120,9 +123,23 @@ fn Score.add_vehicle(edit self, wait: Seconds, missed: Size) {
   @longest_wait = max(@longest_wait, wait)
 }
 
+// The number of seconds before `closes` at whose end the log has the road as blocked.
+spec fn blocked_seconds(log: [Entry], closes: Int) -> Int {
+  range_list(0, closes).sum(second => road_blocks(up_to(log, second)))
+}
+
 fn road_time(day: Day, closes: Seconds) -> Seconds {
+  claim if road_entries_alternate(day.log) and every entry in day.log { entry.at <= closes } {
+    result == blocked_seconds(day.log, closes)
+  }
+
   var total = 0, blocked_since: Seconds? = none
-  for entry in day.log {
+  for index, entry in day.log {
+    invariant if road_entries_alternate(day.log) {
+      road_blocks(day.log[..index]) == Int(blocked_since is not none)
+        and total + closes - (blocked_since else closes) == by_entries(day.log[..index], closes)
+    }
+
     if entry.happening is :road_blocked { blocked_since = entry.at }
     if entry.happening is :road_cleared {
       total += entry.at - (blocked_since.take() else panic("only a blocked road clears"))
@@ -130,6 +147,7 @@ fn road_time(day: Day, closes: Seconds) -> Seconds {
   }
 
   if blocked_since is some(since) { total += closes - since }
+  proof seconds_by_entries(day.log, closes)
   total
 }
 
@@ -143,6 +161,7 @@ pub fn score(day: Day, timetable: Timetable) -> Score {
   claim every wait in waits { wait.seconds() <= result.longest_wait }
   claim result.longest_wait == 0 or any wait in waits { wait.seconds() == result.longest_wait }
   claim result.stranded == day.stranded.size
+  claim result.road_time == road_time(day, timetable.closes())
 
   var score = Score { stranded: day.stranded.size, road_time: road_time(day, timetable.closes()) }
   for wait in list_waits(day, timetable) {
@@ -161,17 +180,14 @@ pub fn play_and_score(layout: Layout, timetable: Timetable, vehicles: [Vehicle])
   claim is_permutation(list_waits(played, timetable).map(wait => wait.vehicle), vehicles)
   claim result.vehicles == vehicles.size
 
+  // The time on the road is the number of seconds for which the queue is longer than the approach.
+  claim if timetable.outlasts(vehicles) {
+    result.road_time == range_list(0, timetable.closes())
+      .count(second => queue_length(up_to(played.log, second)) > layout.approach)
+  }
+
   day = play(layout, timetable, vehicles)
   day_score = score(day, timetable)
   proof lists_each_once(list_waits(day, timetable), vehicles)
   day_score
-}
-
-proof fn lists_each_once(waits: [Wait], vehicles: [Vehicle]) {
-  require every vehicle: Vehicle { times_listed(waits, vehicle) == vehicles.count_of(vehicle) }
-  claim is_permutation(waits.map(wait => wait.vehicle), vehicles) and waits.size == vehicles.size
-
-  listed = waits.map(wait => wait.vehicle)
-  prove every vehicle: Vehicle { listed.count_of(vehicle) == times_listed(waits, vehicle) }
-  permutation_size(listed, vehicles)
 }

@@ -32,7 +32,7 @@ pub data Parking { vehicle: Vehicle, lane: Size }
 pub type Terminal {
   pub readonly layout: Layout,
   queue: Deque<Vehicle>,
-  queue_length: Meters,
+  pub readonly queue_length: Meters,
   checking_in: List<Vehicle>,
   held: List<Vehicle>,  // These have checked in, and block their booths until a lane has room.
   yard: List<Lane>,

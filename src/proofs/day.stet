@@ -11,7 +11,7 @@ spec fn check_ins_ending(events: [Event], vehicle: Vehicle, second: Int) -> Int 
 
 spec fn Event.is_on_time(self, timetable: Timetable) -> Bool {
   match @action {
-    :finish_check_in(vehicle) => earliest_ready(vehicle) <= @at
+    :finish_check_in(vehicle) => earliest_ready(vehicle) <= @at <= timetable.closes()
     :open_ramp(index) =>
       index < timetable.sailings.size and @at == timetable.sailings[index].loads_from
     :sail(index) => index < timetable.sailings.size and @at == timetable.sailings[index].departs
@@ -99,6 +99,7 @@ proof fn keeps_moving_until_next_event(run: Run, vehicles: [Vehicle]) {
   claim every second in run.now..=run.timetable.closes() {
     if every event in run.events.items() { second < event.at } {
       keeps_moving(up_to(run.log, second), second, run.terminal.layout, vehicles)
+        and up_to(run.log, second) == run.log
     }
   } by {
     keeps_moving_at(run, vehicles, second)
@@ -110,7 +111,8 @@ proof fn keeps_moving_at(run: Run, vehicles: [Vehicle], second: Int) {
   require every vehicle: Vehicle { run.times_known(vehicle) == vehicles.count_of(vehicle) }
   require run.now <= second <= run.timetable.closes()
   require every event in run.events.items() { second < event.at }
-  claim keeps_moving(up_to(run.log, second), second, run.terminal.layout, vehicles)
+  claim up_to(run.log, second) == run.log
+  claim keeps_moving(run.log, second, run.terminal.layout, vehicles)
 
   prove up_to(run.log, second) == run.log
   prove every vehicle: Vehicle { check_ins_ending(run.events.items(), vehicle, second) == 0 }
@@ -178,5 +180,19 @@ proof fn still_sails_fairly(before: Run, run: Run) {
     }
 
     stays_fair(run.sailed()[..count], before.log, run.log, run.terminal.layout)
+  }
+}
+
+proof fn ends_at_closing(run: Run, vehicles: [Vehicle]) {
+  require every vehicle: Vehicle { run.times_known(vehicle) == vehicles.count_of(vehicle) }
+  claim if run.timetable.outlasts(vehicles) {
+    every event in run.events.items() { event.at <= run.timetable.closes() }
+  }
+
+  departures_are_in_order(run.timetable)
+  prove every event in run.events.items() {
+    if event.action is :arrive(vehicle) { vehicles.has(vehicle) }
+  } by {
+    prove times_scheduled(run.events.items(), event.action) > 0
   }
 }
