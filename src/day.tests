@@ -41,6 +41,12 @@ test "a check-in that ends as the ferry leaves makes it, and one a second later 
   expect day.stranded == [vehicles[1]]
 }
 
+test "a vehicle that arrives as the ferry leaves can't board, even with no check-in to wait for" {
+  vehicles = [car(1, arrives: 99, check_in: 0), car(2, arrives: 100, check_in: 0)]
+  timetable = timetable_of([100], deck: [shared_lane(20)], loading: each(0, 50))
+  expect play(layout_of([shared_lane(20)]), timetable, vehicles).stranded == [vehicles[1]]
+}
+
 test "while the ramp is open, more can board than the yard holds" {
   trucks = [truck(1), truck(2), truck(3), truck(4)]
   loading = each(0, 19, 20)

@@ -60,6 +60,14 @@ pub fn choose_lane(lanes: [Lane], vehicle: Vehicle) -> Size? {
     every lane in lanes { not lane.can_take(vehicle) }
   }
 
+  claim if result is some(chosen) {
+    every index, lane in lanes {
+      not lane.can_take(vehicle)
+        or lanes[chosen].plan.takes.size < lane.plan.takes.size
+        or (lanes[chosen].plan.takes.size == lane.plan.takes.size and chosen <= index)
+    }
+  }
+
   var best: Size? = none
   for index, lane in lanes {
     if not lane.can_take(vehicle) { continue }

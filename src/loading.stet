@@ -20,6 +20,17 @@ fn Policy.rank(self, boarding: Boarding) -> (Meters, Int) {
   }
 }
 
+// Whether the policy lets this boarding go ahead of the vehicle at the front of another lane.
+spec fn Policy.allows(self, boarding: Boarding, other: Vehicle, other_lane: Int) -> Bool {
+  came_first = boarding.vehicle.number <= other.number
+  match self {
+    :first_come => came_first
+    :longest_first => boarding.vehicle.length > other.length
+      or (boarding.vehicle.length == other.length and came_first)
+    :lane_by_lane => boarding.lane <= other_lane
+  }
+}
+
 pub spec fn front_can_board(lane: Lane, deck: [Lane]) -> Bool {
   lane.vehicles.size > 0 and has_room(deck, lane.vehicles[0])
 }
@@ -36,6 +47,12 @@ fn next_boarding(yard: [Lane], deck: [Lane], policy: Policy) -> Boarding? {
 
   claim if result is none {
     every lane in yard { not front_can_board(lane, deck) }
+  }
+
+  claim if result is some(next) {
+    choose_lane(deck, next.vehicle) == next.deck_lane and every index, lane in yard {
+      not front_can_board(lane, deck) or policy.allows(next, lane.vehicles[0], index)
+    }
   }
 
   var best: Boarding? = none

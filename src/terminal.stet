@@ -88,6 +88,8 @@ pub fn Terminal.join_queue(edit self, vehicle: Vehicle) {
     @times_present(other) == (old self).times_present(other) + Int(other == vehicle)
   }
 
+  claim @queue.items() == old @queue.items() + [vehicle]
+
   @queue.push_back(vehicle)
   @queue_length += vehicle.length
 }
@@ -95,6 +97,10 @@ pub fn Terminal.join_queue(edit self, vehicle: Vehicle) {
 // Calls the front of the queue to a booth, if one is free.
 pub fn Terminal.start_check_in(edit self) -> Vehicle? {
   claim every other: Vehicle { @times_present(other) == (old self).times_present(other) }
+
+  // Nobody overtakes in the queue.
+  claim old @queue.items()
+    == if result is some(called) { [called] + @queue.items() } else { @queue.items() }
 
   if @checking_in.size + @held.size == @layout.booths { return none }
   vehicle = try @queue.pop_front()

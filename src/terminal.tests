@@ -40,3 +40,15 @@ test "a truck with no room blocks its booth until a ferry makes room" {
   expect terminal.release_held() == [Parking { vehicle: truck(2), lane: 1 }]
   expect terminal.start_check_in() == car(3)
 }
+
+test "held vehicles get new room in the order that they were held, and not by their numbers" {
+  var terminal = terminal_with(booths: 3, lanes: [car_lane(5)], queue: [car(1), car(2), car(3)])
+  while terminal.start_check_in() is not none {}
+  expect terminal.finish_check_in(car(1)) == 0
+  expect terminal.finish_check_in(car(3)) is none
+  expect terminal.finish_check_in(car(2)) is none
+
+  var deck = empty_lanes([shared_lane(100)])
+  expect terminal.load(edit deck).size == 1
+  expect terminal.release_held() == [Parking { vehicle: car(3), lane: 0 }]
+}
