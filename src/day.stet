@@ -28,7 +28,25 @@ pub data Timetable { sailings: List<Sailing>, cutoff: Seconds }
   where sailings.size > 0, every i in 1..sailings.size { sailings[i].can_follow(sailings[i - 1]) }
 
 // The day ends when the last ferry leaves.
-pub fn Timetable.closes(self) -> Seconds { @sailings[@sailings.size - 1].departs }
+pub fn Timetable.closes(self) -> Seconds {
+  // The claims about a day rely on this function.
+  claim any sailing in @sailings { sailing.departs == result }
+  claim every sailing in @sailings { sailing.departs <= result }
+
+  proof departures_are_in_order(self)
+  @sailings[@sailings.size - 1].departs
+}
+
+// The vehicle was in time for this sailing, and one of its deck lanes is meant for such a vehicle.
+pub spec fn could_have_taken(vehicle: Vehicle, sailing: Sailing, cutoff: Int) -> Bool {
+  sailing.departs - vehicle.arrives > cutoff and any lane in sailing.deck {
+    vehicle.length <= lane.length and lane.takes.has(vehicle.type_index)
+  }
+}
+
+pub spec fn Timetable.has_ferry_for(self, vehicle: Vehicle) -> Bool {
+  any sailing in @sailings { could_have_taken(vehicle, sailing, @cutoff) }
+}
 
 // Each of these vehicles has arrived by the end of the day.
 pub spec fn Timetable.outlasts(self, vehicles: [Vehicle]) -> Bool {

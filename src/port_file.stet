@@ -5,7 +5,9 @@ import ./day { Sailing, Timetable }
 import ./lanes { LanePlan }
 import ./loading { Policy }
 import ./terminal { Approach, Booths, Layout }
-import ./traffic { CheckIn, Flow, Percent, Rate, Share, Traffic, TypeIndex, VehicleType, Weight }
+import ./traffic {
+  CheckIn, Flow, Percent, Rate, Share, Traffic, TypeIndex, Vehicle, VehicleType, Weight,
+}
 import ./units { Length, Seconds, TimeOfDay, longest_day, minute }
 
 pub data Port { name: Text, traffic: Traffic, timetable: Timetable, layouts: List<Layout> }
@@ -57,7 +59,30 @@ data LayoutEntry {
   loading: Policy = :first_come,
 }
 
+// The vehicle has a lane in every layout, and is in time for a ferry that can carry it.
+spec fn Port.serves(self, vehicle: Vehicle) -> Bool {
+  @timetable.has_ferry_for(vehicle) and every layout in @layouts { layout.has_lane_for(vehicle) }
+}
+
+spec fn Port.serves_all(self, flow: Flow, type_index: Int) -> Bool {
+  every vehicle: Vehicle {
+    if vehicle.type_index == type_index
+        and vehicle.arrives < flow.to
+        and vehicle.is_true_to_type(@traffic.types) {
+      @serves(vehicle)
+    }
+  }
+}
+
 pub fn read(source: [u8]) -> Port {
+  claim if succeeds {
+    every vehicle: Vehicle {
+      if result.traffic.may_bring(vehicle) {
+        result.serves(vehicle) and vehicle.arrives < result.timetable.closes()
+      }
+    }
+  }
+
   entry = json.decode_strict<PortEntry>(source) catch e { fail InvalidPort { message: "{e}" } }
   check_unique("vehicle types", entry.vehicle_types.map(each => Text(each.name)))
   check_unique("layouts", entry.layouts.map(each => Text(each.name)))
@@ -145,6 +170,8 @@ fn PortEntry.timetable(self, types: [VehicleType]) -> Timetable {
 // A vehicle with no lane would block a booth all day, and one with no ferry would be stranded
 // without ever missing a sailing. Either would make the figures meaningless.
 fn Port.check_served(self, flow: Flow, type_index: TypeIndex) {
+  claim if succeeds { @serves_all(flow, type_index) }
+
   VehicleType { name, length, .. } = @traffic.types[type_index]
   for layout in @layouts {
     if not layout.lanes.any(lane => lane.suits(type_index, length)) {

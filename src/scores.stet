@@ -1,7 +1,7 @@
 // Measures how a day went.
 part proofs/scores
 
-import ./day { Day, Sailing, Timetable, departures_are_in_order, play, times_carried }
+import ./day { Day, Timetable, could_have_taken, departures_are_in_order, play, times_carried }
 import ./lanes { times_parked }
 import ./logbook { Entry, queue_length, road_blocks, road_change, road_entries_alternate, up_to }
 import ./terminal { Layout }
@@ -76,13 +76,6 @@ pub fn list_waits(day: Day, timetable: Timetable) -> List<Wait> {
   }
 
   waits
-}
-
-// The vehicle was in time for this sailing, and one of its deck lanes is meant for such a vehicle.
-spec fn could_have_taken(vehicle: Vehicle, sailing: Sailing, cutoff: Int) -> Bool {
-  sailing.departs - vehicle.arrives > cutoff and any lane in sailing.deck {
-    vehicle.length <= lane.length and lane.takes.has(vehicle.type_index)
-  }
 }
 
 spec fn Wait.misses(self, timetable: Timetable) -> Int {
@@ -180,6 +173,11 @@ pub fn play_and_score(layout: Layout, timetable: Timetable, vehicles: [Vehicle])
   claim is_permutation(list_waits(played, timetable).map(wait => wait.vehicle), vehicles)
   claim result.vehicles == vehicles.size
 
+  // A layout can't look good by stranding vehicles, since each of those counts as left behind.
+  claim if every vehicle in vehicles { timetable.has_ferry_for(vehicle) } {
+    result.stranded <= result.delayed <= result.left_behind
+  }
+
   // The time on the road is the number of seconds for which the queue is longer than the approach.
   claim if timetable.outlasts(vehicles) {
     result.road_time == range_list(0, timetable.closes())
@@ -189,5 +187,6 @@ pub fn play_and_score(layout: Layout, timetable: Timetable, vehicles: [Vehicle])
   day = play(layout, timetable, vehicles)
   day_score = score(day, timetable)
   proof lists_each_once(list_waits(day, timetable), vehicles)
+  proof stranded_are_left_behind(list_waits(day, timetable), timetable, vehicles)
   day_score
 }

@@ -18,7 +18,9 @@ pub data Layout {
 }
 
 pub spec fn Layout.has_lane_for(self, vehicle: Vehicle) -> Bool {
-  any lane in @lanes { lane.suits(vehicle.type_index, vehicle.length) }
+  any lane in @lanes {
+    vehicle.length <= lane.length and lane.takes.has(vehicle.type_index)
+  }
 }
 
 pub spec fn Layout.has_lane_for_both(self, one: Vehicle, other: Vehicle) -> Bool {

@@ -35,7 +35,7 @@ pub data Vehicle {
 }
 
 // The vehicle has its type's length, and a check-in time within its type's range.
-spec fn Vehicle.is_true_to_type(self, types: [VehicleType]) -> Bool {
+pub spec fn Vehicle.is_true_to_type(self, types: [VehicleType]) -> Bool {
   types.get(@type_index) is some(its_type)
     and @length == its_type.length
     and its_type.check_in.fastest <= @check_in <= its_type.check_in.slowest

@@ -10,6 +10,26 @@ proof fn lists_each_once(waits: [Wait], vehicles: [Vehicle]) {
   permutation_size(listed, vehicles)
 }
 
+proof fn stranded_are_left_behind(waits: [Wait], timetable: Timetable, vehicles: [Vehicle]) {
+  require every vehicle: Vehicle { times_listed(waits, vehicle) == vehicles.count_of(vehicle) }
+
+  spec delayed = waits.count(wait => wait.misses(timetable) > 0)
+  claim delayed <= waits.sum(wait => wait.misses(timetable))
+  claim if every vehicle in vehicles { timetable.has_ferry_for(vehicle) } {
+    waits.count(wait => wait.gone == timetable.sailings.size) <= delayed
+  }
+
+  prove every wait in waits { vehicles.has(wait.vehicle) } by {
+    prove times_listed(waits, wait.vehicle) > 0
+  }
+
+  prove every wait in waits {
+    if wait.gone == timetable.sailings.size and timetable.has_ferry_for(wait.vehicle) {
+      wait.misses(timetable) > 0
+    }
+  }
+}
+
 // Each block adds the rest of the day, and each clearing takes the rest of the day off again.
 spec fn by_entries(log: [Entry], closes: Int) -> Int {
   log.sum(entry => road_change(entry.happening) * (closes - entry.at))
