@@ -5,6 +5,7 @@ test "a port is read, with its sailings in order" {
   cove = read(small_port)
   mix: List<Share> = [Share { type_index: 0, weight: 3 }, Share { type_index: 1, weight: 1 }]
   expect cove.traffic.flows == [Flow { from: 7 * hour, to: 530 * minute, per_hour: 20.0, mix }]
+  expect cove.traffic.types.map(each => "{each.name} {each.length}") == ["car 5.00", "truck 18.00"]
   expect cove.traffic.types[1].check_in == CheckIn { fastest: 60, typical: 90, slowest: 200 }
   expect cove.timetable
     == samples.timetable_of([8 * hour, 9 * hour], [shared_lane(300)], cutoff: 600)

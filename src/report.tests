@@ -6,6 +6,19 @@ test "with no winner, the layouts that were beaten are still ruled out" {
     == "No winner: no layout stands clear of all the others.\nRuled out: a, which is beaten by b.\n"
 }
 
+test "each pair of layouts is compared once, and the better one is named whichever is first" {
+  scores: List<List<Score>> = [steady_days(5), steady_days(9), steady_days(1), steady_days(5)]
+  rows = head_to_head(["a", "b", "c", "d"], Trial { seed: 1, days: 50, scores }, :left_behind, 8)
+  expect rows.lines()[1..].map(row => row.words().list().join(" ")) == [
+    "b vs a +4.00 1.60 a",
+    "c vs a -4.00 1.60 c",
+    "d vs a 0.00 0.00 (too close to call)",
+    "c vs b -8.00 3.20 c",
+    "d vs b -4.00 1.60 d",
+    "d vs c +4.00 1.60 c",
+  ]
+}
+
 test "each column has its own average" {
   first = Score {
     vehicles: 10,

@@ -10,6 +10,18 @@ fn winner_of(layouts: [List<Score>]) -> Size? { winner(layouts, strictness_for(l
 // These are 2 ln(80), 2 ln(240) and 2 ln(3,600), rounded up.
 expect [2, 3, 10].map(count => Int(strictness_for(count))) == [9, 11, 17]
 
+test "the strictness is the least that keeps false alarms within 5%, for any number of layouts" {
+  var pairs = 0
+  for layout_count in 2..=2000 {
+    pairs += layout_count - 1
+    strictness = F64(strictness_for(layout_count))
+
+    // Each pair is compared on two measures, and a difference can fall either way.
+    expect F64(pairs * 2 * 2) * (-strictness / 2.0).exp() <= 0.05
+    expect F64(pairs * 2 * 2) * (-(strictness - 1.0) / 2.0).exp() > 0.05
+  }
+}
+
 test "a steady difference wins once there are enough days" {
   expect winner_of([days_of(9, left_behind: 50), days_of(9, left_behind: 1)]) is none
   expect winner_of([days_of(10, left_behind: 50), days_of(10, left_behind: 1)]) == 1

@@ -37,5 +37,8 @@ expect_text out 'THE QUEUE REACHES THE ROAD'
 expect_exit 1 "$PROGRAM" compare missing
 expect_text err 'no such file or folder'
 
+expect_exit 3 sh -c '"$0" compare "$1" --days 1 > /dev/full' "$PROGRAM" "$sample"
+expect_text err 'the output is incomplete'
+
 expect_exit 0 "$PROGRAM" --help
 expect_text out usage
