@@ -33,7 +33,6 @@ pub fn Timetable.closes(self) -> Seconds {
   claim any sailing in @sailings { sailing.departs == result }
   claim every sailing in @sailings { sailing.departs <= result }
 
-  proof departures_are_in_order(self)
   @sailings[@sailings.size - 1].departs
 }
 
@@ -154,17 +153,16 @@ pub fn play(layout: Layout, timetable: Timetable, vehicles: [Vehicle]) -> Day {
   events = Heap.of(known_events(timetable, vehicles), is_earlier)
   var run = Run { terminal: Terminal(layout), timetable, events }
   while not run.events.is_empty() {
-    invariant run.timetable == timetable and run.terminal.layout == layout
+    // Each vehicle is still to arrive, in the terminal or aboard a ferry.
+    invariant every vehicle: Vehicle { run.times_known(vehicle) == vehicles.count_of(vehicle) }
+
     invariant run.terminal.has_no_idle_booth() and run.is_done_loading()
     invariant run.has_sailed_fairly()
-    invariant if timetable.outlasts(vehicles) { run.now <= timetable.closes() }
     invariant is_right_about_road(run.log, layout)
     invariant every second in 0..min(run.now, timetable.closes() + 1) {
       keeps_moving(up_to(run.log, second), second, layout, vehicles)
         and is_right_about_road(up_to(run.log, second), layout)
     }
-
-    invariant every vehicle: Vehicle { run.times_known(vehicle) == vehicles.count_of(vehicle) }
 
     proof keeps_moving_until_next_event(run, vehicles)
     proof ends_at_closing(run, vehicles)

@@ -177,18 +177,10 @@ pub proof fn is_held_up(terminal: Terminal, deck: [Lane], vehicle: Vehicle) {
       and not has_room(deck, front)
   }
 
-  prove any lane in terminal.yard {
-    lane.vehicles.size > 0 and lane.plan.takes.has(vehicle.type_index)
-  } by {
-    cases terminal.held.has(vehicle)
-  }
-
   if terminal.yard.first_where(
     lane => lane.vehicles.size > 0 and lane.plan.takes.has(vehicle.type_index)
   ) is some(lane) {
     front = lane.vehicles[0]
     prove terminal.times_ready(front) > 0
-    prove terminal.layout.has_lane_for_both(vehicle, front)
-    prove not has_room(deck, front)
   }
 }

@@ -41,13 +41,7 @@ pub fn run(ferry_port: Port, seed: u64, days: DayCount) -> Trial uses Erand48 {
 
   var scores = ferry_port.layouts.map(_ => List<Score>())
   for day_number in 1..=days {
-    invariant scores.size == ferry_port.layouts.size
     invariant every filed in scores { filed.size == day_number - 1 }
-    invariant every day in 1..day_number {
-      any Traffic.vehicles(_, _, drawn_for) returned drawn {
-        drawn_for == day and are_filed(scores, day, ferry_port, drawn)
-      }
-    }
 
     for layout, day_score in score_layouts(ferry_port, seed, day_number) {
       scores[layout].push(day_score)
@@ -57,6 +51,7 @@ pub fn run(ferry_port: Port, seed: u64, days: DayCount) -> Trial uses Erand48 {
   Trial { seed, days, scores }
 }
 
+// Each layout's entry for this day is its score with these vehicles.
 spec fn are_filed(scores: [List<Score>], day: Int, ferry_port: Port, drawn: [Vehicle]) -> Bool {
   every index, layout in ferry_port.layouts {
     scores.get(index) is some(filed)

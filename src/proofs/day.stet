@@ -60,8 +60,6 @@ pub proof fn departures_are_in_order(timetable: Timetable) {
     every earlier in 0..later {
       timetable.sailings[earlier].departs <= timetable.sailings[later].departs
     }
-  } by {
-    berth_is_free(timetable, earlier, later)
   }
 }
 
@@ -88,8 +86,6 @@ proof fn ferries_keep_order(run: Run, next: Event) {
 proof fn ferry_is_still_here(run: Run) {
   require run.is_ramp_open
   claim run.now <= run.crossings[run.crossings.size - 1].sailing.departs
-
-  prove times_scheduled(run.events.items(), :sail(run.crossings.size - 1)) > 0
 }
 
 // Nothing changes between events, so the log stands as it is for each of those seconds.
@@ -114,7 +110,6 @@ proof fn keeps_moving_at(run: Run, vehicles: [Vehicle], second: Int) {
   claim up_to(run.log, second) == run.log
   claim keeps_moving(run.log, second, run.terminal.layout, vehicles)
 
-  prove up_to(run.log, second) == run.log
   prove every vehicle: Vehicle { check_ins_ending(run.events.items(), vehicle, second) == 0 }
   prove every vehicle: Vehicle {
     vehicle.arrives > second or times_scheduled(run.events.items(), :arrive(vehicle)) == 0
@@ -156,9 +151,6 @@ proof fn stays_fair(crossings: [Crossing], log: [Entry], later: [Entry], layout:
   claim sails_fairly(crossings, later, layout)
 
   departs = crossings[crossings.size - 1].sailing.departs
-  prove up_to(later, departs - 1) == up_to(log, departs - 1) by { cases departs == 0 }
-  prove later == log + later[log.size..]
-  prove up_to(later, departs) == up_to(log, departs) + up_to(later[log.size..], departs)
   prove every vehicle: Vehicle {
     times_checked_in(up_to(log, departs), vehicle)
       <= times_checked_in(up_to(later, departs), vehicle)
@@ -175,10 +167,6 @@ proof fn still_sails_fairly(before: Run, run: Run) {
   prove every count in 1..=run.sailed().size {
     sails_fairly(run.sailed()[..count], run.log, run.terminal.layout)
   } by {
-    prove sails_fairly(run.sailed()[..count], before.log, run.terminal.layout) by {
-      cases count <= before.sailed().size
-    }
-
     stays_fair(run.sailed()[..count], before.log, run.log, run.terminal.layout)
   }
 }
@@ -189,10 +177,7 @@ proof fn ends_at_closing(run: Run, vehicles: [Vehicle]) {
     every event in run.events.items() { event.at <= run.timetable.closes() }
   }
 
-  departures_are_in_order(run.timetable)
   prove every event in run.events.items() {
     if event.action is :arrive(vehicle) { vehicles.has(vehicle) }
-  } by {
-    prove times_scheduled(run.events.items(), event.action) > 0
   }
 }

@@ -7,7 +7,6 @@ proof fn lists_each_once(waits: [Wait], vehicles: [Vehicle]) {
 
   listed = waits.map(wait => wait.vehicle)
   prove every vehicle: Vehicle { listed.count_of(vehicle) == times_listed(waits, vehicle) }
-  permutation_size(listed, vehicles)
 }
 
 proof fn stranded_are_left_behind(waits: [Wait], timetable: Timetable, vehicles: [Vehicle]) {
@@ -19,9 +18,7 @@ proof fn stranded_are_left_behind(waits: [Wait], timetable: Timetable, vehicles:
     waits.count(wait => wait.gone == timetable.sailings.size) <= delayed
   }
 
-  prove every wait in waits { vehicles.has(wait.vehicle) } by {
-    prove times_listed(waits, wait.vehicle) > 0
-  }
+  prove every wait in waits { vehicles.has(wait.vehicle) }
 
   prove every wait in waits {
     if wait.gone == timetable.sailings.size and timetable.has_ferry_for(wait.vehicle) {
