@@ -76,13 +76,30 @@ Vehicles join one queue for the booths, check in, and park in a holding lane. On
 Times run from `00:00` to `48:00`, for a day that goes past midnight. Lengths are exact to the centimeter, up to 100,000 m, and a flow may have up to 100,000 vehicles an hour.
 
 ## What's proved
-- Each day's vehicles are drawn once, and every layout is given exactly those.
-- Each of those vehicles ends the day on one ferry or stranded. None vanishes or doubles, and no other appears.
+The proofs start from the port as it was read, and hold for any numbers that C gives. They're about runs that finish: it isn't proved that the program never panics or always ends.
+
+**The vehicles**
+- Each vehicle has its type's length and a check-in time in its type's range, and arrives during a flow that has its type in the mix. They're numbered in order of arrival.
+- If a port is accepted, every such vehicle has a lane in each layout, and is in time for a ferry that can carry it.
+- A trial draws each day's vehicles once, from the seed that was asked for, and plays exactly those once through each layout. Each score is filed under its own layout and day.
+
+**A day**
+- Each sailing in the timetable is made once, in order, with its own deck.
+- Each vehicle ends the day on one ferry or stranded. None vanishes or doubles, and no other appears.
 - No holding lane or deck lane ever holds more than its length, or a type that it isn't meant for. No more booths are in use than the layout has.
-- The choice of a lane only turns a vehicle away if no lane can take it, and each round of loading goes on until no front vehicle fits.
-- Given the daily scores and the strictness of the test, a layout is picked as the winner exactly when, against every other, it's clearly better on one measure and clearly worse on neither.
-- No day has a worse score than the one that's picked as the worst.
+- No vehicle sails before it has arrived and checked in.
+- A vehicle arrives when it's due, only queues while every booth is in use, and takes just its own time to check in. It only blocks its booth while no lane has room for it.
+- A ferry only leaves without a vehicle that checked in before that second if the deck has no room for it, or for another checked-in vehicle that's still waiting and whose type shares a holding lane with it. That the other is really in front of it is only tested.
+- The queue and each lane are first in, first out. A lane is chosen by the rule in NOTES.md, and the next vehicle to board by the policy. These are proved of each single choice. That a whole day is made of those choices is only tested.
 
-**Checked at run time:** every number from C is at least 0 and below 1, or the program stops with no results.
+**The scores**
+- A day's score counts each of its vehicles once. Left behind, missed a sailing, stranded, and the total and longest wait are as defined above, and a stranded vehicle always counts as left behind.
+- The time on the road is the number of seconds for which the queue is longer than the approach.
+- A layout is picked as the winner exactly when, against every other, it's clearly better on one measure and clearly worse on neither, at the strictness that's worked out for that many layouts. The comparison's conclusion names that layout, or says that there's no winner.
+- Without `--day`, a replay plays the chosen layout's worst day, with ties broken as NOTES.md says. It asks for that day's vehicles just as the trial did. That it gets the same ones depends on C, and is only tested.
 
-**Only tested:** that a seed repeats its result and a replay matches the day that was scored; the C code, against the formula in POSIX; the traffic's distributions; the order of events, the loading policies and the scores, against a model that ticks a second at a time; the strictness that gives the 5%; reading the port file; and all that's printed.
+**Checked by the compiler:** C's numbers only come in through the function that checks them, and a trial uses no clock, file or other source of chance.
+
+**Checked at run time:** every number from C is at least 0 and below 1, or the program stops with no results. It's proved that the check takes a batch whole and unchanged, or else fails.
+
+**Only tested:** that a seed repeats its result; the C code, against the formula in POSIX; the traffic's distributions, and its three separate streams; the order of events within a second, and of held vehicles; whole days, against a model that ticks a second at a time; the strictness that gives the 5%; that the port is read as the file describes it, and that a fair one is accepted; the averages, the tables and the timeline; and printing.
