@@ -1,6 +1,6 @@
-import ./loading { Boarding }
+import ./loading { Boarding, Policy }
 import ./logbook { Happening }
-import ./samples { car, layout_of, shared_lane, timetable_of, truck }
+import ./samples { car, car_lane, layout_of, shared_lane, timetable_of, truck, truck_lane }
 
 test "a small day, worked out by hand" {
   (first, second, third) = (truck(1, arrives: 5), car(2, arrives: 6), truck(3, arrives: 7))
@@ -58,6 +58,16 @@ test "while the ramp is open, more can board than the yard holds" {
 
   // One is in the lane and one at the booth, and the others need 10 seconds each to check in.
   expect day.crossings[0].deck[0].vehicles.size == 2 + loading / 10
+}
+
+test "a truck that's held at its booth moves up as its lane empties, and keeps its turn" {
+  vehicles = [truck(1, arrives: 0), truck(2, arrives: 20), car(3, arrives: 40)]
+  lanes: List<LanePlan> = [truck_lane(18), car_lane(50)]
+  layout = Layout { ..layout_of(lanes, booths: 2), loading: each(Policy.all) }
+  day = play(layout, timetable_of([100], deck: [shared_lane(36)]), vehicles)
+
+  // The second truck came before the car, is longer, and uses the first lane.
+  expect day.stranded == [vehicles[2]]
 }
 
 test "ferries sail on a day with no traffic" {
