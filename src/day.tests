@@ -1,6 +1,8 @@
+import random
 import ./loading { Boarding, Policy }
 import ./logbook { Happening }
 import ./samples { car, car_lane, layout_of, shared_lane, timetable_of, truck, truck_lane }
+import ./units { Meters }
 
 test "a small day, worked out by hand" {
   (first, second, third) = (truck(1, arrives: 5), car(2, arrives: 6), truck(3, arrives: 7))
@@ -68,6 +70,34 @@ test "a truck that's held at its booth moves up as its lane empties, and keeps i
 
   // The second truck came before the car, is longer, and uses the first lane.
   expect day.stranded == [vehicles[2]]
+}
+
+// With a booth for everyone and a lane for each type, those who are held just extend their lane.
+test "waiting at a booth and not in a lane costs nobody their turn" (seed: u64, loading: Policy) {
+  var rng = random.new(seed)
+  vehicles = List.filled_by(rng.below(30), index => {
+    (number, arrives, check_in) = (index + 1, 8 * index, rng.below(30))
+    if rng.chance(0.4) { truck(number, arrives, check_in) } else { car(number, arrives, check_in) }
+  })
+
+  deck = List.filled_by(1 + rng.below(2), _ => shared_lane(Meters(5 + rng.below(60))))
+  timetable = timetable_of([100, 200, 300], deck, loading: rng.below(50))
+  short = layout_of([truck_lane(Meters(18 + rng.below(30))), car_lane(Meters(5 + rng.below(30)))])
+  long = layout_of([truck_lane(1000), car_lane(1000)])
+  expect play(Layout { ..short, booths: 30, loading }, timetable, vehicles).crossings
+    == play(Layout { ..long, booths: 30, loading }, timetable, vehicles).crossings
+}
+
+test "those who are held behind a full shared lane board in their order" (seed: u64) {
+  var rng = random.new(seed)
+  vehicles = List.filled_by(1 + rng.below(30), index => {
+    if rng.chance(0.4) { truck(index + 1) } else { car(index + 1) }
+  })
+
+  parked = vehicles[..1 + rng.below(vehicles.size)]
+  layout = layout_of([shared_lane(parked.sum(vehicle => Meters(vehicle.length)))], booths: 30)
+  day = play(layout, timetable_of([100], deck: [shared_lane(1000)]), vehicles)
+  expect day.crossings[0].deck[0].vehicles.into_list() == vehicles
 }
 
 test "ferries sail on a day with no traffic" {

@@ -33,6 +33,11 @@ pub fn Lane.can_take(self, vehicle: Vehicle) -> Bool {
   @used + vehicle.length <= @plan.length and @plan.takes.has(vehicle.type_index)
 }
 
+// Whether the lane has room for the vehicle, and none of those ahead of it is waiting for the lane.
+pub fn Lane.is_open_to(self, vehicle: Vehicle, ahead: [Vehicle]) -> Bool {
+  @can_take(vehicle) and not ahead.any(other => @plan.suits(other.type_index, other.length))
+}
+
 pub fn Lane.park(edit self, vehicle: Vehicle) {
   proved require @can_take(vehicle)
   claim @vehicles.items() == old @vehicles.items() + [vehicle]

@@ -11,9 +11,15 @@ import ./units { Meters }
 
 fn length_of(vehicles: [Vehicle]) -> Meters { vehicles.sum(vehicle => Meters(vehicle.length)) }
 
-fn lane_for(vehicle: Vehicle, plans: [LanePlan], lanes: [List<Vehicle>]) -> Size? {
+fn lane_for(
+  vehicle: Vehicle,
+  plans: [LanePlan],
+  lanes: [List<Vehicle>],
+  saved: [Size] = [],
+) -> Size? {
   for type_count in 1..=3 {
     for index, plan in plans {
+      if saved.has(index) { continue }
       has_room = length_of(lanes[index]) + vehicle.length <= plan.length
       if plan.takes.size == type_count and plan.takes.has(vehicle.type_index) and has_room {
         return index
@@ -79,7 +85,24 @@ fn Model.board_one(edit self, sailing: Sailing) -> Bool {
   (vehicle, lane, deck_lane) = fronts.first() else return false
   deck[deck_lane].push(@yard[lane].remove(0))
   @end_wait(vehicle, sailing.departs)
+  @move_up()
   true
+}
+
+// A held vehicle that doesn't fit yet saves every lane that it could use.
+fn Model.move_up(edit self) {
+  var saved = List<Size>()
+  for vehicle in replace(edit @held, []) {
+    if lane_for(vehicle, @layout.lanes, @yard, saved) is some(lane) {
+      @yard[lane].push(vehicle)
+      continue
+    }
+
+    @held.push(vehicle)
+    for index, plan in @layout.lanes {
+      if plan.takes.has(vehicle.type_index) and vehicle.length <= plan.length { saved.push(index) }
+    }
+  }
 }
 
 fn Model.load(edit self) {

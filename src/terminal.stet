@@ -44,6 +44,12 @@ pub type Terminal {
   claim @checking_in.size + @held.size <= @layout.booths
   claim @queue_length == @queue.items().sum(vehicle => vehicle.length)
 
+  // Even partway through loading, nobody blocks a booth while a lane has room for them, unless a
+  // vehicle that was held before them is waiting for that lane.
+  claim every index, vehicle in @held {
+    every lane in @yard { not lane.is_open_to(vehicle, @held[..index]) }
+  }
+
 pub spec fn Terminal.times_queued(self, vehicle: Vehicle) -> Int {
   @queue.items().count_of(vehicle)
 }
