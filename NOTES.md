@@ -16,7 +16,8 @@ None.
 - Each day starts with an empty terminal, and ends at the last sailing. Stranded vehicles aren't carried over.
 - In the yard and on deck, a vehicle goes to the lane with room that takes the fewest types, and then to the first that's listed.
 - Nobody overtakes in the queue or in a lane, so a vehicle that doesn't fit aboard holds up those behind it.
-- Vehicles that block booths get new room in the order that they were held.
+- Vehicles that block booths move up as each vehicle boards, and get the new room in the order that they were held. So a held car waits for a truck that was held before it and could use the same lane.
+- Once nobody else can board, that car may take room that's too short for the truck. So may a car that has just checked in.
 - A vehicle that misses the cutoff still boards if it gets to the ramp and fits. It just doesn't count as left behind.
 - A check-in that ends in the second that a ferry leaves can still board it. A vehicle that arrives in that second can't.
 - The worst day is the one with the most left behind. A tie goes to the longer time on the road, and then to the earlier day.

@@ -11,19 +11,19 @@ Gannet Sound: 500 days, seed 1, 493.1 vehicles a day
 
                  Left behind  Stranded  Missed a  Mean wait  Longest wait  On the road
 Layout                 a day     a day   sailing        min           min    min a day
-today                   7.45      0.26      1.5%       48.6           212        35.32
+today                   7.51      0.25      1.5%       48.6           212        35.15
 two truck lanes         1.50      0.00      0.3%       46.9           149         1.10
-extra booth             1.81      0.00      0.4%       47.0           150        14.90
+extra booth             1.91      0.00      0.4%       47.0           150        14.76
 
 Vehicles left behind a day      Difference  Noise  Clearly better
-two truck lanes vs today             -5.95   2.56  two truck lanes
-extra booth vs today                 -5.64   2.32  extra booth
-extra booth vs two truck lanes       +0.31   0.41  (too close to call)
+two truck lanes vs today             -6.01   2.57  two truck lanes
+extra booth vs today                 -5.61   2.32  extra booth
+extra booth vs two truck lanes       +0.40   0.40  two truck lanes
 
 Minutes on the road a day       Difference  Noise  Clearly better
-two truck lanes vs today            -34.21   9.28  two truck lanes
-extra booth vs today                -20.41   6.08  extra booth
-extra booth vs two truck lanes      +13.80   3.94  two truck lanes
+two truck lanes vs today            -34.05   9.25  two truck lanes
+extra booth vs today                -20.39   6.08  extra booth
+extra booth vs two truck lanes      +13.66   3.92  two truck lanes
 
 Winner: two truck lanes
 Against every other layout, it's clearly better on at least one measure and clearly worse on neither.
@@ -51,15 +51,15 @@ Minutes on the road: 403.5
 08:24:28      7        2  87.5  85.5    72     0     0     0     0  THE QUEUE REACHES THE ROAD
 08:30:00     13        2  87.5  85.5    72     0     0     0     0
 08:50:00     27        2  87.5  85.5    72     0     0     0     0  Shearwater starts loading
-08:50:00     27        1  17.5     0     0     0     0     0     0  truck 96 frees its booth for lane 1
-08:50:00     27        0    35     0     0     0     0     0     0  truck 98 frees its booth for lane 1
+08:50:00     27        1  87.5    30    72     0     0     0     0  truck 96 frees its booth for lane 1
+08:50:00     27        0  87.5    10    72     0     0     0     0  truck 98 frees its booth for lane 1
 08:58:05     12        0     0     0     0     0     0     0     0  the road is clear
 ...
 ```
 Both commands exit with 1 for a bad port file, 2 for a bad option, 3 if output was lost, and 4 if C gave a bad random number.
 
 ## Describing a port
-Vehicles join one queue for the booths, check in, and park in a holding lane. One that finds no room blocks its booth. While a ferry loads, vehicles board from the fronts of the lanes. The file is JSON, and a `?` marks what may be left out.
+Vehicles join one queue for the booths, check in, and park in a holding lane. One that finds no room blocks its booth. While a ferry loads, vehicles board from the fronts of the lanes, and those held at the booths move up behind them. The file is JSON, and a `?` marks what may be left out.
 
 | Field | What it holds |
 |-|-|
@@ -88,7 +88,8 @@ The proofs start from the port as it was read, and hold for any numbers that C g
 - Each vehicle ends the day on one ferry or stranded. None vanishes or doubles, and no other appears.
 - No holding lane or deck lane ever holds more than its length, or a type that it isn't meant for. No more booths are in use than the layout has.
 - No vehicle sails before it has arrived and checked in.
-- A vehicle arrives when it's due, only queues while every booth is in use, and takes just its own time to check in. It only blocks its booth while no lane has room for it.
+- A vehicle arrives when it's due, only queues while every booth is in use, and takes just its own time to check in.
+- A vehicle only blocks its booth while no lane has room for it, or while vehicles are boarding and the room is being saved for one that was held before it.
 - A ferry only leaves without a vehicle that checked in before that second if the deck has no room for it, or for another checked-in vehicle that's still waiting and whose type shares a holding lane with it. That the other is really in front of it is only tested.
 - The queue and each lane are first in, first out. A lane is chosen by the rule in NOTES.md, and the next vehicle to board by the policy. These are proved of each single choice. That a whole day is made of those choices is only tested.
 

@@ -91,7 +91,8 @@ test "waiting at a booth and not in a lane costs nobody their turn" (seed: u64, 
 test "those who are held behind a full shared lane board in their order" (seed: u64) {
   var rng = random.new(seed)
   vehicles = List.filled_by(1 + rng.below(30), index => {
-    if rng.chance(0.4) { truck(index + 1) } else { car(index + 1) }
+    // The first is a truck, since a port whose lane is too short for one is refused.
+    if index == 0 or rng.chance(0.4) { truck(index + 1) } else { car(index + 1) }
   })
 
   parked = vehicles[..1 + rng.below(vehicles.size)]

@@ -195,12 +195,12 @@ fn Run.load_one_round(edit self) -> Bool {
   claim road_blocks(@log) == road_blocks(old @log)
 
   proof ferry_is_still_here(self)
-  boarded = @terminal.load(edit @crossings[@crossings.size - 1].deck)
+  moves = @terminal.load(edit @crossings[@crossings.size - 1].deck)
 
   // Whoever boarded had checked in by now. Saying so here keeps the proof quick.
   prove @crossings[@crossings.size - 1].has_nobody_early()
-  if boarded.is_empty() { return false }
-  record_loading(edit @log, @now, boarded, @terminal.release_held())
+  if moves.is_empty() { return false }
+  record_loading(edit @log, @now, moves + @terminal.release_held())
   true
 }
 

@@ -57,17 +57,19 @@ pub fn Lane.release_front(edit self) -> Vehicle {
 
 // Chooses the lane that takes the fewest types, so that a truck doesn't use up a shared lane while
 // its own has room. Among those, lanes fill in the order that they're listed.
-pub fn choose_lane(lanes: [Lane], vehicle: Vehicle) -> Size? {
-  claim if result is some(index) { index < lanes.size and lanes[index].can_take(vehicle) }
+pub fn choose_lane(lanes: [Lane], vehicle: Vehicle, ahead: [Vehicle] = []) -> Size? {
+  claim if result is some(index) {
+    index < lanes.size and lanes[index].is_open_to(vehicle, ahead)
+  }
 
-  // A vehicle is only turned away if no lane can take it.
+  // A vehicle is only turned away if no lane is open to it.
   claim if result is none {
-    every lane in lanes { not lane.can_take(vehicle) }
+    every lane in lanes { not lane.is_open_to(vehicle, ahead) }
   }
 
   claim if result is some(chosen) {
     every index, lane in lanes {
-      not lane.can_take(vehicle)
+      not lane.is_open_to(vehicle, ahead)
         or lanes[chosen].plan.takes.size < lane.plan.takes.size
         or (lanes[chosen].plan.takes.size == lane.plan.takes.size and chosen <= index)
     }
@@ -75,7 +77,7 @@ pub fn choose_lane(lanes: [Lane], vehicle: Vehicle) -> Size? {
 
   var best: Size? = none
   for index, lane in lanes {
-    if not lane.can_take(vehicle) { continue }
+    if not lane.is_open_to(vehicle, ahead) { continue }
     if best is some(chosen) and lanes[chosen].plan.takes.size <= lane.plan.takes.size { continue }
     best = index
   }

@@ -67,8 +67,8 @@ fn next_boarding(yard: [Lane], deck: [Lane], policy: Policy) -> Boarding? {
   best
 }
 
-// Returns the vehicles that boarded, in order.
-pub fn load(edit yard: [Lane], edit deck: [Lane], policy: Policy) -> List<Boarding> {
+// Boards just one vehicle, since the room that it leaves may bring another into the yard.
+pub fn board_next(edit yard: [Lane], edit deck: [Lane], policy: Policy) -> Boarding? {
   // No vehicle vanishes or doubles on the ramp.
   claim every vehicle: Vehicle {
     times_parked(yard, vehicle) + times_parked(deck, vehicle)
@@ -76,22 +76,20 @@ pub fn load(edit yard: [Lane], edit deck: [Lane], policy: Policy) -> List<Boardi
   }
 
   claim every vehicle: Vehicle {
-    times_parked(yard, vehicle) <= times_parked(old yard, vehicle)
+    times_parked(yard, vehicle)
+      == times_parked(old yard, vehicle) - Int(result is some(next) and next.vehicle == vehicle)
   }
 
   // The ferry never leaves while it has room for a vehicle at the front of a lane.
-  claim every lane in yard { not front_can_board(lane, deck) }
+  claim if result is none {
+    every lane in yard { not front_can_board(lane, deck) }
+  }
 
-  claim if result.is_empty() { identical(yard, old yard) }
+  claim if result is none { identical(yard, old yard) }
   claim every index, lane in yard { lane.plan == (old yard)[index].plan }
   claim every index, lane in deck { lane.plan == (old deck)[index].plan }
 
-  var boardings = List<Boarding>()
-  while next_boarding(yard, deck, policy) is some(next) {
-    vehicle = yard[next.lane].release_front()
-    deck[next.deck_lane].park(vehicle)
-    boardings.push(next)
-  }
-
-  boardings
+  next = try next_boarding(yard, deck, policy)
+  deck[next.deck_lane].park(yard[next.lane].release_front())
+  next
 }

@@ -14,7 +14,9 @@ fn lane_of(vehicles: [Vehicle]) -> Lane {
 fn boarding_order(plans: [LanePlan], policy: Policy) -> List<Size> {
   var yard = [lane_of([car(2), car(3), car(6)]), lane_of([car(1), truck(4), car(5)])]
   var deck = empty_lanes(plans)
-  load(edit yard, edit deck, policy).map(boarding => boarding.vehicle.number)
+  var numbers = List<Size>()
+  while board_next(edit yard, edit deck, policy) is some(next) { numbers.push(next.vehicle.number) }
+  numbers
 }
 
 test "each policy has its own order" {

@@ -1,6 +1,6 @@
 // A day's log, and the terms in which claims read it.
 import ./loading { Boarding }
-import ./terminal { Parking }
+import ./terminal { Move, Parking, booths_freed }
 import ./traffic { Vehicle }
 import ./units { Meters, Seconds }
 
@@ -27,14 +27,9 @@ pub fn record(edit log: List<Entry>, at: Seconds, happening: Happening) {
   log.push(Entry { at, happening })
 }
 
-pub fn record_loading(
-  edit log: List<Entry>,
-  at: Seconds,
-  boarded: [Boarding],
-  released: [Parking],
-) {
+pub fn record_loading(edit log: List<Entry>, at: Seconds, moves: [Move]) {
   claim (old log).is_prefix_of(log)
-  claim booths_in_use(log) == booths_in_use(old log) - released.size
+  claim booths_in_use(log) == booths_in_use(old log) - booths_freed(moves)
   claim queue_length(log) == queue_length(old log) and road_blocks(log) == road_blocks(old log)
   claim if road_entries_alternate(old log) { road_entries_alternate(log) }
   claim every entry in log { entry.at == at or (old log).has(entry) }
@@ -54,8 +49,12 @@ pub fn record_loading(
     }
   }
 
-  for boarding in boarded { record(edit log, at, :boarded(boarding)) }
-  for parking in released { record(edit log, at, :released(parking)) }
+  for move in moves {
+    match move {
+      :boarded(boarding) => record(edit log, at, :boarded(boarding))
+      :released(parking) => record(edit log, at, :released(parking))
+    }
+  }
 }
 
 // The log as it stood when this second was over.

@@ -31,6 +31,11 @@ pub spec fn Layout.has_lane_for_both(self, one: Vehicle, other: Vehicle) -> Bool
 
 pub data Parking { vehicle: Vehicle, lane: Size }
 
+// What a vehicle can do while a ferry loads.
+pub type Move = boarded(Boarding) | released(Parking)
+
+pub spec fn booths_freed(moves: [Move]) -> Int { moves.count(move => move is :released(_)) }
+
 pub type Terminal {
   pub readonly layout: Layout,
   queue: Deque<Vehicle>,
@@ -43,12 +48,15 @@ pub type Terminal {
   claim every method { @layout == old @layout }
   claim @checking_in.size + @held.size <= @layout.booths
   claim @queue_length == @queue.items().sum(vehicle => vehicle.length)
+  claim have_moved_up(@held, @yard)
 
-  // Even partway through loading, nobody blocks a booth while a lane has room for them, unless a
-  // vehicle that was held before them is waiting for that lane.
-  claim every index, vehicle in @held {
-    every lane in @yard { not lane.is_open_to(vehicle, @held[..index]) }
+// Nobody blocks a booth while a lane has room for them, unless a vehicle that was held before them
+// is waiting for that lane.
+spec fn have_moved_up(held: [Vehicle], yard: [Lane]) -> Bool {
+  every index, vehicle in held {
+    every lane in yard { not lane.is_open_to(vehicle, held[..index]) }
   }
+}
 
 pub spec fn Terminal.times_queued(self, vehicle: Vehicle) -> Int {
   @queue.items().count_of(vehicle)
@@ -129,7 +137,8 @@ pub fn Terminal.finish_check_in(edit self, vehicle: Vehicle) -> Size? {
   lane
 }
 
-pub fn Terminal.load(edit self, edit deck: [Lane]) -> List<Boarding> {
+// Loads until nobody at the front of a lane fits aboard.
+pub fn Terminal.load(edit self, edit deck: [Lane]) -> List<Move> {
   claim every other: Vehicle {
     @times_present(other) + times_parked(deck, other)
       == (old self).times_present(other) + times_parked(old deck, other)
@@ -137,31 +146,58 @@ pub fn Terminal.load(edit self, edit deck: [Lane]) -> List<Boarding> {
 
   claim every other: Vehicle { @times_ready(other) <= (old self).times_ready(other) }
   claim every index, lane in deck { lane.plan == (old deck)[index].plan }
+  claim @booths_in_use() == (old self).booths_in_use() - booths_freed(result)
   claim @is_done_loading(deck)
   claim if result.is_empty() { identical(self, old self) }
 
-  loading.load(edit @yard, edit deck, @layout.loading)
+  var moves = List<Move>()
+  while loading.board_next(edit @yard, edit deck, @layout.loading) is some(boarding) {
+    // Held vehicles have moved up before the next to board is chosen, so they keep their turn.
+    invariant have_moved_up(@held, @yard)
+
+    moves.push(:boarded(boarding))
+    moves.append(release(edit @held, edit @yard, saves_room: true))
+  }
+
+  moves
 }
 
-// Parks the held vehicles that now have room, starting with the one that was held first.
-pub fn Terminal.release_held(edit self) -> List<Parking> {
+// Once loading has stopped, no more room is coming, so any held vehicle that fits may park.
+pub fn Terminal.release_held(edit self) -> List<Move> {
   claim every other: Vehicle { @times_present(other) == (old self).times_present(other) }
   claim every other: Vehicle { @times_ready(other) == (old self).times_ready(other) }
-  claim @booths_in_use() == (old self).booths_in_use() - result.size
+  claim @booths_in_use() == (old self).booths_in_use() - booths_freed(result)
   claim @has_no_needless_hold()
 
-  var parkings = List<Parking>(), still_held = List<Vehicle>()
-  for vehicle in @held {
-    if choose_lane(@yard, vehicle) is some(lane) {
-      @yard[lane].park(vehicle)
-      parkings.push(Parking { vehicle, lane })
+  release(edit @held, edit @yard, saves_room: false)
+}
+
+// Parks the held vehicles that now have room, starting with the one that was held first. With
+// `saves_room`, one that doesn't fit yet keeps the later ones out of the lanes that it could use.
+fn release(edit held: List<Vehicle>, edit yard: [Lane], saves_room: Bool) -> List<Move> {
+  claim every other: Vehicle {
+    held.count_of(other) + times_parked(yard, other)
+      == (old held).count_of(other) + times_parked(old yard, other)
+  }
+
+  claim held.size == (old held).size - booths_freed(result)
+  claim every index, lane in yard { lane.plan == (old yard)[index].plan }
+  claim have_moved_up(held, yard)
+  claim saves_room or every vehicle in held { not has_room(yard, vehicle) }
+
+  var moves = List<Move>(), still_held = List<Vehicle>()
+  for vehicle in held {
+    ahead: [Vehicle] = if saves_room { still_held } else { [] }
+    if choose_lane(yard, vehicle, ahead) is some(lane) {
+      yard[lane].park(vehicle)
+      moves.push(:released(Parking { vehicle, lane }))
     } else {
       still_held.push(vehicle)
     }
   }
 
-  @held = still_held
-  parkings
+  held = still_held
+  moves
 }
 
 pub fn Terminal.waiting(self) -> List<Vehicle> {

@@ -16,5 +16,5 @@ Minutes on the road: 24.3
 08:36:45      1        1   209  car 43 finds no room, and blocks its booth
 08:37:20      2        1   209  THE QUEUE REACHES THE ROAD
 09:00:00      9        1   209  Tern starts loading
-09:00:00      9        0     5  car 43 frees its booth for lane 1
+09:00:00      9        0   209  car 43 frees its booth for lane 1
 09:00:00      8        0     0  Tern sails with 22 (214 of 300 m), leaving 9 behind
