@@ -41,3 +41,16 @@ test "each column has its own average" {
   row = averages(["a"], Trial { seed: 1, days: 2, scores: [[first, second]] }).lines()[2]
   expect row.words().list() == ["a", "3.50", "0.50", "12.5%", "15.0", "50", "0.75"]
 }
+
+// Returns the row for two layouts whose figures differ by this much on each day.
+fn row_for(gaps: [Int], measure: Measure, strictness: Strictness) -> Text {
+  rival = gaps.map(gap => Score { left_behind: 200 + gap, road_time: 200 + gap })
+  base = gaps.map(_ => Score { left_behind: 200, road_time: 200 })
+  trial = Trial { seed: 1, days: gaps.size, scores: [base, rival] }
+  head_to_head(["a", "b"], trial, measure, strictness).lines()[1].words().list().join(" ")
+}
+
+test "a difference that's only just clear is shown as larger than its noise" {
+  gaps = List.filled(12, 1) + List.filled(87, 0)
+  expect row_for(gaps, :left_behind, strictness: 11) == "b vs a +0.121 0.116 a"
+}
