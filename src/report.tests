@@ -1,3 +1,5 @@
+import random
+
 fn steady_days(left_behind: Size) -> List<Score> { List.filled(50, Score { left_behind }) }
 
 test "with no winner, the layouts that were beaten are still ruled out" {
@@ -53,4 +55,19 @@ fn row_for(gaps: [Int], measure: Measure, strictness: Strictness) -> Text {
 test "a difference that's only just clear is shown as larger than its noise" {
   gaps = List.filled(12, 1) + List.filled(87, 0)
   expect row_for(gaps, :left_behind, strictness: 11) == "b vs a +0.121 0.116 a"
+}
+
+test "a row names a layout just when its printed difference is above its printed noise" (
+  seed: u64,
+  measure: Measure,
+) {
+  var rng = random.new(seed)
+  lowest = -1 - rng.below(2)
+  gaps = List.filled_by(1 + rng.below(200), _ => lowest + rng.below(4))
+  for strictness in 1..=40 {
+    row = row_for(gaps, measure, strictness)
+    [shown, noise] =
+      row.words().filter_map(word => word.to_float()) else panic("it has two figures")
+    expect (shown.abs() > noise) != row.ends_with("(too close to call)")
+  }
 }
