@@ -18,7 +18,7 @@ extra booth             1.91      0.00      0.4%       47.0           150       
 Vehicles left behind a day      Difference  Noise  Clearly better
 two truck lanes vs today             -6.01   2.57  two truck lanes
 extra booth vs today                 -5.61   2.32  extra booth
-extra booth vs two truck lanes       +0.40   0.40  two truck lanes
+extra booth vs two truck lanes      +0.402  0.399  two truck lanes
 
 Minutes on the road a day       Difference  Noise  Clearly better
 two truck lanes vs today            -34.05   9.25  two truck lanes

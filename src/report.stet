@@ -7,7 +7,7 @@ import ./terminal { Layout }
 import ./timeline
 import ./trial { Trial }
 import ./units { minute }
-import ./verdict { Strictness }
+import ./verdict { Difference, Strictness }
 
 pub fn comparison(ferry_port: Port, trial: Trial) -> Text {
   // It ends with the conclusion for these layouts, at the strictness for this many of them.
@@ -66,26 +66,41 @@ table heading(measure: Measure) -> Str {
   :road_time   => "Minutes on the road a day"
 }
 
-// A small amount gets more places, so that a real difference is never shown as zero.
-fn in_shown_unit(amount: F64, measure: Measure) -> Text {
-  shown = match measure {
+fn in_shown_unit(amount: F64, measure: Measure) -> F64 {
+  match measure {
     :left_behind => amount
     :road_time => minutes(amount)
   }
-
-  var places = 2
-  while 0.0 < shown.abs() < 10.0.powi(1 - places) { places += 1 }
-  shown.to_fixed(places)
 }
 
-expect [0.0, 0.004, -0.05, 0.5, 12.345].map(amount => in_shown_unit(amount, :left_behind))
+// A small amount gets more places, so that a real difference is never shown as zero.
+fn figure(amount: F64, extra_places: Int = 0) -> Text {
+  var places = 2
+  while 0.0 < amount.abs() < 10.0.powi(1 - places) { places += 1 }
+  amount.to_fixed(places + extra_places)
+}
+
+expect [0.0, 0.004, -0.05, 0.5, 12.345].map(amount => figure(amount))
   == ["0.00", "0.0040", "-0.050", "0.50", "12.35"]
+
+// Returns a difference and its noise, with enough places to show that a clear one is the larger.
+fn figures(difference: Difference, measure: Measure, strictness: Strictness) -> (Text, Text) {
+  gap = in_shown_unit(difference.per_day(), measure)
+  noise = in_shown_unit(difference.noise(strictness), measure)
+  var extra = 0
+  if gap.abs() > noise {
+    while figure(gap.abs(), extra).to_float() == figure(noise, extra).to_float() { extra += 1 }
+  }
+
+  (figure(gap, extra), figure(noise, extra))
+}
 
 fn head_to_head(names: [Text], trial: Trial, measure: Measure, strictness: Strictness) -> Text {
   var rows: List<List<Text>> = [[heading(measure), "Difference", "Noise", "Clearly better"]]
   for base in 0..names.size {
     for rival in base + 1..names.size {
       difference = verdict.difference(trial.scores[rival], trial.scores[base], measure)
+      (gap, noise) = figures(difference, measure, strictness)
       sign = if difference.total > 0 { "+" } else { "" }
       better: Text = match difference.finding(strictness) {
         :lower => names[rival]
@@ -93,12 +108,7 @@ fn head_to_head(names: [Text], trial: Trial, measure: Measure, strictness: Stric
         :too_close => "(too close to call)"
       }
 
-      rows.push([
-        "{names[rival]} vs {names[base]}",
-        "{sign}{in_shown_unit(difference.per_day(), measure)}",
-        in_shown_unit(difference.noise(strictness), measure),
-        better,
-      ])
+      rows.push(["{names[rival]} vs {names[base]}", "{sign}{gap}", noise, better])
     }
   }
 
