@@ -58,6 +58,15 @@ test "a port that couldn't give a fair trial is refused" {
     == "a truck may arrive until 08:50, which isn't in time for any ferry that can carry it"
 }
 
+test "names that read the same count as the same" {
+  expect refusal(`"new"`, `"old "`) == `two layouts are named "old "`
+  expect refusal(`"name": "truck"`, `"name": "Car"`) == `two vehicle types are named "Car"`
+
+  // The accent is part of the letter in one name, and a character of its own in the other.
+  accents = small_port_with(`"old"`, `"caf\u00e9"`).replace(`"new"`, `"cafe\u0301"`)
+  expect read(accents) fails InvalidPort { .. }
+}
+
 test "a bad value is refused, with its place in the file" {
   expect refusal(`"booths": 1`, `"booths": 0`) == `"layouts[0].booths": must be at least 1`
   expect refusal(`"booths"`, `"boths"`)
