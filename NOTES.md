@@ -24,4 +24,4 @@ None.
 - A day's vehicles depend only on the seed, the day's number, and the port's vehicle types, traffic and daily swing. Adding days or layouts doesn't change them, though more layouts raise the noise that a difference has to clear.
 - A port is refused if a type in its traffic has no lane in some layout, or may arrive too late for every ferry that can carry it.
 - There's one berth, so a port is refused if two ferries would load or leave at the same time.
-- A port is refused if it has a field that isn't known, or two layouts or vehicle types with the same name.
+- A port is refused if it has a field that isn't known, or two layouts or vehicle types with the same name. Case, spaces at either end and the way that an accent was typed don't make a name different.

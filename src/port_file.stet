@@ -1,6 +1,7 @@
 // Reads the planner's description of her port, and refuses one that couldn't give a fair trial.
 import json { Json }
 import system
+import unicode
 import ./day { Sailing, Timetable }
 import ./lanes { LanePlan }
 import ./loading { Policy }
@@ -109,7 +110,7 @@ pub fn read(source: [u8]) -> Port {
 fn check_unique(what: Str, names: [Text]) {
   var seen = Set<Text>()
   for name in names {
-    if not seen.add(name) {
+    if not seen.add(unicode.name_key(name)) {
       fail InvalidPort { message: "two {what} are named \"{name}\"" }
     }
   }
