@@ -56,19 +56,30 @@ fn find_layout(ferry_port: Port, name: Str) -> Size {
 
 fn replay(ferry_port: Port, options: Replay) -> Text {
   // The day that's replayed is the one that was asked for, or else the worst of this layout's.
-  claim before trial.replay(_, layout, seed, day) {
-    seed == options.seed and any index, listed in ferry_port.layouts {
-      listed == layout
-        and (if options.layout is some(name) { listed.name == name } else { index == 0 })
-        and if options.day is some(asked) {
-          day == asked
-        } else {
-          last trial.run(_, run_seed, days) returned played
-            and run_seed == seed
-            and days == options.days
-            and day == trial.worst_day(played.scores[index])
-        }
-    }
+  claim before trial.replay(replayed, layout, seed, day) {
+    identical(replayed, ferry_port)
+      and seed == options.seed
+      and any index, listed in ferry_port.layouts {
+        listed == layout
+          and (if options.layout is some(name) { listed.name == name } else { index == 0 })
+          and if options.day is some(asked) {
+            day == asked
+          } else {
+            last trial.run(tried, run_seed, days) returned played
+              and identical(tried, ferry_port)
+              and run_seed == seed
+              and days == options.days
+              and day == trial.worst_day(played.scores[index])
+          }
+      }
+  }
+
+  // What's reported is the day that was replayed, under its own port and layout.
+  claim before report.replay(reported, named, shown, _, _) {
+    identical(reported, ferry_port)
+      and last trial.replay(_, layout, _, _) returned played
+      and named == layout
+      and shown == played
   }
 
   index = if options.layout is some(name) { find_layout(ferry_port, name) } else { 0 }

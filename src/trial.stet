@@ -111,5 +111,14 @@ pub fn worst_day(days: [Score]) -> DayNumber {
 
 pub fn replay(ferry_port: Port, layout: Layout, seed: u64, day_number: DayNumber) -> Day
     uses Erand48 {
+  // It asks for the day's vehicles just as `run` does, and plays exactly those.
+  claim if succeeds {
+    last Traffic.vehicles(used_traffic, used_seed, drawn_for) returned drawn
+      and identical(used_traffic, ferry_port.traffic)
+      and used_seed == seed
+      and drawn_for == day_number
+      and result == play(layout, ferry_port.timetable, drawn)
+  }
+
   play(layout, ferry_port.timetable, ferry_port.traffic.vehicles(seed, day_number))
 }
