@@ -35,6 +35,12 @@ pub fn Lane.can_take(self, vehicle: Vehicle) -> Bool {
 
 // Whether the lane has room for the vehicle, and none of those ahead of it is waiting for the lane.
 pub fn Lane.is_open_to(self, vehicle: Vehicle, ahead: [Vehicle]) -> Bool {
+  // The claims about held vehicles rely on this function.
+  claim result
+    == (@can_take(vehicle) and every other in ahead {
+      other.length > @plan.length or not @plan.takes.has(other.type_index)
+    })
+
   @can_take(vehicle) and not ahead.any(other => @plan.suits(other.type_index, other.length))
 }
 
