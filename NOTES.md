@@ -1,7 +1,10 @@
 # Notes
 
 ## Open questions
-None.
+1. **Should a short trial name a winner?** Two layouts can have one after 10 days, but a short trial can miss a layout's rare bad days. On one made-up port, a layout that's slightly better on most days has over three times the time on the road in the long run. It won for 135 of 200 seeds at 30 days, 55 at 100 days, and none at the default of 500. The alternative is a minimum number of days, though none would suit every port.
+2. **Should a stranded vehicle count for more than one that takes the next ferry?** Each missed ferry counts as one, for a truck as for a car. On one made-up port, the winner stranded 2.55 vehicles a day and the loser 0.07. The alternatives are to make stranding a third measure, or to give weights to types.
+3. **May a car that has just checked in pass a truck that's held for the same lane?** It may, if it fits. Several cars then sail in the truck's place, so a 60 m shared lane can beat a 600 m one (6.05 left behind a day against 6.94). The alternative is to hold the car too, which blocks another booth.
+4. **May a vehicle that missed the cutoff take the place of one that was in time?** It may, as under `longest_first`, where late trucks raised one port's left behind from 0.09 a day to 2.64. The alternative is to load latecomers last, or not at all.
 
 ## Rules that must always hold
 1. Every layout faces the very same vehicles, arriving at the same moments.
@@ -23,5 +26,5 @@ None.
 - The worst day is the one with the most left behind. A tie goes to the longer time on the road, and then to the earlier day.
 - A day's vehicles depend only on the seed, the day's number, and the port's vehicle types, traffic and daily swing. Adding days or layouts doesn't change them, though more layouts raise the noise that a difference has to clear.
 - A port is refused if a type in its traffic has no lane in some layout, or may arrive too late for every ferry that can carry it.
-- There's one berth, so a port is refused if two ferries would load or leave at the same time.
+- There's one berth, so a port is refused if two ferries would load or leave at the same time. It's also refused if a ferry would start loading before 00:00.
 - A port is refused if it has a field that isn't known, or two layouts or vehicle types with the same name. Case, spaces at either end and the way that an accent was typed don't make a name different.

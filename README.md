@@ -32,7 +32,8 @@ Against every other layout, it's clearly better on at least one measure and clea
 - **Stranded** vehicles are still there after the last sailing.
 - A **wait** runs from arrival to departure, or to the last sailing for a stranded vehicle.
 - **On the road** is the time for which the queue for the booths is longer than the approach.
-- A difference is clear only if it's larger than the **noise**. The noise comes from the day-by-day differences, by Hoeffding's inequality, and is set so that layouts which differ only by luck show any clear difference in at most 5% of trials. It's cautious, and a few freak days can't decide it. More days make it smaller.
+- A difference is clear only if it's larger than the **noise**. The noise comes from the day-by-day differences, by Hoeffding's inequality, and more days make it smaller. If each day's difference is as likely to fall one way as the other, at most 5% of trials show any clear difference.
+- A few freak days can't decide a trial, and a short one may not meet any. So it can favor a layout that's a little better on most days and far worse on a few. Use at least the default 500 days for a decision.
 
 ## Replaying the worst day
 `--layout NAME` chooses a layout other than the first, `--day N` shows a day other than the worst, and `--every-move` follows each vehicle. Give it the same `--days` and `--seed` as the comparison. The columns show the vehicles in the queue, the booths that are blocked, and the meters in use in each lane.
@@ -79,7 +80,7 @@ Times run from `00:00` to `48:00`, for a day that goes past midnight. Lengths ar
 The proofs start from the port as it was read, and hold for any numbers that C gives. They're about runs that finish: it isn't proved that the program never panics or always ends.
 
 **The vehicles**
-- Each vehicle has its type's length and a check-in time in its type's range, and arrives during a flow that has its type in the mix. They're numbered in order of arrival.
+- Each vehicle has its type's length and a check-in time in its type's range, and arrives during a flow that has its type in the mix. They're numbered in order of arrival. How many come is only tested.
 - If a port is accepted, every such vehicle has a lane in each layout, and is in time for a ferry that can carry it.
 - A trial draws each day's vehicles once, from the seed that was asked for, and plays exactly those once through each layout. Each score is filed under its own layout and day.
 
