@@ -1,5 +1,5 @@
 # Ferry Lane Layout Trials
-Would another truck lane help? Describe your booths, lanes, sailings and traffic. This command plays the same simulated days through each layout, and shows which leaves fewer vehicles behind and keeps the queue off the road. Its random numbers come from the GNU C library's `erand48`.
+Would another truck lane help? Describe your booths, lanes, sailings and traffic. This command plays the same simulated days through each layout, and shows which leaves fewer vehicles behind, strands fewer and keeps the queue off the road. Its random numbers come from the GNU C library's `erand48`.
 
 Build it with `stet release -o out/ferry-trials`, which needs a C compiler, and keep the whole of out/ together.
 
@@ -16,23 +16,29 @@ two truck lanes         1.50      0.00      0.3%       46.9           149       
 extra booth             1.91      0.00      0.4%       47.0           150        14.76
 
 Vehicles left behind a day      Difference  Noise  Clearly better
-two truck lanes vs today             -6.01   2.57  two truck lanes
-extra booth vs today                 -5.61   2.32  extra booth
-extra booth vs two truck lanes      +0.402  0.399  two truck lanes
+two truck lanes vs today             -6.01   2.69  two truck lanes
+extra booth vs today                 -5.61   2.42  extra booth
+extra booth vs two truck lanes       +0.40   0.42  (too close to call)
+
+Vehicles stranded a day         Difference  Noise  Clearly better
+two truck lanes vs today             -0.25   0.27  (too close to call)
+extra booth vs today                 -0.25   0.27  (too close to call)
+extra booth vs two truck lanes        0.00   0.00  (too close to call)
 
 Minutes on the road a day       Difference  Noise  Clearly better
-two truck lanes vs today            -34.05   9.25  two truck lanes
-extra booth vs today                -20.39   6.08  extra booth
-extra booth vs two truck lanes      +13.66   3.92  two truck lanes
+two truck lanes vs today            -34.05   9.66  two truck lanes
+extra booth vs today                -20.39   6.35  extra booth
+extra booth vs two truck lanes      +13.66   4.09  two truck lanes
 
 Winner: two truck lanes
-Against every other layout, it's clearly better on at least one measure and clearly worse on neither.
+Against every other layout, it's clearly better on at least one measure and clearly worse on none.
 ```
 - **Left behind** counts each time that a ferry leaves without a vehicle that arrived in time for it and that it could have carried, even one that's still out on the road. A vehicle that's left twice counts twice. **Missed a sailing** is the share of vehicles that were left at least once.
 - **Stranded** vehicles are still there after the last sailing.
 - A **wait** runs from arrival to departure, or to the last sailing for a stranded vehicle.
 - **On the road** is the time for which the queue for the booths is longer than the approach.
-- A difference is clear only if it's larger than the **noise**. The noise comes from the day-by-day differences, by Hoeffding's inequality, and more days make it smaller. If each day's difference is as likely to fall one way as the other, at most 5% of trials show any clear difference.
+- A layout beats another if it's clearly better on at least one of the three measures and clearly worse on none. So stranding alone can decide a trial, and a trade-off has no winner.
+- A difference is clear only if it's larger than the **noise**. The noise comes from the day-by-day differences, by Hoeffding's inequality, and more days make it smaller. If each day's difference is as likely to fall one way as the other, at most 5% of trials show any clear difference, over all three measures. It takes at least 11 days to tell two layouts apart, and 13 for three.
 - A few freak days can't decide a trial, and a short one may not meet any. So it can favor a layout that's a little better on most days and far worse on a few. Use at least the default 500 days for a decision.
 
 ## Replaying the worst day
@@ -97,7 +103,7 @@ The proofs start from the port as it was read, and hold for any numbers that C g
 **The scores**
 - A day's score counts each of its vehicles once. Left behind, missed a sailing, stranded, and the total and longest wait are as defined above, and a stranded vehicle always counts as left behind.
 - The time on the road is the number of seconds for which the queue is longer than the approach.
-- A layout is picked as the winner exactly when, against every other, it's clearly better on one measure and clearly worse on neither, at the strictness that's worked out for that many layouts. The comparison's conclusion names that layout, or says that there's no winner.
+- A layout is picked as the winner exactly when, against every other, it's clearly better on one of the three measures and clearly worse on none, at the strictness that's worked out for that many layouts. The comparison's conclusion names that layout, or says that there's no winner.
 - Without `--day`, a replay plays the chosen layout's worst day, with ties broken as NOTES.md says. It asks for that day's vehicles just as the trial did. That it gets the same ones depends on C, and is only tested.
 
 **Checked by the compiler:** C's numbers only come in through the function that checks them, and a trial uses no clock, file or other source of chance.

@@ -19,6 +19,27 @@ test "a comparison, in full" with scenarios {
   })
 }
 
+// Each case is a port, NAME.json, and what a command prints for it, NAME.txt.
+const cases = embed "../test/cases/"
+
+fn case_file(name: Str) -> Text {
+  (_, contents) = cases.first_where(file => file.0 == name) else panic("the case has this file")
+  contents.utf8_lossy()
+}
+
+fn expect_case(name: Str, command: Str) {
+  write_file("port.json", case_file("{name}.json"))
+  expect run_command(command) == CommandResult { stdout: case_file("{name}.txt") }
+}
+
+test "leaving fewer behind by stranding more doesn't win" with scenarios {
+  with_tool(() => expect_case("stranding_trade_off", "compare port.json"))
+}
+
+test "stranding alone can decide a trial" with scenarios {
+  with_tool(() => expect_case("stranding_decides", "compare port.json"))
+}
+
 const expected_replay: [u8] = embed "../test/small_port.replay.txt"
 
 test "the worst day, in full, and the same day by its number" with scenarios {
@@ -41,9 +62,9 @@ test "a replay shows the first layout unless it's told otherwise, on any day" wi
 
 test "too few days have no winner, and the report says why" with scenarios {
   with_tool(() => {
-    expect run_command("compare cove.json --days 9").stdout.ends_with("""
+    expect run_command("compare cove.json --days 10").stdout.ends_with("""
       No winner: no layout stands clear of all the others.
-      It takes at least 10 days to tell 2 layouts apart.
+      It takes at least 11 days to tell 2 layouts apart.
 
       """)
   })

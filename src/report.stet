@@ -26,6 +26,7 @@ pub fn comparison(ferry_port: Port, trial: Trial) -> Text {
     "{ferry_port.name}: {trial.days.with_noun("day", "days")}, seed {trial.seed}, {vehicles.to_fixed(1)} vehicles a day\n",
     averages(names, trial),
     head_to_head(names, trial, :left_behind, strictness),
+    head_to_head(names, trial, :stranded, strictness),
     head_to_head(names, trial, :road_time, strictness),
     conclusion(names, trial, strictness),
   ]
@@ -63,12 +64,13 @@ fn averages(names: [Text], trial: Trial) -> Text {
 
 table heading(measure: Measure) -> Str {
   :left_behind => "Vehicles left behind a day"
+  :stranded    => "Vehicles stranded a day"
   :road_time   => "Minutes on the road a day"
 }
 
 fn in_shown_unit(amount: F64, measure: Measure) -> F64 {
   match measure {
-    :left_behind => amount
+    :left_behind | :stranded => amount
     :road_time => minutes(amount)
   }
 }
@@ -122,7 +124,7 @@ fn conclusion(names: [Text], trial: Trial, strictness: Strictness) -> Text {
   }
 
   if verdict.winner(trial.scores, strictness) is some(best) {
-    return "Winner: {names[best]}\nAgainst every other layout, it's clearly better on at least one measure and clearly worse on neither.\n"
+    return "Winner: {names[best]}\nAgainst every other layout, it's clearly better on at least one measure and clearly worse on none.\n"
   }
 
   var text = "No winner: no layout stands clear of all the others.\n"

@@ -8,6 +8,16 @@ test "with no winner, the layouts that were beaten are still ruled out" {
     == "No winner: no layout stands clear of all the others.\nRuled out: a, which is beaten by b.\n"
 }
 
+test "a layout isn't ruled out by one that strands more, but may be by one that strands fewer" {
+  strands_some = List.filled(50, Score { left_behind: 2, stranded: 1 })
+  trial = Trial { seed: 1, days: 50, scores: [strands_some, steady_days(9)] }
+  expect not conclusion(["a", "b"], trial, strictness: 10).contains("Ruled out")
+
+  with_ties = Trial { ..trial, scores: [strands_some, steady_days(2), steady_days(2)] }
+  expect conclusion(["a", "b", "c"], with_ties, strictness: 12)
+    .ends_with("\nRuled out: a, which is beaten by b.\n")
+}
+
 test "each pair of layouts is compared once, and the better one is named whichever is first" {
   scores: List<List<Score>> = [steady_days(5), steady_days(9), steady_days(1), steady_days(5)]
   rows = head_to_head(["a", "b", "c", "d"], Trial { seed: 1, days: 50, scores }, :left_behind, 8)
@@ -46,8 +56,9 @@ test "each column has its own average" {
 
 // Returns the row for two layouts whose figures differ by this much on each day.
 fn row_for(gaps: [Int], measure: Measure, strictness: Strictness) -> Text {
-  rival = gaps.map(gap => Score { left_behind: 200 + gap, road_time: 200 + gap })
-  base = gaps.map(_ => Score { left_behind: 200, road_time: 200 })
+  rival =
+    gaps.map(gap => Score { left_behind: 200 + gap, stranded: 200 + gap, road_time: 200 + gap })
+  base = gaps.map(_ => Score { left_behind: 200, stranded: 200, road_time: 200 })
   trial = Trial { seed: 1, days: gaps.size, scores: [base, rival] }
   head_to_head(["a", "b"], trial, measure, strictness).lines()[1].words().list().join(" ")
 }

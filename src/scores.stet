@@ -23,14 +23,17 @@ pub data Score {
 }
 
 // The measures on which a layout can win. Less is better.
-pub type Measure = left_behind | road_time
+pub type Measure = left_behind | stranded | road_time
 
 pub fn Score.of(self, measure: Measure) -> Size {
   // The claims about the winner rely on this function.
-  claim result == if measure == :left_behind { @left_behind } else { @road_time }
+  claim if measure == :left_behind { result == @left_behind }
+  claim if measure == :stranded { result == @stranded }
+  claim if measure == :road_time { result == @road_time }
 
   match measure {
     :left_behind => @left_behind
+    :stranded => @stranded
     :road_time => @road_time
   }
 }

@@ -88,9 +88,17 @@ spec fn is_better(a: [Score], b: [Score], strictness: Int) -> Bool {
     }
 }
 
+spec fn clearly_strands_more(a: [Score], b: [Score], strictness: Int) -> Bool {
+  a.sum(score => score.stranded) > b.sum(score => score.stranded)
+    and stands_clear(a, b, :stranded, strictness)
+}
+
 pub fn beats(a: [Score], b: [Score], strictness: Strictness) -> Bool {
   require a.size == b.size
   claim result == is_better(a, b, strictness)
+
+  // Nothing else makes up for nights on the quay.
+  claim if clearly_strands_more(a, b, strictness) { not result }
 
   findings = Measure.all.map(measure => difference(a, b, measure).finding(strictness))
   findings.has(:lower) and not findings.has(:higher)
@@ -104,13 +112,18 @@ pub fn winner(layouts: [List<Score>], strictness: Strictness) -> Size? {
     every index in 0..layouts.size { not is_best(layouts, index, strictness) }
   }
 
-  // A layout never wins over one that did at least as well in total on both measures.
+  // A layout never wins over one that did at least as well in total on all three measures.
   claim if result is some(best) {
     every other, days in layouts {
       other == best
         or is_lower(layouts[best], days, :left_behind)
+        or is_lower(layouts[best], days, :stranded)
         or is_lower(layouts[best], days, :road_time)
     }
+  }
+
+  claim if result is some(best) {
+    every days in layouts { not clearly_strands_more(layouts[best], days, strictness) }
   }
 
   for index in 0..layouts.size {

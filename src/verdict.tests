@@ -1,14 +1,19 @@
 import random
 import ./units { Seconds }
 
-fn days_of(count: Size, left_behind: Size, road_time: Seconds = 0) -> List<Score> {
-  List.filled(count, Score { left_behind, road_time })
+fn days_of(
+  count: Size,
+  left_behind: Size,
+  stranded: Size = 0,
+  road_time: Seconds = 0,
+) -> List<Score> {
+  List.filled(count, Score { left_behind, stranded, road_time })
 }
 
 fn winner_of(layouts: [List<Score>]) -> Size? { winner(layouts, strictness_for(layouts.size)) }
 
-// These are 2 ln(80), 2 ln(240) and 2 ln(3,600), rounded up.
-expect [2, 3, 10].map(count => Int(strictness_for(count))) == [9, 11, 17]
+// These are 2 ln(120), 2 ln(360) and 2 ln(5,400), rounded up.
+expect [2, 3, 10].map(count => Int(strictness_for(count))) == [10, 12, 18]
 
 test "the strictness is the least that keeps false alarms within 5%, for any number of layouts" {
   var pairs = 0
@@ -16,15 +21,15 @@ test "the strictness is the least that keeps false alarms within 5%, for any num
     pairs += layout_count - 1
     strictness = F64(strictness_for(layout_count))
 
-    // Each pair is compared on two measures, and a difference can fall either way.
-    expect F64(pairs * 2 * 2) * (-strictness / 2.0).exp() <= 0.05
-    expect F64(pairs * 2 * 2) * (-(strictness - 1.0) / 2.0).exp() > 0.05
+    // Each pair is compared on three measures, and a difference can fall either way.
+    expect F64(pairs * 3 * 2) * (-strictness / 2.0).exp() <= 0.05
+    expect F64(pairs * 3 * 2) * (-(strictness - 1.0) / 2.0).exp() > 0.05
   }
 }
 
 test "a steady difference wins once there are enough days" {
-  expect winner_of([days_of(9, left_behind: 50), days_of(9, left_behind: 1)]) is none
-  expect winner_of([days_of(10, left_behind: 50), days_of(10, left_behind: 1)]) == 1
+  expect winner_of([days_of(10, left_behind: 50), days_of(10, left_behind: 1)]) is none
+  expect winner_of([days_of(11, left_behind: 50), days_of(11, left_behind: 1)]) == 1
 }
 
 test "a few freak days don't make a winner, however bad they were" {
@@ -42,6 +47,37 @@ test "the road alone can decide, but a trade-off has no winner" {
   clear_road = days_of(100, left_behind: 5)
   expect winner_of([clear_road, days_of(100, left_behind: 5, road_time: 60)]) == 0
   expect winner_of([clear_road, days_of(100, left_behind: 4, road_time: 60)]) is none
+}
+
+test "stranding alone can decide, and nothing makes up for it" {
+  strands_some = days_of(100, left_behind: 5, stranded: 1)
+  expect winner_of([strands_some, days_of(100, left_behind: 5)]) == 1
+  expect winner_of([strands_some, days_of(100, left_behind: 5000, road_time: 9000)]) is none
+}
+
+test "stranding more on a few freak days doesn't cost a layout its win" {
+  unlucky = days_of(5, left_behind: 1, stranded: 1) + days_of(95, left_behind: 1)
+  expect winner_of([unlucky, days_of(100, left_behind: 9)]) == 0
+}
+
+// Each measure has its own luck, and every gap is the same size, which gives the most false alarms.
+test "luck alone shows a clear difference on any measure in at most 5% of trials" {
+  (layout_count, days) = (each(2, 3), each(13, 40))
+  strictness = strictness_for(layout_count)
+  var rng = random.new(7), false_alarms = 0
+  for _ in 0..1000 {
+    layouts = List.filled_by(layout_count, _ => List.filled_by(days, _ => {
+      Score { left_behind: rng.below(2), stranded: rng.below(2), road_time: rng.below(2) }
+    }))
+
+    is_any_clear = layouts.any(a => layouts.any(b => {
+      Measure.all.any(measure => difference(a, b, measure).finding(strictness) != :too_close)
+    }))
+
+    if is_any_clear { false_alarms += 1 }
+  }
+
+  expect false_alarms <= 50
 }
 
 test "the noise that's shown agrees with the finding" (gaps: List<i8>) {

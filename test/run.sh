@@ -21,7 +21,7 @@ expect_text() {
 sample=$(dirname "$0")/../ports/gannet-sound.json
 
 expect_exit 0 "$PROGRAM" compare "$sample"
-expect_text out 'Winner: two truck lanes'
+diff "$(dirname "$0")/gannet-sound.compare.txt" out
 
 # The same seed repeats the result in a new process, and another seed gives other days.
 mv out first
