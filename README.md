@@ -39,7 +39,7 @@ Against every other layout, it's clearly better on at least one measure and clea
 - **On the road** is the time for which the queue for the booths is longer than the approach.
 - A layout beats another if it's clearly better on at least one of the three measures and clearly worse on none. So stranding alone can decide a trial, and a trade-off has no winner.
 - A difference is clear only if it's larger than the **noise**. The noise comes from the day-by-day differences, by Hoeffding's inequality, and more days make it smaller. If each day's difference is as likely to fall one way as the other, at most 5% of trials show any clear difference, over all three measures. It takes at least 11 days to tell two layouts apart, and 13 for three.
-- A few freak days can't decide a trial, and a short one may not meet any. So it can favor a layout that's a little better on most days and far worse on a few. Use at least the default 500 days for a decision.
+- A few freak days can't decide a trial, and a short one may not meet any. So it can favor a layout that's a little better on most days and far worse on a few. Use at least the default 500 days for a decision. A shorter comparison ends with a caution that says so.
 
 ## Replaying the worst day
 `--layout NAME` chooses a layout other than the first, `--day N` shows a day other than the worst, and `--every-move` follows each vehicle. Give it the same `--days` and `--seed` as the comparison. The columns show the vehicles in the queue, the booths that are blocked, and the meters in use in each lane.

@@ -19,7 +19,7 @@ test "a comparison, in full" with scenarios {
   })
 }
 
-// Each case is a port, NAME.json, and what a command prints for it, NAME.txt.
+// NAME.txt is what a command prints, and NAME.json is its port, unless that's the small one.
 const cases = embed "../test/cases/"
 
 fn case_file(name: Str) -> Text {
@@ -62,11 +62,15 @@ test "a replay shows the first layout unless it's told otherwise, on any day" wi
 
 test "too few days have no winner, and the report says why" with scenarios {
   with_tool(() => {
-    expect run_command("compare cove.json --days 10").stdout.ends_with("""
-      No winner: no layout stands clear of all the others.
-      It takes at least 11 days to tell 2 layouts apart.
+    expect run_command("compare cove.json --days 10")
+      == CommandResult { stdout: case_file("ten_days.txt") }
+  })
+}
 
-      """)
+test "a trial that's one day short of 500 ends with a caution, even with a winner" with scenarios {
+  with_tool(() => {
+    expect run_command("compare cove.json --days 499")
+      == CommandResult { stdout: case_file("499_days.txt") }
   })
 }
 
@@ -77,7 +81,10 @@ test "a port with no traffic has no waits and no winner" with scenarios {
       .lines()
       .map(line => line.words().list().join(" "))
     expect lines[4] == "old 0.00 0.00 - - - 0.00"
-    expect lines.last() == "No winner: no layout stands clear of all the others."
+    expect lines.last_items(2) == [
+      "No winner: no layout stands clear of all the others.",
+      "A trial of fewer than 500 days can miss rare bad days.",
+    ]
   })
 }
 

@@ -5,18 +5,22 @@ import ./port_file { Port }
 import ./scores { Measure, Score }
 import ./terminal { Layout }
 import ./timeline
-import ./trial { Trial }
+import ./trial { DayCount, Trial }
 import ./units { minute }
 import ./verdict { Difference, Strictness }
 
+// A shorter trial's report carries a caution, since it gets passed on without README.md.
+const enough_days = 500
+
 pub fn comparison(ferry_port: Port, trial: Trial) -> Text {
-  // It ends with the conclusion for these layouts, at the strictness for this many of them.
+  // It ends with the conclusion for these layouts, at the strictness for this many of them,
+  // and then any caution.
   claim result.ends_with(
     conclusion(
       ferry_port.layouts.map(layout => layout.name),
       trial,
       verdict.strictness_for(ferry_port.layouts.size),
-    )
+    ) + caution(trial.days)
   )
 
   names = ferry_port.layouts.map(layout => layout.name)
@@ -28,7 +32,7 @@ pub fn comparison(ferry_port: Port, trial: Trial) -> Text {
     head_to_head(names, trial, :left_behind, strictness),
     head_to_head(names, trial, :stranded, strictness),
     head_to_head(names, trial, :road_time, strictness),
-    conclusion(names, trial, strictness),
+    conclusion(names, trial, strictness) + caution(trial.days),
   ]
 
   sections.join("\n")
@@ -140,6 +144,11 @@ fn conclusion(names: [Text], trial: Trial, strictness: Strictness) -> Text {
   }
 
   text
+}
+
+fn caution(days: DayCount) -> Text {
+  if days >= enough_days { return "" }
+  "A trial of fewer than {enough_days} days can miss rare bad days.\n"
 }
 
 // `which_day` says how the day was chosen.

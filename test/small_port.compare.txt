@@ -16,3 +16,4 @@ new vs old                     -35.49  14.53  new
 
 Winner: new
 Against every other layout, it's clearly better on at least one measure and clearly worse on none.
+A trial of fewer than 500 days can miss rare bad days.
