@@ -82,6 +82,8 @@ Vehicles join one queue for the booths, check in, and park in a holding lane. On
 
 Times run from `00:00` to `48:00`, for a day that goes past midnight. Lengths are exact to the centimeter, up to 100,000 m, and a flow may have up to 100,000 vehicles an hour.
 
+**Latecomers board last.** A latecomer isn't in time for the sailing that's being loaded. It only boards when no vehicle that was in time is at the front of a lane and fits aboard. But nobody overtakes in a lane, and no deck room is saved for a vehicle that hasn't reached the front of one. So a latecomer that got through the booths first can still take the last room.
+
 ## What's proved
 The proofs start from the port as it was read, and hold for any numbers that C gives. They're about runs that finish: it isn't proved that the program never panics or always ends.
 

@@ -101,6 +101,30 @@ test "those who are held behind a full shared lane board in their order" (seed: 
   expect day.crossings[0].deck[0].vehicles.into_list() == vehicles
 }
 
+test "being late for one sailing doesn't count against a vehicle at the next" {
+  vehicles = [car(1), car(2), car(3), car(4), truck(5, arrives: 70)]
+  layout = Layout { ..layout_of([car_lane(50), truck_lane(50)]), loading: :longest_first }
+  day = play(layout, timetable_of([100, 200], deck: [shared_lane(18)], cutoff: 30), vehicles)
+  expect day.crossings.map(crossing => crossing.deck[0].vehicles.into_list())
+    == [copy vehicles[..3], [vehicles[4]]]
+}
+
+// With one booth, nobody gets into the yard ahead of a vehicle that arrived before them.
+test "latecomers who check in last take nobody's place" (seed: u64, loading: Policy) {
+  var rng = random.new(seed)
+  vehicles = List.filled_by(30, index => {
+    if rng.chance(0.4) { truck(index + 1, 10 * index) } else { car(index + 1, 10 * index) }
+  })
+
+  in_time = vehicles[..rng.below(30)]
+  deck = List.filled_by(1 + rng.below(2), _ => shared_lane(Meters(5 + rng.below(100))))
+  timetable = timetable_of([400], deck, cutoff: 400 - 10 * in_time.size, loading: rng.below(400))
+  lanes = [truck_lane(Meters(18 + rng.below(200))), car_lane(Meters(5 + rng.below(100)))]
+  layout = Layout { ..layout_of(copy lanes), loading }
+  expect play(layout, timetable, vehicles).stranded.filter(vehicle => in_time.has(vehicle)).size
+    == play(layout, timetable, in_time).stranded.size
+}
+
 test "ferries sail on a day with no traffic" {
   day = play(layout_of([shared_lane(20)]), timetable_of([0, 100], deck: [shared_lane(20)]), [])
   expect day.crossings.size == 2 and day.stranded == []

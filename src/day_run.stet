@@ -195,7 +195,8 @@ fn Run.load_one_round(edit self) -> Bool {
   claim road_blocks(@log) == road_blocks(old @log)
 
   proof ferry_is_still_here(self)
-  moves = @terminal.load(edit @crossings[@crossings.size - 1].deck)
+  late_from = @crossings[@crossings.size - 1].sailing.departs - @timetable.cutoff
+  moves = @terminal.load(edit @crossings[@crossings.size - 1].deck, late_from)
 
   // Whoever boarded had checked in by now. Saying so here keeps the proof quick.
   prove @crossings[@crossings.size - 1].has_nobody_early()

@@ -11,12 +11,14 @@ pub type Policy =
 
 pub data Boarding { vehicle: Vehicle, lane: Size, deck_lane: Size }
 
-// The lowest rank boards first. Vehicles are numbered in order of arrival.
-fn Policy.rank(self, boarding: Boarding) -> (Meters, Int) {
+// The lowest rank boards first, so latecomers go last under every policy. They're those that arrive
+// at `late_from` or after it. Vehicles are numbered in order of arrival.
+fn Policy.rank(self, boarding: Boarding, late_from: Int) -> (Bool, Meters, Int) {
+  is_late = boarding.vehicle.arrives >= late_from
   match self {
-    :first_come => (0, boarding.vehicle.number)
-    :longest_first => (-boarding.vehicle.length, boarding.vehicle.number)
-    :lane_by_lane => (0, boarding.lane)
+    :first_come => (is_late, 0, boarding.vehicle.number)
+    :longest_first => (is_late, -boarding.vehicle.length, boarding.vehicle.number)
+    :lane_by_lane => (is_late, 0, boarding.lane)
   }
 }
 
@@ -36,7 +38,7 @@ pub spec fn front_can_board(lane: Lane, deck: [Lane]) -> Bool {
 }
 
 // Nobody can overtake within a lane, so a vehicle that doesn't fit holds up those behind it.
-fn next_boarding(yard: [Lane], deck: [Lane], policy: Policy) -> Boarding? {
+fn next_boarding(yard: [Lane], deck: [Lane], policy: Policy, late_from: Int) -> Boarding? {
   claim if result is some(next) {
     next.lane < yard.size
       and yard[next.lane].vehicles.size > 0
@@ -49,9 +51,16 @@ fn next_boarding(yard: [Lane], deck: [Lane], policy: Policy) -> Boarding? {
     every lane in yard { not front_can_board(lane, deck) }
   }
 
+  // The policy chooses among those that were in time, or if there are none, among the latecomers.
   claim if result is some(next) {
     choose_lane(deck, next.vehicle) == next.deck_lane and every index, lane in yard {
-      not front_can_board(lane, deck) or policy.allows(next, lane.vehicles[0], index)
+      if front_can_board(lane, deck) {
+        if (next.vehicle.arrives < late_from) == (lane.vehicles[0].arrives < late_from) {
+          policy.allows(next, lane.vehicles[0], index)
+        } else {
+          next.vehicle.arrives < late_from
+        }
+      }
     }
   }
 
@@ -60,7 +69,8 @@ fn next_boarding(yard: [Lane], deck: [Lane], policy: Policy) -> Boarding? {
     vehicle = lane.vehicles.first() else continue
     deck_lane = choose_lane(deck, vehicle) else continue
     boarding = Boarding { vehicle, lane: index, deck_lane }
-    if best is some(other) and policy.rank(other) <= policy.rank(boarding) { continue }
+    rank = policy.rank(boarding, late_from)
+    if best is some(other) and policy.rank(other, late_from) <= rank { continue }
     best = boarding
   }
 
@@ -68,7 +78,12 @@ fn next_boarding(yard: [Lane], deck: [Lane], policy: Policy) -> Boarding? {
 }
 
 // Boards just one vehicle, since the room that it leaves may bring another into the yard.
-pub fn board_next(edit yard: [Lane], edit deck: [Lane], policy: Policy) -> Boarding? {
+pub fn board_next(
+  edit yard: [Lane],
+  edit deck: [Lane],
+  policy: Policy,
+  late_from: Int,
+) -> Boarding? {
   // No vehicle vanishes or doubles on the ramp.
   claim every vehicle: Vehicle {
     times_parked(yard, vehicle) + times_parked(deck, vehicle)
@@ -89,7 +104,7 @@ pub fn board_next(edit yard: [Lane], edit deck: [Lane], policy: Policy) -> Board
   claim every index, lane in yard { lane.plan == (old yard)[index].plan }
   claim every index, lane in deck { lane.plan == (old deck)[index].plan }
 
-  next = try next_boarding(yard, deck, policy)
+  next = try next_boarding(yard, deck, policy, late_from)
   deck[next.deck_lane].park(yard[next.lane].release_front())
   next
 }

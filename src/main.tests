@@ -40,6 +40,18 @@ test "stranding alone can decide a trial" with scenarios {
   with_tool(() => expect_case("stranding_decides", "compare port.json"))
 }
 
+test "late trucks don't take the places of cars that were in time" with scenarios {
+  with_tool(() => expect_case("late_trucks", "compare port.json"))
+}
+
+test "latecomers board last, in the policy's order" with scenarios {
+  with_tool(() => expect_case("latecomers_last", "replay port.json --day 11 --every-move"))
+}
+
+test "a latecomer that got through the booths first can take the last room" with scenarios {
+  with_tool(() => expect_case("latecomer_in_front", "replay port.json --day 6 --every-move"))
+}
+
 const expected_replay: [u8] = embed "../test/small_port.replay.txt"
 
 test "the worst day, in full, and the same day by its number" with scenarios {

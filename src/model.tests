@@ -32,6 +32,7 @@ fn lane_for(
 
 type Model {
   layout: Layout,
+  cutoff: Int,
   yard: List<List<Vehicle>>,
   queue: List<Vehicle> = [],
   booths: List<(Vehicle, Int)> = [],  // Each with the time that its check-in ends.
@@ -80,6 +81,8 @@ fn Model.board_one(edit self, sailing: Sailing) -> Bool {
     }
   }
 
+  in_time = fronts.filter(front => sailing.departs - front.0.arrives > @cutoff)
+  if in_time.size > 0 { fronts = in_time }
   if @layout.loading != :lane_by_lane { fronts.sort_by(front => front.0.number) }
   if @layout.loading == :longest_first { fronts.sort_by(front => -front.0.length) }
   (vehicle, lane, deck_lane) = fronts.first() else return false
@@ -120,11 +123,11 @@ fn Model.dock(edit self, sailing: Sailing) {
   @work_booths(sailing.loads_from)
 }
 
-fn Model.sail(edit self, sailing: Sailing, cutoff: Int) {
+fn Model.sail(edit self, sailing: Sailing) {
   @at_berth = none
   empty_deck = sailing.deck.map(_ => List<Vehicle>())
   for vehicle in @waiting() {
-    was_in_time = sailing.departs - vehicle.arrives > cutoff
+    was_in_time = sailing.departs - vehicle.arrives > @cutoff
     if was_in_time and lane_for(vehicle, sailing.deck, empty_deck) is not none {
       @score.left_behind += 1
       @missers.add(vehicle.number)
@@ -133,13 +136,18 @@ fn Model.sail(edit self, sailing: Sailing, cutoff: Int) {
 }
 
 fn run_model(layout: Layout, timetable: Timetable, vehicles: [Vehicle]) -> Model {
-  var model = Model { layout, yard: layout.lanes.map(_ => List<Vehicle>()) }
+  var model = Model {
+    layout,
+    cutoff: timetable.cutoff,
+    yard: layout.lanes.map(_ => List<Vehicle>()),
+  }
+
   end = timetable.sailings[timetable.sailings.size - 1].departs
   for now in 0..=end {
     model.work_booths(now)
     for sailing in timetable.sailings {
       if sailing.loads_from == now { model.dock(sailing) }
-      if sailing.departs == now { model.sail(sailing, timetable.cutoff) }
+      if sailing.departs == now { model.sail(sailing) }
     }
 
     model.queue.append(vehicles.filter(vehicle => vehicle.arrives == now))
@@ -179,7 +187,8 @@ fn compare_with_model(edit rng: Rng, loading: Policy) {
     Sailing { loads_from, departs, ferry: "Tern", deck: some_lanes(edit rng) }
   })
 
-  timetable = Timetable { sailings, cutoff: rng.below(4) }
+  // A long cutoff makes many latecomers, and may fall before the last ferry left or before 00:00.
+  timetable = Timetable { sailings, cutoff: rng.below(if rng.chance(0.5) { 4 } else { 16 }) }
   approach = Meters(rng.below(12))
   layout = Layout {
     name: "A",

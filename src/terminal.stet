@@ -137,8 +137,9 @@ pub fn Terminal.finish_check_in(edit self, vehicle: Vehicle) -> Size? {
   lane
 }
 
-// Loads until nobody at the front of a lane fits aboard.
-pub fn Terminal.load(edit self, edit deck: [Lane]) -> List<Move> {
+// Loads until nobody at the front of a lane fits aboard. Those that arrived at `late_from` or after
+// it are latecomers.
+pub fn Terminal.load(edit self, edit deck: [Lane], late_from: Int) -> List<Move> {
   claim every other: Vehicle {
     @times_present(other) + times_parked(deck, other)
       == (old self).times_present(other) + times_parked(old deck, other)
@@ -151,7 +152,7 @@ pub fn Terminal.load(edit self, edit deck: [Lane]) -> List<Move> {
   claim if result.is_empty() { identical(self, old self) }
 
   var moves = List<Move>()
-  while loading.board_next(edit @yard, edit deck, @layout.loading) is some(boarding) {
+  while loading.board_next(edit @yard, edit deck, @layout.loading, late_from) is some(boarding) {
     // Held vehicles have moved up before the next to board is chosen, so they keep their turn.
     invariant have_moved_up(@held, @yard)
 

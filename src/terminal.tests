@@ -36,7 +36,7 @@ test "a truck with no room blocks its booth until a ferry makes room" {
   expect terminal.waiting().sorted_by(vehicle => vehicle.number) == [truck(1), truck(2), car(3)]
 
   var deck = empty_lanes([shared_lane(100)])
-  expect terminal.load(edit deck) == [
+  expect terminal.load(edit deck, late_from: 100) == [
     :boarded(Boarding { vehicle: truck(1), lane: 1, deck_lane: 0 }),
     :released(Parking { vehicle: truck(2), lane: 1 }),
     :boarded(Boarding { vehicle: truck(2), lane: 1, deck_lane: 0 }),
@@ -53,7 +53,8 @@ test "held vehicles get new room in the order that they were held, and not by th
   expect terminal.finish_check_in(car(2)) is none
 
   var deck = empty_lanes([shared_lane(100)])
-  expect terminal.load(edit deck)[1] == :released(Parking { vehicle: car(3), lane: 0 })
+  expect terminal.load(edit deck, late_from: 100)[1]
+    == :released(Parking { vehicle: car(3), lane: 0 })
   expect deck[0].vehicles.into_list() == [car(1), car(3), car(2)]
 }
 
@@ -63,6 +64,7 @@ test "a held car only passes a truck that was held before it once loading has st
   while terminal.start_check_in() is some(vehicle) { _ = terminal.finish_check_in(vehicle) }
 
   var deck = empty_lanes([shared_lane(5)])
-  expect terminal.load(edit deck) == [:boarded(Boarding { vehicle: car(1), lane: 0, deck_lane: 0 })]
+  expect terminal.load(edit deck, late_from: 100)
+    == [:boarded(Boarding { vehicle: car(1), lane: 0, deck_lane: 0 })]
   expect terminal.release_held() == [:released(Parking { vehicle: car(4), lane: 0 })]
 }

@@ -1,0 +1,17 @@
+{
+  "name": "Holm",
+  "vehicle_types": [
+    {"name": "car", "length_m": 5, "check_in_seconds": {"fastest": 10, "typical": 20, "slowest": 60}},
+    {"name": "truck", "length_m": 18, "check_in_seconds": {"fastest": 60, "typical": 90, "slowest": 200}}
+  ],
+  "traffic": [{"from": "08:30", "to": "09:00", "per_hour": 12, "mix": {"car": 1, "truck": 1}}],
+  "ferries": [
+    {"name": "Tern", "departs": ["09:00"], "deck": [{"length_m": 55}]},
+    {"name": "Wren", "departs": ["09:30"], "deck": [{"length_m": 200}]}
+  ],
+  "cutoff_minutes": 15,
+  "layouts": [
+    {"name": "long first", "booths": 3, "approach_m": 200, "lanes": [{"length_m": 300, "takes": ["car"]}, {"length_m": 300, "takes": ["truck"]}], "loading": "longest_first"},
+    {"name": "in order", "booths": 3, "approach_m": 200, "lanes": [{"length_m": 300, "takes": ["car"]}, {"length_m": 300, "takes": ["truck"]}], "loading": "first_come"}
+  ]
+}
