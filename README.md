@@ -84,6 +84,8 @@ Times run from `00:00` to `48:00`, for a day that goes past midnight. Lengths ar
 
 **Latecomers board last.** A latecomer isn't in time for the sailing that's being loaded. It only boards when no vehicle that was in time is at the front of a lane and fits aboard. But nobody overtakes in a lane, and no deck room is saved for a vehicle that hasn't reached the front of one. So a latecomer that got through the booths first can still take the last room.
 
+**A car may pass a held truck.** A car that has just checked in may take room that's too short for a truck that's held at its booth. Several cars may then sail in that truck's place. So a short shared lane can leave fewer vehicles behind than a long one, at the trucks' cost.
+
 ## What's proved
 The proofs start from the port as it was read, and hold for any numbers that C gives. They're about runs that finish: it isn't proved that the program never panics or always ends.
 

@@ -72,6 +72,17 @@ test "a truck that's held at its booth moves up as its lane empties, and keeps i
   expect day.stranded == [vehicles[2]]
 }
 
+test "a car that has just checked in may take room that's too short for a held truck" {
+  vehicles = [car(1, arrives: 0), truck(2, arrives: 20), car(3, arrives: 40), car(4, arrives: 60)]
+  timetable = timetable_of([100], deck: [shared_lane(23)])
+
+  // So the short lane leaves one vehicle behind and the long one two, at the truck's cost.
+  expect play(layout_of([shared_lane(20)], booths: 2), timetable, vehicles).stranded
+    == [vehicles[1]]
+  expect play(layout_of([shared_lane(200)], booths: 2), timetable, vehicles).stranded
+    == vehicles[2..]
+}
+
 // With a booth for everyone and a lane for each type, those who are held just extend their lane.
 test "waiting at a booth and not in a lane costs nobody their turn" (seed: u64, loading: Policy) {
   var rng = random.new(seed)
