@@ -102,16 +102,18 @@ The proofs start from the port as it was read, and hold for any numbers that C g
 - A vehicle arrives when it's due, only queues while every booth is in use, and takes just its own time to check in.
 - A vehicle only blocks its booth while no lane has room for it, or while vehicles are boarding and the room is being saved for one that was held before it.
 - A ferry only leaves without a vehicle that checked in before that second if the deck has no room for it, or for another checked-in vehicle that's still waiting and whose type shares a holding lane with it. That the other is really in front of it is only tested.
-- The queue and each lane are first in, first out. A lane is chosen by the rule in NOTES.md, and the next vehicle to board by the policy. These are proved of each single choice. That a whole day is made of those choices is only tested.
+- A latecomer is never chosen to board while a vehicle that was in time for that sailing is at the front of a lane and fits aboard.
+- The queue and each lane are first in, first out. A lane is chosen by the rule in NOTES.md, and the next vehicle to board by the policy, among those that were in time or else among the latecomers. These are proved of each single choice. That a whole day is made of those choices is only tested.
 
 **The scores**
 - A day's score counts each of its vehicles once. Left behind, missed a sailing, stranded, and the total and longest wait are as defined above, and a stranded vehicle always counts as left behind.
 - The time on the road is the number of seconds for which the queue is longer than the approach.
 - A layout is picked as the winner exactly when, against every other, it's clearly better on one of the three measures and clearly worse on none, at the strictness that's worked out for that many layouts. The comparison's conclusion names that layout, or says that there's no winner.
+- A layout that clearly strands more vehicles than another never beats it, and is never the winner. That the "Ruled out" lines name the right layouts is only tested.
 - Without `--day`, a replay plays the chosen layout's worst day, with ties broken as NOTES.md says. It asks for that day's vehicles just as the trial did. That it gets the same ones depends on C, and is only tested.
 
 **Checked by the compiler:** C's numbers only come in through the function that checks them, and a trial uses no clock, file or other source of chance.
 
 **Checked at run time:** every number from C is at least 0 and below 1, or the program stops with no results. It's proved that the check takes a batch whole and unchanged, or else fails.
 
-**Only tested:** that a seed repeats its result; the C code, against the formula in POSIX; the traffic's distributions, and its three separate streams; the order of events within a second, and of held vehicles; whole days, against a model that ticks a second at a time; the strictness that gives the 5%; that the port is read as the file describes it, and that a fair one is accepted; the averages, the tables and the timeline; and printing.
+**Only tested:** that a seed repeats its result; the C code, against the formula in POSIX; the traffic's distributions, and its three separate streams; the order of events within a second, and of held vehicles; whole days, against a model that ticks a second at a time; the strictness that gives the 5%; that the port is read as the file describes it, and that a fair one is accepted; the averages, the tables, the caution and the timeline; and printing.

@@ -2,6 +2,7 @@
 part day_run, proofs/day
 
 import ./lanes { Lane, LanePlan, empty_lanes, follow_plans, has_room, times_parked }
+import ./loading
 import ./logbook {
   Entry, booths_in_use, check_ins_due, queue_length, record, record_loading, road_blocks,
   road_entries_alternate, times_arrived, times_called, times_checked_in, up_to,
@@ -137,6 +138,9 @@ pub fn play(layout: Layout, timetable: Timetable, vehicles: [Vehicle]) -> Day {
   claim every count in 1..=result.crossings.size {
     sails_fairly(result.crossings[..count], result.log, layout)
   }
+
+  // Only the function that's proved to use the right policy and cutoff asks who boards next.
+  claim never uses loading.board_next except [Run.load_one_round]
 
   // The log has the road as blocked just while the queue is longer than the approach.
   claim every second in 0..=timetable.closes() {

@@ -194,6 +194,13 @@ fn Run.load_one_round(edit self) -> Bool {
   claim result or @is_done_loading()
   claim road_blocks(@log) == road_blocks(old @log)
 
+  // Each vehicle is chosen by the layout's policy, and by the cutoff of the ferry that's loading.
+  claim before loading.board_next(_, _, policy, late_from) {
+    policy == old @terminal.layout.loading
+      and (old @crossings).last() is some(crossing)
+      and crossing.sailing.departs - late_from == old @timetable.cutoff
+  }
+
   proof ferry_is_still_here(self)
   late_from = @crossings[@crossings.size - 1].sailing.departs - @timetable.cutoff
   moves = @terminal.load(edit @crossings[@crossings.size - 1].deck, late_from)

@@ -100,6 +100,13 @@ pub fn board_next(
     every lane in yard { not front_can_board(lane, deck) }
   }
 
+  // Nobody who was in time, and could have boarded, sees a latecomer board in their place.
+  claim if result is some(next) and next.vehicle.arrives >= late_from {
+    every lane in old yard {
+      not front_can_board(lane, old deck) or lane.vehicles[0].arrives >= late_from
+    }
+  }
+
   claim if result is none { identical(yard, old yard) }
   claim every index, lane in yard { lane.plan == (old yard)[index].plan }
   claim every index, lane in deck { lane.plan == (old deck)[index].plan }
