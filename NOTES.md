@@ -13,10 +13,13 @@ None.
 7. A layout that clearly strands more vehicles than another is never named the winner, and is never said to beat it.
 8. A latecomer never boards while a vehicle that was in time is at the front of a lane and fits aboard.
 9. If no layout is really better than another, at most 5% of trials show any clear difference, over all three measures. "No better" means that each day's difference is as likely to fall one way as the other.
+10. For the same port, days and seed, an explanation's types, its sailings and its four reasons each add up, before rounding, to exactly what the comparison says was left behind.
+11. The vehicles that are called stuck at a sailing would all fit aboard together, beside those that were in time and sailed on it.
+12. If no layout is really better for any type, in the sense of rule 9, at most 5% of explanations show any clear difference.
 
 ## Other rules
 - Layouts are compared on three measures: vehicles left behind, vehicles stranded and time on the road. One beats another if it's clearly better on at least one and clearly worse on none, so a trade-off has no winner. The "Ruled out" lines follow the same rule. A truck counts as one, as a car does.
-- There's no minimum number of days, but every comparison of fewer than 500 ends with a caution, with or without a winner. A replay has none.
+- There's no minimum number of days, but every comparison or explanation of fewer than 500 ends with a caution, with or without a winner. A replay has none.
 - Each day starts with an empty terminal, and ends at the last sailing. Stranded vehicles aren't carried over.
 - In the yard and on deck, a vehicle goes to the lane with room that takes the fewest types, and then to the first that's listed.
 - Nobody overtakes in the queue or in a lane, so a vehicle that doesn't fit aboard holds up those behind it.
@@ -26,6 +29,10 @@ None.
 - Of the vehicles at the fronts of the lanes that fit aboard, the policy chooses among those that were in time, and among the latecomers only if there are none. No deck room is saved for a vehicle that hasn't reached the front of a lane.
 - A check-in that ends in the second that a ferry leaves can still board it. A vehicle that arrives in that second can't.
 - The worst day is the one with the most left behind. A tie goes to the longer time on the road, and then to the earlier day.
+- Each vehicle that a sailing leaves behind gets one reason. The latecomers are taken off the deck as it sailed, and the others keep their deck lanes. Those that were left are then tried in order of arrival, by the usual choice of deck lane. One that fits uses up that room and was stuck. One that doesn't had no room aboard, and holds up nobody.
+- A stuck vehicle counts where it stood as the ferry sailed, even if the next ferry's loading moves it in that same second. Checking in and being held are both at a booth, and the road is part of the queue.
+- A holding lane's peak counts a vehicle that parks and boards in the same second, as `replay --every-move` shows it. A lane is full while a vehicle that it could take when empty, by type and by length, blocks a booth, up to the last sailing.
+- An explanation's tables for each type share a 5% of their own among every pair of layouts and every type, even one that never comes. Fewer than three types count as three. They name no winner, and `--layout` changes none of their figures.
 - A day's vehicles depend only on the seed, the day's number, and the port's vehicle types, traffic and daily swing. Adding days or layouts doesn't change them, though more layouts raise the noise that a difference has to clear.
 - A port is refused if a type in its traffic has no lane in some layout, or may arrive too late for every ferry that can carry it.
 - There's one berth, so a port is refused if two ferries would load or leave at the same time. It's also refused if a ferry would start loading before 00:00.
