@@ -7,6 +7,7 @@ import io
 import system
 import ./draws
 import ./erand48 { Erand48 }
+import ./explanation
 import ./port_file { Port }
 import ./report
 import ./trial { DayCount, DayNumber }
@@ -14,16 +15,23 @@ import ./trial { DayCount, DayNumber }
 // C's numbers only come in through the one function that checks them.
 claim never uses Erand48 except [draws.Stream.refill]
 
-// Both commands have the same defaults, so that a replay shows one of the days that were compared.
+// All the commands have the same defaults, so that they're about the same days.
 const default_days = 500
 const default_seed: u64 = 1
 
 // Plays the same simulated traffic through competing ferry terminal layouts.
 type Command =
   | compare(port_file: cli.File, Compare)  // score every layout, and say whether one wins
+  | explain(port_file: cli.File, Explain)  // show who is left behind, when and why
   | replay(port_file: cli.File, Replay)    // show a layout's worst day as a timeline
 
 data Compare {
+  days: DayCount = default_days,  // how many days to play
+  seed: u64 = default_seed,       // the same seed gives the same days
+}
+
+data Explain {
+  layout: Text?,                  // the layout to show, if not all of them
   days: DayCount = default_days,  // how many days to play
   seed: u64 = default_seed,       // the same seed gives the same days
 }
@@ -37,6 +45,7 @@ data Replay {
 }
 
 Command is cli.Cli
+Explain is cli.Cli { layout as "--layout NAME" }
 Replay is cli.Cli { layout as "--layout NAME" }
 
 type Failure { exit_code: u8, message: LogLine }
@@ -52,6 +61,11 @@ fn find_layout(ferry_port: Port, name: Str) -> Size {
     message = system.unquoted_line("there's no layout named \"{name}\", only {names}")
     fail Failure { exit_code: 2, message }
   }
+}
+
+fn explain(ferry_port: Port, options: Explain) -> Text {
+  only: Size? = if options.layout is some(name) { find_layout(ferry_port, name) } else { none }
+  report.explanation(ferry_port, explanation.run(ferry_port, options.seed, options.days), only)
 }
 
 fn replay(ferry_port: Port, options: Replay) -> Text {
@@ -109,6 +123,7 @@ fn run(command: Command) -> Text {
       ferry_port = read_port(file)
       report.comparison(ferry_port, trial.run(ferry_port, options.seed, options.days))
     }
+    :explain(file, options) => explain(read_port(file), options)
     :replay(file, options) => replay(read_port(file), options)
   }
 }

@@ -100,6 +100,28 @@ test "a port with no traffic has no waits and no winner" with scenarios {
   })
 }
 
+test "an explanation opens and closes as the comparison does, and has its figures" with scenarios {
+  with_tool(() => {
+    compared = run_command("compare cove.json --days 20 --seed 3").stdout.lines()
+    explained = run_command("explain cove.json --days 20 --seed 3 --layout new").stdout.lines()
+    expect explained[0] == compared[0] and explained.last() == compared.last()
+    expect explained.filter(line => line.starts_with("Layout")) == ["Layout \"new\""]
+    expect explained[8].words().list()[3..] == compared[5].words().list()[1..6]
+  })
+}
+
+test "explain refuses what compare and replay do" with scenarios {
+  with_tool(() => {
+    write_file("bad.json", small_port_with(`"new"`, `"old"`))
+    expect run_command("explain bad.json") == run_command("compare bad.json")
+    expect run_command("explain gone.json") == run_command("compare gone.json")
+    expect run_command("explain cove.json --layout newer")
+      == run_command("replay cove.json --layout newer")
+    expect run_command("explain cove.json --days 0").exit_code == 2
+    expect run_command("explain cove.json --seed -1").exit_code == 2
+  })
+}
+
 test "a bad file or option stops the program" with scenarios {
   with_tool(() => {
     write_file("bad.json", small_port_with(`"new"`, `"old"`))
@@ -127,7 +149,7 @@ test "a bad number from C stops the program, with no results" with scenarios {
   with_tool(() => {
     next_state = State { low: 0, middle: 0, high: 0 }
     Erand48.generate.answer_next(Batch { numbers: List.filled(256, 1.5), next_state })
-    expect run_command("compare cove.json") == CommandResult {
+    expect run_command(each("compare cove.json", "explain cove.json")) == CommandResult {
       exit_code: 4,
       stderr: "ferry-trials: erand48 gave 1.5, which isn't at least 0 and below 1\n",
     }

@@ -1,10 +1,14 @@
 // Words a trial's results for the planner.
+part report_explanation
+
 import unicode
 import ./day { Day }
+import ./explanation { Account, Explanation }
 import ./port_file { Port }
 import ./scores { Measure, Score }
 import ./terminal { Layout }
 import ./timeline
+import ./traffic { VehicleType }
 import ./trial { DayCount, Trial }
 import ./units { minute }
 import ./verdict { Difference, Strictness }
@@ -25,9 +29,8 @@ pub fn comparison(ferry_port: Port, trial: Trial) -> Text {
 
   names = ferry_port.layouts.map(layout => layout.name)
   strictness = verdict.strictness_for(names.size)
-  vehicles = average(trial.scores[0].sum(day => day.vehicles), trial.days)
   sections: List<Text> = [
-    "{ferry_port.name}: {trial.days.with_noun("day", "days")}, seed {trial.seed}, {vehicles.to_fixed(1)} vehicles a day\n",
+    opening(ferry_port, trial.seed, trial.scores[0]),
     averages(names, trial),
     head_to_head(names, trial, :left_behind, strictness),
     head_to_head(names, trial, :stranded, strictness),
@@ -41,6 +44,30 @@ pub fn comparison(ferry_port: Port, trial: Trial) -> Text {
 fn average(total: Int, count: Size) -> F64 { F64(total) / F64(count) }
 fn minutes(seconds: F64) -> F64 { seconds / F64(minute) }
 
+// Every layout has the same vehicles, so `days` may be any layout's scores.
+fn opening(ferry_port: Port, seed: u64, days: [Score]) -> Text {
+  "{ferry_port.name}: {days.size.with_noun("day", "days")}, seed {seed}, {vehicles_a_day(days)} vehicles a day\n"
+}
+
+fn vehicles_a_day(days: [Score]) -> Text {
+  average(days.sum(day => day.vehicles), days.size).to_fixed(1)
+}
+
+// Returns the cells from "Left behind" to "Longest wait".
+fn how_vehicles_fared(days: [Score]) -> List<Text> {
+  vehicles = days.sum(day => day.vehicles)
+  delayed = 100.0 * average(days.sum(day => day.delayed), vehicles)
+  mean_wait = minutes(average(days.sum(day => day.total_wait), vehicles))
+  longest_wait = days.map(day => day.longest_wait).max() else panic("a trial has a day")
+  [
+    average(days.sum(day => day.left_behind), days.size).to_fixed(2),
+    average(days.sum(day => day.stranded), days.size).to_fixed(2),
+    if vehicles == 0 { "-" } else { "{delayed.to_fixed(1)}%" },
+    if vehicles == 0 { "-" } else { mean_wait.to_fixed(1) },
+    if vehicles == 0 { "-" } else { minutes(F64(longest_wait)).to_fixed(0) },
+  ]
+}
+
 fn averages(names: [Text], trial: Trial) -> Text {
   var rows: List<List<Text>> = [
     ["", "Left behind", "Stranded", "Missed a", "Mean wait", "Longest wait", "On the road"],
@@ -48,19 +75,8 @@ fn averages(names: [Text], trial: Trial) -> Text {
   ]
 
   for index, days in trial.scores {
-    vehicles = days.sum(day => day.vehicles)
-    delayed = 100.0 * average(days.sum(day => day.delayed), vehicles)
-    mean_wait = minutes(average(days.sum(day => day.total_wait), vehicles))
-    longest_wait = days.map(day => day.longest_wait).max() else panic("a trial has a day")
-    rows.push([
-      names[index],
-      average(days.sum(day => day.left_behind), days.size).to_fixed(2),
-      average(days.sum(day => day.stranded), days.size).to_fixed(2),
-      if vehicles == 0 { "-" } else { "{delayed.to_fixed(1)}%" },
-      if vehicles == 0 { "-" } else { mean_wait.to_fixed(1) },
-      if vehicles == 0 { "-" } else { minutes(F64(longest_wait)).to_fixed(0) },
-      minutes(average(days.sum(day => day.road_time), days.size)).to_fixed(2),
-    ])
+    road = minutes(average(days.sum(day => day.road_time), days.size)).to_fixed(2)
+    rows.push([names[index]] + how_vehicles_fared(days) + [road])
   }
 
   unicode.format_table(rows, [:left, :right, :right, :right, :right, :right, :right])

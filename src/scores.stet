@@ -168,6 +168,19 @@ pub fn score(day: Day, timetable: Timetable) -> Score {
   score
 }
 
+// Returns a score for each type, of that type's vehicles alone. The road is no one type's, so these
+// have no time on it.
+pub fn score_types(day: Day, timetable: Timetable, type_count: Size) -> List<Score> {
+  var scores = List.filled(type_count, Score {})
+  for wait in list_waits(day, timetable) {
+    missed = wait.missed_sailings(timetable).size
+    scores[wait.vehicle.type_index].add_vehicle(wait: wait.ended - wait.vehicle.arrives, missed)
+  }
+
+  for vehicle in day.stranded { scores[vehicle.type_index].stranded += 1 }
+  scores
+}
+
 pub fn play_and_score(layout: Layout, timetable: Timetable, vehicles: [Vehicle]) -> Score {
   spec played = play(layout, timetable, vehicles)
   claim result == score(played, timetable)

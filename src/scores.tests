@@ -36,3 +36,20 @@ test "vehicles stuck on the road are left behind, and block it until the day end
   day_score = score_of(timetable_of([100, 200], deck: [shared_lane(50)]), vehicles)
   expect (day_score.left_behind, day_score.stranded, day_score.road_time) == (4, 2, 160)
 }
+
+test "each type has its own score, even if none came" {
+  timetable = timetable_of([100, 200], deck: [shared_lane(20)])
+  vehicles = [truck(1, arrives: 5), car(2, arrives: 6), truck(3, arrives: 7)]
+  expect score_types(play(layout_of([shared_lane(20)]), timetable, vehicles), timetable, 3) == [
+    Score { vehicles: 1, left_behind: 1, delayed: 1, total_wait: 194, longest_wait: 194 },
+    Score {
+      vehicles: 2,
+      left_behind: 2,
+      delayed: 1,
+      stranded: 1,
+      total_wait: 95 + 193,
+      longest_wait: 193,
+    },
+    Score {},
+  ]
+}

@@ -1,0 +1,41 @@
+// Plays the days of a trial, and keeps account of who was left behind, when and why.
+import ./day { Timetable, play }
+import ./erand48 { Erand48 }
+import ./port_file { Port }
+import ./scores { Score, score, score_types }
+import ./terminal { Layout }
+import ./traffic { Vehicle }
+import ./trial { DayCount }
+
+// How one layout has done so far.
+pub type Account {
+  pub readonly days: List<Score>,         // its score on each day, just as a trial has it
+  pub readonly types: List<List<Score>>,  // each type's score on each day
+}
+
+fn Account.new(type_count: Size) -> Account {
+  Account { days: [], types: List.filled(type_count, List<Score>()) }
+}
+
+fn Account.add_day(edit self, layout: Layout, timetable: Timetable, vehicles: [Vehicle]) {
+  played = play(layout, timetable, vehicles)
+  @days.push(score(played, timetable))
+  for index, type_score in score_types(played, timetable, @types.size) {
+    @types[index].push(type_score)
+  }
+}
+
+// `accounts` has one for each layout.
+pub data Explanation { seed: u64, days: DayCount, accounts: List<Account> }
+
+pub fn run(ferry_port: Port, seed: u64, days: DayCount) -> Explanation uses Erand48 {
+  var accounts = ferry_port.layouts.map(_ => Account(ferry_port.traffic.types.size))
+  for day_number in 1..=days {
+    vehicles = ferry_port.traffic.vehicles(seed, day_number)
+    for index, layout in ferry_port.layouts {
+      accounts[index].add_day(layout, ferry_port.timetable, vehicles)
+    }
+  }
+
+  Explanation { seed, days, accounts }
+}
