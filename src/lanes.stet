@@ -61,6 +61,12 @@ pub fn Lane.release_front(edit self) -> Vehicle {
   vehicle
 }
 
+pub fn Lane.without_latecomers(self, late_from: Int) -> Lane {
+  kept = @vehicles.into_list().filter(vehicle => vehicle.arrives < late_from)
+  used = kept.sum(vehicle => Meters(vehicle.length))
+  Lane { plan: @plan, vehicles: Deque.of(kept), used }
+}
+
 // Chooses the lane that takes the fewest types, so that a truck doesn't use up a shared lane while
 // its own has room. Among those, lanes fill in the order that they're listed.
 pub fn choose_lane(lanes: [Lane], vehicle: Vehicle, ahead: [Vehicle] = []) -> Size? {

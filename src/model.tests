@@ -4,6 +4,7 @@ import random { Rng }
 import ./day { Sailing, Timetable, play }
 import ./lanes { LanePlan }
 import ./loading { Policy }
+import ./reasons { Tally, tally_sailings }
 import ./scores { Score, score }
 import ./terminal { Layout }
 import ./traffic { Vehicle }
@@ -41,6 +42,7 @@ type Model {
   at_berth: Sailing? = none,
   missers: Set<Size> = Set(),
   score: Score = Score {},
+  tallies: List<Tally> = [],
 }
 
 fn Model.park_or_hold(edit self, vehicle: Vehicle) {
@@ -126,13 +128,39 @@ fn Model.dock(edit self, sailing: Sailing) {
 fn Model.sail(edit self, sailing: Sailing) {
   @at_berth = none
   empty_deck = sailing.deck.map(_ => List<Vehicle>())
+  var left = List<Vehicle>()
   for vehicle in @waiting() {
     was_in_time = sailing.departs - vehicle.arrives > @cutoff
     if was_in_time and lane_for(vehicle, sailing.deck, empty_deck) is not none {
       @score.left_behind += 1
       @missers.add(vehicle.number)
+      left.push(vehicle)
     }
   }
+
+  @tallies.push(@give_reasons(sailing, left))
+}
+
+fn Model.give_reasons(self, sailing: Sailing, left: [Vehicle]) -> Tally {
+  sailed = @decks[@decks.size - 1]
+  aboard = sailed.flat_map(lane => copy lane)
+  var tally = Tally { carried: aboard.size, aboard: length_of(aboard) }
+  for plan in sailing.deck { tally.deck += plan.length }
+
+  var deck = sailed.map(lane => lane.filter(vehicle => sailing.departs - vehicle.arrives > @cutoff))
+  for vehicle in left.sorted_by(vehicle => vehicle.number) {
+    lane = lane_for(vehicle, sailing.deck, deck) else {
+      tally.no_room += 1
+      continue
+    }
+
+    deck[lane].push(vehicle)
+    if @yard.any(parked => parked.has(vehicle)) { tally.in_lane += 1 }
+    if @held.has(vehicle) or @booths.any(booth => booth.0 == vehicle) { tally.at_booth += 1 }
+    if @queue.has(vehicle) { tally.in_queue += 1 }
+  }
+
+  tally
 }
 
 fn run_model(layout: Layout, timetable: Timetable, vehicles: [Vehicle]) -> Model {
@@ -206,6 +234,7 @@ fn compare_with_model(edit rng: Rng, loading: Policy) {
     == model.decks
   expect day.stranded.sorted_by(v => v.number) == model.waiting().sorted_by(v => v.number)
   expect score(day, timetable) == model.score
+  expect tally_sailings(day, timetable) == model.tallies
 }
 
 test "the event queue agrees with a model that ticks" (seed: u64, loading: Policy) {

@@ -1,0 +1,97 @@
+// Gives a reason for each vehicle that a sailing leaves behind. This is only a reckoning, made once
+// the day is over.
+import ./day { Crossing, Day, Timetable }
+import ./lanes { Lane, choose_lane }
+import ./scores { Wait, list_waits }
+import ./traffic { Vehicle }
+import ./units { Meters }
+import ./whereabouts { Whereabouts }
+
+// What one or more sailings carried, and how many they left behind for each reason.
+pub data Tally {
+  carried: Size = 0,
+  aboard: Meters = 0,
+  deck: Meters = 0,
+  no_room: Size = 0,
+  in_lane: Size = 0,
+  at_booth: Size = 0,
+  in_queue: Size = 0,
+}
+
+pub fn Tally.left_behind(self) -> Int { @no_room + @in_lane + @at_booth + @in_queue }
+
+pub fn Tally.add(edit self, other: Tally) {
+  @carried += other.carried
+  @aboard += other.aboard
+  @deck += other.deck
+  @no_room += other.no_room
+  @in_lane += other.in_lane
+  @at_booth += other.at_booth
+  @in_queue += other.in_queue
+}
+
+// The deck as it could have sailed, and the vehicles that this adds to it.
+type Reckoning { deck: List<Lane>, stuck: List<Vehicle> }
+
+// Tries the vehicles that were `left` in turn, on the deck as it `sailed` less its latecomers.
+fn reckon(sailed: [Lane], late_from: Int, left: [Vehicle]) -> Reckoning {
+  var deck = sailed.map(lane => lane.without_latecomers(late_from)), stuck = List<Vehicle>()
+  for vehicle in left {
+    lane = choose_lane(deck, vehicle) else continue
+    deck[lane].park(vehicle)
+    stuck.push(vehicle)
+  }
+
+  Reckoning { deck, stuck }
+}
+
+fn tally_sailing(
+  crossing: Crossing,
+  index: Size,
+  late_from: Int,
+  left: [Vehicle],
+  whereabouts: Whereabouts,
+) -> Tally {
+  stuck = reckon(crossing.deck, late_from, left).stuck
+  var tally = Tally {
+    carried: crossing.deck.sum(lane => lane.vehicles.size),
+    aboard: crossing.deck.sum(lane => lane.used),
+    deck: crossing.deck.sum(lane => Meters(lane.plan.length)),
+    no_room: left.size - stuck.size,
+  }
+
+  for vehicle in stuck {
+    match whereabouts.place(vehicle, index) {
+      :in_lane => tally.in_lane += 1
+      :at_booth => tally.at_booth += 1
+      :in_queue => tally.in_queue += 1
+    }
+  }
+
+  tally
+}
+
+// Returns a tally for each of the day's sailings.
+pub fn tally_sailings(day: Day, timetable: Timetable) -> List<Tally> {
+  var waits = list_waits(day, timetable)
+  waits.sort_by(wait => (wait.vehicle.arrives, wait.vehicle.number))
+  whereabouts = Whereabouts(day.log, waits.size)
+
+  // Those that are `waiting` are kept from one sailing to the next, so that a busy timetable
+  // doesn't go through the whole day's vehicles each time. They're among the first `seen`.
+  var tallies = List<Tally>(), waiting = List<Wait>(), seen = 0
+  for index, sailing in timetable.sailings {
+    late_from = sailing.departs - timetable.cutoff
+    in_time = waits.partition_point(wait => wait.vehicle.arrives < late_from)
+    waiting.extend(waits[seen..in_time])
+    waiting.retain(wait => wait.gone > index)
+    seen = in_time
+
+    left = waiting
+      .map(wait => wait.vehicle)
+      .filter(vehicle => sailing.can_carry(vehicle.type_index, vehicle.length))
+    tallies.push(tally_sailing(day.crossings[index], index, late_from, left, whereabouts))
+  }
+
+  tallies
+}
