@@ -2,6 +2,7 @@
 import ./day { Timetable, play }
 import ./erand48 { Erand48 }
 import ./port_file { Port }
+import ./reasons { Tally, tally_sailings }
 import ./scores { Score, score, score_types }
 import ./terminal { Layout }
 import ./traffic { Vehicle }
@@ -11,10 +12,15 @@ import ./trial { DayCount }
 pub type Account {
   pub readonly days: List<Score>,         // its score on each day, just as a trial has it
   pub readonly types: List<List<Score>>,  // each type's score on each day
+  pub readonly sailings: List<Tally>,     // each sailing's tally, over all the days
 }
 
-fn Account.new(type_count: Size) -> Account {
-  Account { days: [], types: List.filled(type_count, List<Score>()) }
+fn Account.new(ferry_port: Port) -> Account {
+  Account {
+    days: [],
+    types: ferry_port.traffic.types.map(_ => List<Score>()),
+    sailings: ferry_port.timetable.sailings.map(_ => Tally {}),
+  }
 }
 
 fn Account.add_day(edit self, layout: Layout, timetable: Timetable, vehicles: [Vehicle]) {
@@ -23,13 +29,15 @@ fn Account.add_day(edit self, layout: Layout, timetable: Timetable, vehicles: [V
   for index, type_score in score_types(played, timetable, @types.size) {
     @types[index].push(type_score)
   }
+
+  for index, tally in tally_sailings(played, timetable) { @sailings[index].add(tally) }
 }
 
 // `accounts` has one for each layout.
 pub data Explanation { seed: u64, days: DayCount, accounts: List<Account> }
 
 pub fn run(ferry_port: Port, seed: u64, days: DayCount) -> Explanation uses Erand48 {
-  var accounts = ferry_port.layouts.map(_ => Account(ferry_port.traffic.types.size))
+  var accounts = ferry_port.layouts.map(_ => Account(ferry_port))
   for day_number in 1..=days {
     vehicles = ferry_port.traffic.vehicles(seed, day_number)
     for index, layout in ferry_port.layouts {

@@ -2,15 +2,16 @@
 part report_explanation
 
 import unicode
-import ./day { Day }
+import ./day { Day, Sailing }
 import ./explanation { Account, Explanation }
 import ./port_file { Port }
+import ./reasons { Tally }
 import ./scores { Measure, Score }
 import ./terminal { Layout }
 import ./timeline
 import ./traffic { VehicleType }
 import ./trial { DayCount, Trial }
-import ./units { minute }
+import ./units { TimeOfDay, minute }
 import ./verdict { Difference, Strictness }
 
 // A shorter trial's report carries a caution, since it gets passed on without README.md.

@@ -9,6 +9,7 @@ pub fn explanation(ferry_port: Port, explained: Explanation, only: Size?) -> Tex
     account = explained.accounts[index]
     sections.push("Layout \"{layout.name}\"\n")
     sections.push(by_type(ferry_port.traffic.types, account))
+    sections.push(by_sailing(ferry_port.timetable.sailings, account))
   }
 
   warning = caution(explained.days)
@@ -30,4 +31,35 @@ fn by_type(types: [VehicleType], account: Account) -> Text {
 fn type_row(name: Str, days: [Score]) -> List<Text> {
   var cells: List<Text> = [name, vehicles_a_day(days)]
   cells + how_vehicles_fared(days)
+}
+
+fn by_sailing(sailings: [Sailing], account: Account) -> Text {
+  var rows: List<List<Text>> = [
+    ["", "Carried", "Deck", "Left behind", "No room", "Stuck in", "Stuck at", "Stuck in"],
+    ["Sailing", "a day", "used", "a day", "aboard", "a lane", "a booth", "the queue"],
+  ]
+
+  var total = Tally {}
+  for index, tally in account.sailings {
+    Sailing { departs, ferry, .. } = sailings[index]
+    rows.push(sailing_row("{TimeOfDay { seconds: departs }} {ferry}", tally, account.days.size))
+    total.add(tally)
+  }
+
+  rows.push(sailing_row("All sailings", total, account.days.size))
+  unicode.format_table(rows, [:left, :right, :right, :right, :right, :right, :right, :right])
+}
+
+fn sailing_row(name: Str, tally: Tally, days: Size) -> List<Text> {
+  deck_used = 100.0 * average(tally.aboard.units, tally.deck.units)
+  [
+    name,
+    average(tally.carried, days).to_fixed(1),
+    if tally.deck == 0 { "-" } else { "{deck_used.to_fixed(1)}%" },
+    average(tally.left_behind(), days).to_fixed(2),
+    average(tally.no_room, days).to_fixed(2),
+    average(tally.in_lane, days).to_fixed(2),
+    average(tally.at_booth, days).to_fixed(2),
+    average(tally.in_queue, days).to_fixed(2),
+  ]
 }
