@@ -110,6 +110,20 @@ test "an explanation opens and closes as the comparison does, and has its figure
   })
 }
 
+test "a lane's peak is the most that a replay of every move shows in it" with scenarios {
+  with_tool(() => {
+    options = "cove.json --layout old --days 1 --seed {each(1..5)}"
+    moves = run_command("replay {options} --every-move").stdout
+      .lines()[7..]
+      .filter(row => not row.is_empty())
+    rows = run_command("explain {options}").stdout.lines().map(row => row.words().list())
+    for lane in 1..=2 {
+      row = rows.first_where(cells => cells.first() == "L{lane}") else panic("each lane has a row")
+      expect row[3].to_int() == moves.filter_map(move => move.words().get(2 + lane)?.to_int()).max()
+    }
+  })
+}
+
 test "explain refuses what compare and replay do" with scenarios {
   with_tool(() => {
     write_file("bad.json", small_port_with(`"new"`, `"old"`))

@@ -2,6 +2,7 @@
 // shares none of its code. The worlds are tiny, so that lanes fill and events tie.
 import random { Rng }
 import ./day { Sailing, Timetable, play }
+import ./lane_use { LaneUse, measure_lanes }
 import ./lanes { LanePlan }
 import ./loading { Policy }
 import ./reasons { Tally, tally_sailings }
@@ -35,6 +36,7 @@ type Model {
   layout: Layout,
   cutoff: Int,
   yard: List<List<Vehicle>>,
+  lanes: List<LaneUse>,
   queue: List<Vehicle> = [],
   booths: List<(Vehicle, Int)> = [],  // Each with the time that its check-in ends.
   held: List<Vehicle> = [],
@@ -45,9 +47,14 @@ type Model {
   tallies: List<Tally> = [],
 }
 
+fn Model.park(edit self, vehicle: Vehicle, lane: Size) {
+  @yard[lane].push(vehicle)
+  @lanes[lane].peak = max(@lanes[lane].peak, length_of(@yard[lane]))
+}
+
 fn Model.park_or_hold(edit self, vehicle: Vehicle) {
   match lane_for(vehicle, @layout.lanes, @yard) {
-    some(lane) => @yard[lane].push(vehicle)
+    some(lane) => @park(vehicle, lane)
     none => @held.push(vehicle)
   }
 }
@@ -99,7 +106,7 @@ fn Model.move_up(edit self) {
   var saved = List<Size>()
   for vehicle in replace(edit @held, []) {
     if lane_for(vehicle, @layout.lanes, @yard, saved) is some(lane) {
-      @yard[lane].push(vehicle)
+      @park(vehicle, lane)
       continue
     }
 
@@ -168,6 +175,7 @@ fn run_model(layout: Layout, timetable: Timetable, vehicles: [Vehicle]) -> Model
     layout,
     cutoff: timetable.cutoff,
     yard: layout.lanes.map(_ => List<Vehicle>()),
+    lanes: layout.lanes.map(_ => LaneUse {}),
   }
 
   end = timetable.sailings[timetable.sailings.size - 1].departs
@@ -181,6 +189,11 @@ fn run_model(layout: Layout, timetable: Timetable, vehicles: [Vehicle]) -> Model
     model.queue.append(vehicles.filter(vehicle => vehicle.arrives == now))
     model.work_booths(now)
     if now < end and length_of(model.queue) > layout.approach { model.score.road_time += 1 }
+    for index, plan in layout.lanes {
+      is_full =
+        model.held.any(held => plan.takes.has(held.type_index) and held.length <= plan.length)
+      if now < end and is_full { model.lanes[index].full_time += 1 }
+    }
   }
 
   for vehicle in model.waiting() { model.end_wait(vehicle, end) }
@@ -235,6 +248,7 @@ fn compare_with_model(edit rng: Rng, loading: Policy) {
   expect day.stranded.sorted_by(v => v.number) == model.waiting().sorted_by(v => v.number)
   expect score(day, timetable) == model.score
   expect tally_sailings(day, timetable) == model.tallies
+  expect measure_lanes(layout.lanes, day.log, timetable.closes()) == model.lanes
 }
 
 test "the event queue agrees with a model that ticks" (seed: u64, loading: Policy) {

@@ -8,7 +8,7 @@ import ./port_file { Port }
 import ./reasons { Tally }
 import ./scores { Measure, Score }
 import ./terminal { Layout }
-import ./timeline
+import ./timeline { short }
 import ./traffic { VehicleType }
 import ./trial { DayCount, Trial }
 import ./units { TimeOfDay, minute }

@@ -10,6 +10,7 @@ pub fn explanation(ferry_port: Port, explained: Explanation, only: Size?) -> Tex
     sections.push("Layout \"{layout.name}\"\n")
     sections.push(by_type(ferry_port.traffic.types, account))
     sections.push(by_sailing(ferry_port.timetable.sailings, account))
+    sections.push(by_lane(layout, ferry_port.traffic.types, account))
   }
 
   warning = caution(explained.days)
@@ -62,4 +63,26 @@ fn sailing_row(name: Str, tally: Tally, days: Size) -> List<Text> {
     average(tally.at_booth, days).to_fixed(2),
     average(tally.in_queue, days).to_fixed(2),
   ]
+}
+
+fn by_lane(layout: Layout, types: [VehicleType], account: Account) -> Text {
+  var rows: List<List<Text>> = [
+    ["", "Length", "Mean peak", "Highest peak", "Full"],
+    ["Lane", "m", "m", "m", "min a day", "Takes"],
+  ]
+
+  days = account.days.size
+  for index, totals in account.lanes {
+    plan = layout.lanes[index]
+    rows.push([
+      "L{index + 1}",
+      short(plan.length),
+      (F64(totals.sum_of_peaks) / F64(days)).to_fixed(1),
+      short(totals.highest_peak),
+      minutes(average(totals.full_time, days)).to_fixed(2),
+      plan.takes.sorted().map(type_index => types[type_index].name).join(", "),
+    ])
+  }
+
+  unicode.format_table(rows, [:left, :right, :right, :right, :right, :left])
 }

@@ -12,9 +12,13 @@ import ./units { Meters, Seconds, TimeOfDay, minute }
 const snapshot_interval = 30 * minute
 
 // The terminal as the log has left it so far. `lanes` has the length that's in use in each.
-type Snapshot { queue: Size = 0, held: Size = 0, lanes: List<Meters> }
+pub type Snapshot { queue: Size = 0, held: Size = 0, pub readonly lanes: List<Meters> }
 
-fn Snapshot.apply(edit self, happening: Happening) {
+pub fn Snapshot.new(lane_count: Size) -> Snapshot {
+  Snapshot { lanes: List.filled(lane_count, Meters(0)) }
+}
+
+pub fn Snapshot.apply(edit self, happening: Happening) {
   match happening {
     :arrived(_) => @queue += 1
     :reached_booth(_) => @queue -= 1
@@ -40,7 +44,7 @@ fn Snapshot.row(self, at: Seconds, note: Str) -> List<Text> {
   cells
 }
 
-fn short(length: Meters) -> Text { length.text().without_trailing_zeros() }
+pub fn short(length: Meters) -> Text { length.text().without_trailing_zeros() }
 
 // Whether it's shown even when the planner hasn't asked for every vehicle's moves.
 fn is_notable(happening: Happening) -> Bool {
@@ -87,7 +91,7 @@ pub fn tell(ferry_port: Port, layout: Layout, day: Day, shows_every_move: Bool) 
   }
 
   narrator = Narrator { ferry_port, crossings: day.crossings, left_behind }
-  var snapshot = Snapshot { lanes: layout.lanes.map(_ => Meters(0)) }
+  var snapshot = Snapshot(layout.lanes.size)
   var rows = headings(layout)
   var next_snapshot = day.log[0].at.round_up(snapshot_interval)
   for entry in day.log {
