@@ -124,6 +124,26 @@ test "a lane's peak is the most that a replay of every move shows in it" with sc
   })
 }
 
+// Returns what a command prints, without the padding that lines up its tables.
+fn rows_of(command: Str) -> List<Text> {
+  run_command(command).stdout.lines().map(line => line.words().list().join(" "))
+}
+
+test "showing one layout only leaves lines out, and changes no figure" with scenarios {
+  with_tool(() => {
+    third =
+      `"layouts": [{"name": "tiny", "booths": 1, "approach_m": 0, "lanes": [{"length_m": 18}]},`
+    write_file("three.json", small_port_with(`"layouts": [`, third))
+    name = each("tiny", "old", "new")
+    whole = rows_of("explain three.json --days 20")
+    shown = rows_of("explain three.json --days 20 --layout {name}")
+    expect shown.all(line => whole.has(line))
+    expect shown.filter(line => line.contains(" vs "))
+      == whole.filter(line => line.contains(" vs ") and line.contains(name))
+    expect shown.count(line => line.contains(" vs ")) == 4
+  })
+}
+
 test "explain refuses what compare and replay do" with scenarios {
   with_tool(() => {
     write_file("bad.json", small_port_with(`"new"`, `"old"`))

@@ -119,10 +119,23 @@ fn figures(difference: Difference, measure: Measure, strictness: Strictness) -> 
 }
 
 fn head_to_head(names: [Text], trial: Trial, measure: Measure, strictness: Strictness) -> Text {
-  var rows: List<List<Text>> = [[heading(measure), "Difference", "Noise", "Clearly better"]]
+  pairs_table(heading(measure), names, trial.scores, measure, strictness)
+}
+
+// `layouts` has each layout's score on each day. With `only`, it shows just that layout's pairs.
+fn pairs_table(
+  title: Str,
+  names: [Text],
+  layouts: [List<Score>],
+  measure: Measure,
+  strictness: Strictness,
+  only: Size? = none,
+) -> Text {
+  var rows: List<List<Text>> = [[title, "Difference", "Noise", "Clearly better"]]
   for base in 0..names.size {
     for rival in base + 1..names.size {
-      difference = verdict.difference(trial.scores[rival], trial.scores[base], measure)
+      if only is some(chosen) and chosen != base and chosen != rival { continue }
+      difference = verdict.difference(layouts[rival], layouts[base], measure)
       (gap, noise) = figures(difference, measure, strictness)
       sign = if difference.total > 0 { "+" } else { "" }
       better: Text = match difference.finding(strictness) {

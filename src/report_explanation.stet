@@ -1,7 +1,7 @@
 // Words an explanation of who was left behind, when and why.
 part of report
 
-// With `only`, it shows just that layout.
+// With `only`, it shows just that layout, and the pairs that include it.
 pub fn explanation(ferry_port: Port, explained: Explanation, only: Size?) -> Text {
   var sections: List<Text> = [opening(ferry_port, explained.seed, explained.accounts[0].days)]
   for index, layout in ferry_port.layouts {
@@ -11,6 +11,14 @@ pub fn explanation(ferry_port: Port, explained: Explanation, only: Size?) -> Tex
     sections.push(by_type(ferry_port.traffic.types, account))
     sections.push(by_sailing(ferry_port.timetable.sailings, account))
     sections.push(by_lane(layout, ferry_port.traffic.types, account))
+  }
+
+  names = ferry_port.layouts.map(layout => layout.name)
+  strictness = verdict.strictness_for_types(names.size, ferry_port.traffic.types.size)
+  for index, vehicle_type in ferry_port.traffic.types {
+    title = "Left behind a day: {vehicle_type.name}"
+    layouts = explained.accounts.map(account => account.types[index])
+    sections.push(pairs_table(title, names, layouts, :left_behind, strictness, only))
   }
 
   warning = caution(explained.days)

@@ -17,7 +17,19 @@ pub type Strictness = Int where it >= 1
 pub fn strictness_for(layout_count: Size) -> Strictness {
   require layout_count >= 2
 
-  comparisons = layout_count * (layout_count - 1) / 2 * Measure.all.size
+  shared_strictness(layout_count, Measure.all.size)
+}
+
+// An explanation compares each pair on each type, and those share a chance of their own. It's never
+// less strict than a comparison, however few the types.
+pub fn strictness_for_types(layout_count: Size, type_count: Size) -> Strictness {
+  require layout_count >= 2
+
+  shared_strictness(layout_count, max(type_count, Measure.all.size))
+}
+
+fn shared_strictness(layout_count: Size, table_count: Size) -> Strictness {
+  comparisons = layout_count * (layout_count - 1) / 2 * table_count
   chance_for_each = F64(false_alarm_percent) / 100.0 / F64(comparisons)
   (2.0 * (2.0 / chance_for_each).ln()).ceil().to_int() else panic("the logarithm is finite")
 }

@@ -27,6 +27,23 @@ test "the strictness is the least that keeps false alarms within 5%, for any num
   }
 }
 
+test "the types share their 5% as closely as they can, and fewer than three count as three" {
+  for layout_count in 2..=100 {
+    for type_count in 0..=3 {
+      expect strictness_for_types(layout_count, type_count) == strictness_for(layout_count)
+    }
+
+    for type_count in 3..=200 {
+      strictness = F64(strictness_for_types(layout_count, type_count))
+
+      // A pair's difference can fall either way, so each pair counts in both orders.
+      chances = F64(layout_count * (layout_count - 1) * type_count)
+      expect chances * (-strictness / 2.0).exp() <= 0.05
+      expect chances * (-(strictness - 1.0) / 2.0).exp() > 0.05
+    }
+  }
+}
+
 test "a steady difference wins once there are enough days" {
   expect winner_of([days_of(10, left_behind: 50), days_of(10, left_behind: 1)]) is none
   expect winner_of([days_of(11, left_behind: 50), days_of(11, left_behind: 1)]) == 1
@@ -78,6 +95,25 @@ test "luck alone shows a clear difference on any measure in at most 5% of trials
   }
 
   expect false_alarms <= 50
+}
+
+test "luck alone shows a clear difference for any type in at most 5% of explanations" {
+  (layout_count, type_count) = (each(2, 3), each(1, 4, 30))
+  strictness = strictness_for_types(layout_count, type_count)
+  var rng = random.new(7), false_alarms = 0
+  for _ in 0..500 {
+    types = List.filled_by(type_count, _ => List.filled_by(layout_count, _ => {
+      List.filled_by(60, _ => Score { left_behind: rng.below(2) })
+    }))
+
+    is_any_clear = types.any(layouts => layouts.any(a => layouts.any(b => {
+      difference(a, b, :left_behind).finding(strictness) != :too_close
+    })))
+
+    if is_any_clear { false_alarms += 1 }
+  }
+
+  expect false_alarms <= 25
 }
 
 test "the noise that's shown agrees with the finding" (gaps: List<i8>) {
