@@ -52,6 +52,40 @@ test "a latecomer that got through the booths first can take the last room" with
   with_tool(() => expect_case("latecomer_in_front", "replay port.json --day 6 --every-move"))
 }
 
+test "an explanation shows that trucks pay for a short shared lane" with scenarios {
+  with_tool(() => expect_case("trucks_pay", "explain port.json"))
+}
+
+test "one day in which vehicles are left for all four reasons" with scenarios {
+  with_tool(() => expect_case("four_reasons", "explain port.json --days 1 --seed 41"))
+}
+
+test "a truck whose room went to a latecomer was stuck" with scenarios {
+  with_tool(() => expect_case("latecomers_room", "explain port.json --layout 'one lane' --days 41"))
+}
+
+test "one of three layouts, with odd lanes and a type that never comes" with scenarios {
+  with_tool(() => expect_case("odd_lanes", "explain port.json --layout new --days 61 --seed 7"))
+}
+
+test "a single type is judged as strictly as three" with scenarios {
+  with_tool(() => expect_case("one_type", "explain port.json --days 9"))
+}
+
+test "a figure with nothing to divide by is a dash" with scenarios {
+  with_tool(() => expect_case("no_traffic", "explain port.json --layout b --days 499"))
+}
+
+test "an unknown layout isn't explained" with scenarios {
+  with_tool(() => {
+    write_file("port.json", case_file("one_type.json"))
+    expect run_command("explain port.json --layout middle") == CommandResult {
+      exit_code: 2,
+      stderr: "ferry-trials: there's no layout named \"middle\", only \"small\", \"large\"\n",
+    }
+  })
+}
+
 const expected_replay: [u8] = embed "../test/small_port.replay.txt"
 
 test "the worst day, in full, and the same day by its number" with scenarios {

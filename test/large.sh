@@ -22,3 +22,6 @@ grep -q '^No winner' out
 # The deck holds exactly 20,000 cars, so both sailings leave full.
 "$PROGRAM" replay large.json --day 1 > out
 test "$(grep -c 'sails with 20000 (100000 of 100000 m)' out)" = 2
+
+"$PROGRAM" explain large.json --days 1 --layout wide > out
+test "$(grep -cE '^(24|48):00 Ark +20000.0 +100.0% ' out)" = 2

@@ -30,6 +30,9 @@ cmp first out
 expect_exit 0 "$PROGRAM" compare "$sample" --seed 2
 test "$(grep '^today' first)" != "$(grep '^today' out)"
 
+expect_exit 0 "$PROGRAM" explain "$sample"
+diff "$(dirname "$0")/gannet-sound.explain.txt" out
+
 expect_exit 0 "$PROGRAM" replay "$sample"
 expect_text out 'the worst of 500'
 expect_text out 'THE QUEUE REACHES THE ROAD'
