@@ -62,6 +62,9 @@ pub fn Lane.release_front(edit self) -> Vehicle {
 }
 
 pub fn Lane.without_latecomers(self, late_from: Int) -> Lane {
+  claim result.plan == @plan
+  claim result.vehicles.items() == @vehicles.items().filter(vehicle => vehicle.arrives < late_from)
+
   kept = @vehicles.into_list().filter(vehicle => vehicle.arrives < late_from)
   used = kept.sum(vehicle => Meters(vehicle.length))
   Lane { plan: @plan, vehicles: Deque.of(kept), used }

@@ -1,7 +1,7 @@
 // Gives a reason for each vehicle that a sailing leaves behind. This is only a reckoning, made once
 // the day is over.
 import ./day { Crossing, Day, Timetable }
-import ./lanes { Lane, choose_lane }
+import ./lanes { Lane, choose_lane, has_room, times_parked }
 import ./scores { Wait, list_waits }
 import ./traffic { Vehicle }
 import ./units { Meters }
@@ -33,8 +33,33 @@ pub fn Tally.add(edit self, other: Tally) {
 // The deck as it could have sailed, and the vehicles that this adds to it.
 type Reckoning { deck: List<Lane>, stuck: List<Vehicle> }
 
+// The deck has the same lanes as the one that sailed. Each still has its vehicles that were in
+// time, and the deck holds all of the stuck ones too. A Lane is never overfilled, so they all fit.
+spec fn Reckoning.fits_beside(self, sailed: [Lane], late_from: Int) -> Bool {
+  @deck.size == sailed.size
+    and (every index, lane in sailed {
+      @deck[index].plan == lane.plan
+        and lane.vehicles.items()
+          .filter(vehicle => vehicle.arrives < late_from)
+          .is_prefix_of(@deck[index].vehicles.items())
+    })
+    and every vehicle: Vehicle {
+      times_parked(@deck, vehicle)
+        == @stuck.count_of(vehicle)
+          + (if vehicle.arrives < late_from { times_parked(sailed, vehicle) } else { 0 })
+    }
+}
+
 // Tries the vehicles that were `left` in turn, on the deck as it `sailed` less its latecomers.
 fn reckon(sailed: [Lane], late_from: Int, left: [Vehicle]) -> Reckoning {
+  claim result.fits_beside(sailed, late_from)
+
+  // Only those that were left are stuck, and none of the rest would fit beside them.
+  claim every vehicle: Vehicle { result.stuck.count_of(vehicle) <= left.count_of(vehicle) }
+  claim every vehicle in left {
+    result.stuck.has(vehicle) or not has_room(result.deck, vehicle)
+  }
+
   var deck = sailed.map(lane => lane.without_latecomers(late_from)), stuck = List<Vehicle>()
   for vehicle in left {
     lane = choose_lane(deck, vehicle) else continue
@@ -52,6 +77,10 @@ fn tally_sailing(
   left: [Vehicle],
   whereabouts: Whereabouts,
 ) -> Tally {
+  claim result.left_behind() == left.size
+  claim result.in_lane + result.at_booth + result.in_queue
+    == reckon(crossing.deck, late_from, left).stuck.size
+
   stuck = reckon(crossing.deck, late_from, left).stuck
   var tally = Tally {
     carried: crossing.deck.sum(lane => lane.vehicles.size),
