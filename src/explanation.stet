@@ -6,8 +6,8 @@ import ./port_file { Port }
 import ./reasons { Tally, tally_sailings }
 import ./scores { Score, score, score_types }
 import ./terminal { Layout }
-import ./traffic { Vehicle }
-import ./trial { DayCount }
+import ./traffic { Traffic, Vehicle }
+import ./trial { DayCount, are_filed }
 import ./units { Meters }
 
 pub data LaneTotals { sum_of_peaks: Meters = 0, highest_peak: Meters = 0, full_time: Size = 0 }
@@ -25,6 +25,12 @@ pub type Account {
   pub readonly sailings: List<Tally>,     // each sailing's tally, over all the days
   pub readonly lanes: List<LaneTotals>,   // each holding lane's use, over all the days
 }
+  // The types add up to all that was left behind, and so do the sailings and their four reasons.
+  claim @types.sum(of_type => total_left(of_type)) == total_left(@days)
+  claim @sailings.sum(tally => tally.no_room + tally.in_lane + tally.at_booth + tally.in_queue)
+    == total_left(@days)
+
+spec fn total_left(days: [Score]) -> Int { days.sum(day => day.left_behind) }
 
 fn Account.new(ferry_port: Port, layout: Layout) -> Account {
   Account {
@@ -36,9 +42,15 @@ fn Account.new(ferry_port: Port, layout: Layout) -> Account {
 }
 
 fn Account.add_day(edit self, layout: Layout, timetable: Timetable, vehicles: [Vehicle]) {
+  claim @days == old @days + [score(play(layout, timetable, vehicles), timetable)]
+
   played = play(layout, timetable, vehicles)
   @days.push(score(played, timetable))
-  for index, type_score in score_types(played, timetable, @types.size) {
+  type_scores = score_types(played, timetable, @types.size)
+  for index, type_score in type_scores {
+    invariant @types.sum(of_type => total_left(of_type))
+      == (old @types).sum(of_type => total_left(of_type)) + total_left(type_scores[..index])
+
     @types[index].push(type_score)
   }
 
@@ -52,13 +64,50 @@ fn Account.add_day(edit self, layout: Layout, timetable: Timetable, vehicles: [V
 pub data Explanation { seed: u64, days: DayCount, accounts: List<Account> }
 
 pub fn run(ferry_port: Port, seed: u64, days: DayCount) -> Explanation uses Erand48 {
-  var accounts = ferry_port.layouts.map(layout => Account(ferry_port, layout))
-  for day_number in 1..=days {
-    vehicles = ferry_port.traffic.vehicles(seed, day_number)
-    for index, layout in ferry_port.layouts {
-      accounts[index].add_day(layout, ferry_port.timetable, vehicles)
+  // It draws and scores each day just as `trial.run` does.
+  claim before Traffic.vehicles(traffic, used_seed, day) {
+    identical(traffic, ferry_port.traffic)
+      and used_seed == seed
+      and day == Traffic.vehicles.calls.size + 1
+  }
+
+  claim if succeeds { Traffic.vehicles.calls.size == days }
+  claim if succeeds { result.seed == seed and result.days == days }
+  claim if succeeds { result.accounts.size == ferry_port.layouts.size }
+  claim if succeeds {
+    every account in result.accounts { account.days.size == days }
+  }
+
+  claim if succeeds {
+    every day in 1..=days {
+      any Traffic.vehicles(_, _, drawn_for) returned drawn {
+        drawn_for == day
+          and are_filed(result.accounts.map(account => account.days), day, ferry_port, drawn)
+      }
     }
   }
 
+  var accounts = ferry_port.layouts.map(layout => Account(ferry_port, layout))
+  for day_number in 1..=days {
+    invariant every account in accounts { account.days.size == day_number - 1 }
+
+    add_to_each(edit accounts, ferry_port, ferry_port.traffic.vehicles(seed, day_number))
+  }
+
   Explanation { seed, days, accounts }
+}
+
+// Plays one day's vehicles through every layout.
+fn add_to_each(edit accounts: List<Account>, ferry_port: Port, vehicles: [Vehicle]) {
+  require accounts.size == ferry_port.layouts.size
+  claim accounts.size == ferry_port.layouts.size
+  claim every index, layout in ferry_port.layouts {
+    accounts[index].days
+      == (old accounts)[index].days
+        + [score(play(layout, ferry_port.timetable, vehicles), ferry_port.timetable)]
+  }
+
+  for index, layout in ferry_port.layouts {
+    accounts[index].add_day(layout, ferry_port.timetable, vehicles)
+  }
 }

@@ -64,6 +64,16 @@ fn find_layout(ferry_port: Port, name: Str) -> Size {
 }
 
 fn explain(ferry_port: Port, options: Explain) -> Text {
+  // What's explained is this port, with the seed and the days that were asked for.
+  claim before report.explanation(reported, results, _) {
+    identical(reported, ferry_port)
+      and last explanation.run(tried, seed, days) returned played
+      and identical(tried, ferry_port)
+      and played == results
+      and seed == options.seed
+      and days == options.days
+  }
+
   only: Size? = if options.layout is some(name) { find_layout(ferry_port, name) } else { none }
   report.explanation(ferry_port, explanation.run(ferry_port, options.seed, options.days), only)
 }

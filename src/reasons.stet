@@ -1,6 +1,8 @@
 // Gives a reason for each vehicle that a sailing leaves behind. This is only a reckoning, made once
 // the day is over.
-import ./day { Crossing, Day, Timetable }
+part proofs/reasons
+
+import ./day { Crossing, Day, Timetable, could_have_taken, departures_are_in_order }
 import ./lanes { Lane, choose_lane, has_room, times_parked }
 import ./scores { Wait, list_waits }
 import ./traffic { Vehicle }
@@ -100,27 +102,84 @@ fn tally_sailing(
   tally
 }
 
+fn waits_by_arrival(day: Day, timetable: Timetable) -> List<Wait> {
+  claim is_permutation(result, list_waits(day, timetable))
+  claim every later in 0..result.size {
+    every earlier in 0..later {
+      result[earlier].vehicle.arrives <= result[later].vehicle.arrives
+    }
+  }
+
+  list_waits(day, timetable).sorted_by(wait => (wait.vehicle.arrives, wait.vehicle.number))
+}
+
+spec fn was_left(wait: Wait, timetable: Timetable, index: Int) -> Bool {
+  index < wait.gone
+    and timetable.sailings.get(index) is some(sailing)
+    and could_have_taken(wait.vehicle, sailing, timetable.cutoff)
+}
+
+spec fn left_by(waits: [Wait], timetable: Timetable, index: Int) -> [Vehicle] {
+  waits.filter(wait => was_left(wait, timetable, index)).map(wait => wait.vehicle)
+}
+
 // Returns a tally for each of the day's sailings.
 pub fn tally_sailings(day: Day, timetable: Timetable) -> List<Tally> {
-  var waits = list_waits(day, timetable)
-  waits.sort_by(wait => (wait.vehicle.arrives, wait.vehicle.number))
+  spec by_arrival = waits_by_arrival(day, timetable)
+  claim result.size == timetable.sailings.size
+
+  // Each sailing gives one reason for each vehicle that it left. The stuck ones are those that the
+  // reckoning fits aboard, with that sailing's own deck and cutoff.
+  claim every index, tally in result {
+    tally.left_behind() == left_by(by_arrival, timetable, index).size
+  }
+
+  claim every index, tally in result {
+    late_from = timetable.sailings[index].departs - timetable.cutoff
+    tally.in_lane + tally.at_booth + tally.in_queue
+      == reckon(
+        day.crossings[index].deck,
+        late_from,
+        left_by(by_arrival, timetable, index),
+      ).stuck.size
+  }
+
+  claim result.sum(tally => tally.left_behind())
+    == list_waits(day, timetable).sum(wait => wait.misses(timetable))
+
+  waits = waits_by_arrival(day, timetable)
   whereabouts = Whereabouts(day.log, waits.size)
 
   // Those that are `waiting` are kept from one sailing to the next, so that a busy timetable
   // doesn't go through the whole day's vehicles each time. They're among the first `seen`.
   var tallies = List<Tally>(), waiting = List<Wait>(), seen = 0
   for index, sailing in timetable.sailings {
+    invariant 0 <= seen <= waits.size
+    invariant waiting == waits[..seen].filter(wait => wait.gone >= index)
+    invariant if index > 0 {
+      every wait in waits[..seen] {
+        wait.vehicle.arrives < timetable.sailings[index - 1].departs - timetable.cutoff
+      }
+    } else {
+      seen == 0
+    }
+
     late_from = sailing.departs - timetable.cutoff
     in_time = waits.partition_point(wait => wait.vehicle.arrives < late_from)
+    proof keeps_those_waiting(waits, seen, in_time, index)
     waiting.extend(waits[seen..in_time])
     waiting.retain(wait => wait.gone > index)
     seen = in_time
 
     left = waiting
+      .filter(wait => sailing.can_carry(wait.vehicle.type_index, wait.vehicle.length))
       .map(wait => wait.vehicle)
-      .filter(vehicle => sailing.can_carry(vehicle.type_index, vehicle.length))
+    proof finds_those_left(waits, in_time, timetable, index)
+    prove left == left_by(waits, timetable, index)
     tallies.push(tally_sailing(day.crossings[index], index, late_from, left, whereabouts))
   }
 
+  proof sailings_add_up(tallies, waits, timetable)
+  proof permutation_sum(waits, list_waits(day, timetable), wait => wait.misses(timetable))
   tallies
 }

@@ -81,7 +81,7 @@ pub fn list_waits(day: Day, timetable: Timetable) -> List<Wait> {
   waits
 }
 
-spec fn Wait.misses(self, timetable: Timetable) -> Int {
+pub spec fn Wait.misses(self, timetable: Timetable) -> Int {
   timetable.sailings[..min(@gone, timetable.sailings.size)].count(
     sailing => could_have_taken(@vehicle, sailing, timetable.cutoff)
   )
@@ -171,6 +171,18 @@ pub fn score(day: Day, timetable: Timetable) -> Score {
 // Returns a score for each type, of that type's vehicles alone. The road is no one type's, so these
 // have no time on it.
 pub fn score_types(day: Day, timetable: Timetable, type_count: Size) -> List<Score> {
+  spec waits = list_waits(day, timetable)
+  claim result.size == type_count
+  claim every index, of_type in result {
+    of_type.left_behind == waits.sum(wait => if wait.vehicle.type_index == index {
+      wait.misses(timetable)
+    } else {
+      0
+    })
+  }
+
+  claim result.sum(of_type => of_type.left_behind) == waits.sum(wait => wait.misses(timetable))
+
   var scores = List.filled(type_count, Score {})
   for wait in list_waits(day, timetable) {
     missed = wait.missed_sailings(timetable).size

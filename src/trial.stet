@@ -52,7 +52,7 @@ pub fn run(ferry_port: Port, seed: u64, days: DayCount) -> Trial uses Erand48 {
 }
 
 // Each layout's entry for this day is its score with these vehicles.
-spec fn are_filed(scores: [List<Score>], day: Int, ferry_port: Port, drawn: [Vehicle]) -> Bool {
+pub spec fn are_filed(scores: [List<Score>], day: Int, ferry_port: Port, drawn: [Vehicle]) -> Bool {
   every index, layout in ferry_port.layouts {
     scores.get(index) is some(filed)
       and filed.get(day - 1)
