@@ -28,7 +28,6 @@ proof fn finds_those_left(waits: [Wait], in_time: Int, timetable: Timetable, ind
       .filter(wait => sailing.can_carry(wait.vehicle.type_index, wait.vehicle.length))
     == waits.filter(wait => was_left(wait, timetable, index))
 
-  prove waits == waits[..in_time] + waits[in_time..]
   prove waits[in_time..].filter(wait => was_left(wait, timetable, index)) == []
   waiting = waits[..in_time].filter(wait => wait.gone >= index + 1)
   prove every wait in waiting {
@@ -36,11 +35,6 @@ proof fn finds_those_left(waits: [Wait], in_time: Int, timetable: Timetable, ind
       == was_left(wait, timetable, index)
   }
 
-  filter_same(
-    waiting,
-    wait => sailing.can_carry(wait.vehicle.type_index, wait.vehicle.length),
-    wait => was_left(wait, timetable, index),
-  )
   those_left_were_waiting(waits[..in_time], timetable, index)
 }
 
@@ -53,7 +47,6 @@ proof fn those_left_were_waiting(waits: [Wait], timetable: Timetable, index: Int
 
   if waits.size > 0 {
     those_left_were_waiting(waits[..waits.size - 1], timetable, index)
-    prove waits == waits[..waits.size - 1] + [waits[waits.size - 1]]
   }
 }
 
@@ -82,11 +75,6 @@ proof fn sailings_add_up(tallies: [Tally], waits: [Wait], timetable: Timetable) 
     wait.misses(timetable) == indexes.sum(index => Int(was_left(wait, timetable, index)))
   } by {
     counts_misses(wait, timetable, tallies.size)
-  }
-
-  prove every index in indexes {
-    left_by(waits, timetable, index).size
-      == waits.sum(wait => Int(was_left(wait, timetable, index)))
   }
 
   sum_by_rows_or_columns(
