@@ -41,6 +41,70 @@ Against every other layout, it's clearly better on at least one measure and clea
 - A difference is clear only if it's larger than the **noise**. The noise comes from the day-by-day differences, by Hoeffding's inequality, and more days make it smaller. If each day's difference is as likely to fall one way as the other, at most 5% of trials show any clear difference, over all three measures. It takes at least 11 days to tell two layouts apart, and 13 for three.
 - A few freak days can't decide a trial, and a short one may not meet any. So it can favor a layout that's a little better on most days and far worse on a few. Use at least the default 500 days for a decision. A shorter comparison ends with a caution that says so.
 
+## Explaining who is left behind
+`explain` plays the same days as `compare`, given the same `--days` and `--seed`, and shows what to change next and who pays for it. Each layout gets three tables: by type, by sailing and by holding lane. `--layout NAME` shows only that layout and the pairs that include it, and changes no figure.
+```
+$ out/ferry-trials explain ports/gannet-sound.json
+Gannet Sound: 500 days, seed 1, 493.1 vehicles a day
+
+Layout "today"
+
+           Vehicles  Left behind  Stranded  Missed a  Mean wait  Longest wait
+Type          a day        a day     a day   sailing        min           min
+car           397.0         5.64      0.20      1.4%       48.3           184
+camper         49.0         0.79      0.02      1.6%       49.1           167
+truck          47.1         1.09      0.04      2.3%       50.8           212
+All types     493.1         7.51      0.25      1.5%       48.6           212
+
+                  Carried   Deck  Left behind  No room  Stuck in  Stuck at   Stuck in
+Sailing             a day   used        a day   aboard    a lane   a booth  the queue
+07:30 Puffin         51.6  61.3%         0.10     0.00      0.00      0.04       0.06
+09:00 Shearwater     52.3  72.2%         1.28     0.28      0.00      0.22       0.78
+10:30 Puffin         52.2  65.2%         2.47     0.19      0.00      0.40       1.88
+12:00 Shearwater     54.1  68.6%         0.72     0.44      0.00      0.06       0.22
+13:30 Puffin         52.3  60.6%         0.33     0.12      0.00      0.05       0.16
+15:00 Shearwater     51.5  65.4%         0.27     0.12      0.00      0.03       0.12
+16:30 Puffin         60.1  67.5%         0.38     0.13      0.00      0.06       0.19
+18:00 Shearwater     72.5  87.1%         1.71     1.56      0.01      0.03       0.12
+19:30 Puffin         46.3  53.9%         0.25     0.10      0.00      0.05       0.10
+All sailings        492.8  66.6%         7.51     2.93      0.01      0.93       3.64
+
+      Length  Mean peak  Highest peak       Full
+Lane       m          m             m  min a day  Takes
+L1        90       87.5          87.5      77.10  truck
+L2        90       89.6            90       0.00  car, camper
+L3        90       89.5            90       0.00  car, camper
+L4        90       87.5            90       0.00  car, camper
+L5        90       64.0            90       0.00  car, camper
+L6        90       23.6            90       0.00  car, camper
+L7        90        2.9            85       0.00  car, camper
+...
+```
+Today's layout leaves 7.51 vehicles behind a day. Most are cars, but a truck is the likeliest to miss a sailing. Only 2.93 had no room aboard. The rest were stuck, most of them in the queue, and the 10:30 leaves the most although it sails a third empty. The lanes show why: the one truck lane is full for 77 minutes a day, while trucks block the booths, and L7 is nearly always empty. So a car lane can be spared for trucks, as the winner does.
+```
+Layout "two truck lanes"
+...
+                  Carried   Deck  Left behind  No room  Stuck in  Stuck at   Stuck in
+Sailing             a day   used        a day   aboard    a lane   a booth  the queue
+...
+18:00 Shearwater     72.5  87.0%         1.04     1.03      0.00      0.00       0.00
+19:30 Puffin         45.7  53.2%         0.00     0.00      0.00      0.00       0.00
+All sailings        493.1  66.6%         1.50     1.43      0.00      0.02       0.05
+...
+Left behind a day: truck        Difference  Noise  Clearly better
+two truck lanes vs today             -0.64   0.30  two truck lanes
+extra booth vs today                 -0.59   0.28  extra booth
+extra booth vs two truck lanes      +0.050  0.046  two truck lanes
+```
+Of the 1.50 that the winner still leaves, 1.43 had no room aboard, mostly at 18:00. So look at that sailing next, before more lanes or booths. The last tables, one for each type, show that trucks gain from the change too.
+
+- **Carried** and **Deck used** include latecomers. A figure with nothing to divide by is `-`.
+- Each vehicle that a sailing leaves behind gets one reason. Take the latecomers off the deck as it sailed, and try those that were left, in order of arrival. One that fits uses up that room, and was **stuck** where it stood as the ferry sailed: in a lane, at a booth (checking in or held), or in the queue (the road included). The rest had **no room aboard**. This is only a reckoning, and changes nothing in the day.
+- A lane's **peak** on a day is the most meters that `replay --every-move` shows in it. It's **full** while a vehicle that it could take when empty blocks a booth, up to the last sailing. Several lanes can be full at once.
+- The tables for each type share a 5% of their own, among every pair and every type, and are never less strict than `compare`. They name no winner.
+
+**"No room aboard" doesn't clear the layout.** It can come from an earlier sailing's backlog, which a better layout might have cleared. At 12:00, today's layout has no room for 0.44 vehicles a day, and "two truck lanes" for only 0.05, with the same ferry and the same traffic.
+
 ## Replaying the worst day
 `--layout NAME` chooses a layout other than the first, `--day N` shows a day other than the worst, and `--every-move` follows each vehicle. Give it the same `--days` and `--seed` as the comparison. The columns show the vehicles in the queue, the booths that are blocked, and the meters in use in each lane.
 ```
@@ -63,7 +127,7 @@ Minutes on the road: 403.5
 08:58:05     12        0     0     0     0     0     0     0     0  the road is clear
 ...
 ```
-Both commands exit with 1 for a bad port file, 2 for a bad option, 3 if output was lost, and 4 if C gave a bad random number.
+All three commands exit with 1 for a bad port file, 2 for a bad option, 3 if output was lost, and 4 if C gave a bad random number.
 
 ## Describing a port
 Vehicles join one queue for the booths, check in, and park in a holding lane. One that finds no room blocks its booth. While a ferry loads, vehicles board from the fronts of the lanes, and those held at the booths move up behind them. The file is JSON, and a `?` marks what may be left out.
@@ -84,7 +148,7 @@ Times run from `00:00` to `48:00`, for a day that goes past midnight. Lengths ar
 
 **Latecomers board last.** A latecomer isn't in time for the sailing that's being loaded. It only boards when no vehicle that was in time is at the front of a lane and fits aboard. But nobody overtakes in a lane, and no deck room is saved for a vehicle that hasn't reached the front of one. So a latecomer that got through the booths first can still take the last room.
 
-**A car may pass a held truck.** A car that has just checked in may take room that's too short for a truck that's held at its booth. Several cars may then sail in that truck's place. So a short shared lane can leave fewer vehicles behind than a long one, at the trucks' cost.
+**A car may pass a held truck.** A car that has just checked in may take room that's too short for a truck that's held at its booth. Several cars may then sail in that truck's place. So a short shared lane can leave fewer vehicles behind than a long one, at the trucks' cost. `explain` shows whether it does.
 
 ## What's proved
 The proofs start from the port as it was read, and hold for any numbers that C gives. They're about runs that finish: it isn't proved that the program never panics or always ends.
@@ -112,8 +176,14 @@ The proofs start from the port as it was read, and hold for any numbers that C g
 - A layout that clearly strands more vehicles than another never beats it, and is never the winner. That the "Ruled out" lines name the right layouts is only tested.
 - Without `--day`, a replay plays the chosen layout's worst day, with ties broken as NOTES.md says. It asks for that day's vehicles just as the trial did. That it gets the same ones depends on C, and is only tested.
 
-**Checked by the compiler:** C's numbers only come in through the function that checks them, and a trial uses no clock, file or other source of chance.
+**The explanation**
+- It asks for each day's vehicles and scores each layout just as a trial does. That it gets the same vehicles depends on C, and is only tested.
+- For each layout, what its types left behind adds up to exactly the total of those scores, and so do its sailings' four reasons. That's proved of the counts, before they're averaged and printed.
+- On each day, a type's count is of its own vehicles, and a sailing gives one reason for each vehicle that it left. That each day's counts are added to the right row is only tested.
+- Those that are counted as stuck at a sailing were left behind by it, and would all fit aboard together, beside those that were in time and sailed on it. None of the others that it left would fit as well. The order in which they're tried, and where a stuck vehicle stood, are only tested.
+
+**Checked by the compiler:** C's numbers only come in through the function that checks them, and a trial or an explanation uses no clock, file or other source of chance.
 
 **Checked at run time:** every number from C is at least 0 and below 1, or the program stops with no results. It's proved that the check takes a batch whole and unchanged, or else fails.
 
-**Only tested:** that a seed repeats its result; the C code, against the formula in POSIX; the traffic's distributions, and its three separate streams; the order of events within a second, and of held vehicles; whole days, against a model that ticks a second at a time; the strictness that gives the 5%; that the port is read as the file describes it, and that a fair one is accepted; the averages, the tables, the caution and the timeline; and printing.
+**Only tested:** that a seed repeats its result; the C code, against the formula in POSIX; the traffic's distributions, and its three separate streams; the order of events within a second, and of held vehicles; whole days, against a model that ticks a second at a time; the strictness that gives the 5%, in a comparison and in an explanation; what each sailing carried, each type's other figures, and each lane's peak and time full; that the port is read as the file describes it, and that a fair one is accepted; the averages, the tables, the caution and the timeline; and printing.
