@@ -1,7 +1,7 @@
 # Notes
 
 ## Open questions
-None.
+1. Should `--prefer road` or `--prefer left-behind` let a layout beat one that clearly strands fewer vehicles? The ticket for `--prefer` says that the preferred measure wins "even if it's clearly worse on another measure". But rule 7 forbids that for stranding, and the ticket doesn't name rule 7, so it's kept: neither of such a pair beats the other. Otherwise `--prefer left-behind` would name a layout that strands 2.60 vehicles a day over one that strands 0.03 (test/cases/stranding_trade_off.json), which is the very result that rule 7 was made to stop.
 
 ## Rules that must always hold
 1. Every layout faces the very same vehicles, arriving at the same moments.
@@ -10,15 +10,20 @@ None.
 4. No vehicle squeezes into a holding lane or a deck lane that's too short for it, or that isn't meant for its type.
 5. A winner is only named when the difference stands clear of the day-to-day noise.
 6. No random number from C is used until it has been checked to be at least 0 and below 1.
-7. A layout that clearly strands more vehicles than another is never named the winner, and is never said to beat it.
+7. A layout that clearly strands more vehicles than another is never named the winner, and is never said to beat it, whichever measure is preferred.
 8. A latecomer never boards while a vehicle that was in time is at the front of a lane and fits aboard.
 9. If no layout is really better than another, at most 5% of trials show any clear difference, over all three measures. "No better" means that each day's difference is as likely to fall one way as the other.
 10. For the same port, days and seed, an explanation's types, its sailings and its four reasons each add up, before rounding, to exactly what the comparison says was left behind.
 11. The vehicles that are called stuck at a sailing would all fit aboard together, beside those that were in time and sailed on it.
 12. If no layout is really better for any type, in the sense of rule 9, at most 5% of explanations show any clear difference.
+13. `--prefer` changes only the conclusion. Every figure, noise and "Clearly better" stays as it is.
+14. A layout that wins without `--prefer` also wins with it, whichever measure is preferred.
 
 ## Other rules
-- Layouts are compared on three measures: vehicles left behind, vehicles stranded and time on the road. One beats another if it's clearly better on at least one and clearly worse on none, so a trade-off has no winner. The "Ruled out" lines follow the same rule. A truck counts as one, as a car does.
+- Layouts are compared on three measures: vehicles left behind, vehicles stranded and time on the road. One beats another if it's clearly better on at least one and clearly worse on none, so without `--prefer` a trade-off has no winner. A truck counts as one, as a car does.
+- With `compare --prefer MEASURE`, a layout also beats another if it's clearly better on that measure, unless it clearly strands more. Where that measure is too close to call, the pair is judged as without the option. A winner still has to beat every other layout.
+- A "Ruled out" line names the first listed layout that beats the loser, with any preference. Layouts can beat each other in a circle, and then all of them are ruled out.
+- With `--prefer`, the conclusion begins with the preference, with or without a winner. A winner that wouldn't have won without it is said to win only by that preference.
 - There's no minimum number of days, but every comparison or explanation of fewer than 500 ends with a caution, with or without a winner. A replay has none.
 - Each day starts with an empty terminal, and ends at the last sailing. Stranded vehicles aren't carried over.
 - In the yard and on deck, a vehicle goes to the lane with room that takes the fewest types, and then to the first that's listed.
