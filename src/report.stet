@@ -152,18 +152,19 @@ fn pairs_table(
 }
 
 fn conclusion(names: [Text], trial: Trial, strictness: Strictness) -> Text {
-  claim match verdict.winner(trial.scores, strictness) {
+  claim match verdict.winner(trial.scores, strictness, none) {
     some(best) => result.starts_with("Winner: {names[best]}\n")
     none => result.starts_with("No winner:")
   }
 
-  if verdict.winner(trial.scores, strictness) is some(best) {
+  if verdict.winner(trial.scores, strictness, none) is some(best) {
     return "Winner: {names[best]}\nAgainst every other layout, it's clearly better on at least one measure and clearly worse on none.\n"
   }
 
   var text = "No winner: no layout stands clear of all the others.\n"
   for index, days in trial.scores {
-    if trial.scores.find_where(rival => verdict.beats(rival, days, strictness)) is some(rival) {
+    if trial.scores.find_where(rival => verdict.beats(rival, days, strictness, none))
+        is some(rival) {
       text.add("Ruled out: {names[index]}, which is beaten by {names[rival]}.\n")
     }
   }

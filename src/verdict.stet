@@ -105,23 +105,40 @@ spec fn clearly_strands_more(a: [Score], b: [Score], strictness: Int) -> Bool {
     and stands_clear(a, b, :stranded, strictness)
 }
 
-pub fn beats(a: [Score], b: [Score], strictness: Strictness) -> Bool {
-  require a.size == b.size
-  claim result == is_better(a, b, strictness)
+// Better with no preference, or else clearly better on the preferred measure without clearly
+// stranding more.
+spec fn prevails(a: [Score], b: [Score], strictness: Int, preferred: Measure?) -> Bool {
+  is_better(a, b, strictness)
+    or (preferred is some(measure)
+      and stands_clear(a, b, measure, strictness)
+      and is_lower(a, b, measure)
+      and not clearly_strands_more(a, b, strictness))
+}
 
-  // Nothing else makes up for nights on the quay.
+pub fn beats(a: [Score], b: [Score], strictness: Strictness, preferred: Measure?) -> Bool {
+  require a.size == b.size
+  claim result == prevails(a, b, strictness, preferred)
+
+  // Nothing else makes up for nights on the quay, not even the preferred measure.
   claim if clearly_strands_more(a, b, strictness) { not result }
+
+  if preferred is some(measure) and difference(a, b, measure).finding(strictness) == :lower {
+    return difference(a, b, :stranded).finding(strictness) != :higher
+  }
 
   findings = Measure.all.map(measure => difference(a, b, measure).finding(strictness))
   findings.has(:lower) and not findings.has(:higher)
 }
 
 // Returns the layout that beats every other. `layouts` has each layout's score on each day.
-pub fn winner(layouts: [List<Score>], strictness: Strictness) -> Size? {
+pub fn winner(layouts: [List<Score>], strictness: Strictness, preferred: Measure?) -> Size? {
   require every days in layouts { days.size == layouts[0].size }
-  claim if result is some(best) { best < layouts.size and is_best(layouts, best, strictness) }
+  claim if result is some(best) {
+    best < layouts.size and is_best(layouts, best, strictness, preferred)
+  }
+
   claim if result is none {
-    every index in 0..layouts.size { not is_best(layouts, index, strictness) }
+    every index in 0..layouts.size { not is_best(layouts, index, strictness, preferred) }
   }
 
   // A layout never wins over one that did at least as well in total on all three measures.
@@ -139,24 +156,29 @@ pub fn winner(layouts: [List<Score>], strictness: Strictness) -> Size? {
   }
 
   for index in 0..layouts.size {
-    if beats_the_rest(layouts, index, strictness) { return index }
+    if beats_the_rest(layouts, index, strictness, preferred) { return index }
   }
 
   none
 }
 
-spec fn is_best(layouts: [List<Score>], index: Int, strictness: Int) -> Bool {
+spec fn is_best(layouts: [List<Score>], index: Int, strictness: Int, preferred: Measure?) -> Bool {
   0 <= index < layouts.size and every other, days in layouts {
-    other == index or is_better(layouts[index], days, strictness)
+    other == index or prevails(layouts[index], days, strictness, preferred)
   }
 }
 
-fn beats_the_rest(layouts: [List<Score>], index: Size, strictness: Strictness) -> Bool {
+fn beats_the_rest(
+  layouts: [List<Score>],
+  index: Size,
+  strictness: Strictness,
+  preferred: Measure?,
+) -> Bool {
   require index < layouts.size, every days in layouts { days.size == layouts[0].size }
-  claim result == is_best(layouts, index, strictness)
+  claim result == is_best(layouts, index, strictness, preferred)
 
   for other, days in layouts {
-    if other != index and not beats(layouts[index], days, strictness) { return false }
+    if other != index and not beats(layouts[index], days, strictness, preferred) { return false }
   }
 
   true

@@ -10,7 +10,9 @@ fn days_of(
   List.filled(count, Score { left_behind, stranded, road_time })
 }
 
-fn winner_of(layouts: [List<Score>]) -> Size? { winner(layouts, strictness_for(layouts.size)) }
+fn winner_of(layouts: [List<Score>], preferred: Measure? = none) -> Size? {
+  winner(layouts, strictness_for(layouts.size), preferred)
+}
 
 // These are 2 ln(120), 2 ln(360) and 2 ln(5,400), rounded up.
 expect [2, 3, 10].map(count => Int(strictness_for(count))) == [10, 12, 18]
@@ -75,6 +77,45 @@ test "stranding alone can decide, and nothing makes up for it" {
 test "stranding more on a few freak days doesn't cost a layout its win" {
   unlucky = days_of(5, left_behind: 1, stranded: 1) + days_of(95, left_behind: 1)
   expect winner_of([unlucky, days_of(100, left_behind: 9)]) == 0
+}
+
+test "a preference settles a trade-off, unless that measure is too close to call" {
+  layouts = [days_of(100, left_behind: 5), days_of(100, left_behind: 4, road_time: 60)]
+  expect winner_of(layouts, preferred: :road_time) == 0
+  expect winner_of(layouts, preferred: :left_behind) == 1
+  expect winner_of(layouts, preferred: :stranded) is none
+}
+
+test "no preference makes up for stranding" {
+  strands_some = days_of(100, left_behind: 5, stranded: 1)
+  layouts = [strands_some, days_of(100, left_behind: 5000, road_time: 9000)]
+  expect winner_of(layouts, preferred: each(Measure.left_behind, Measure.road_time)) is none
+  expect winner_of(layouts, preferred: :stranded) == 1
+}
+
+test "a few freak days neither win by a preference nor cost a layout that win" {
+  steady = days_of(100, left_behind: 1, road_time: 60)
+  lucky = days_of(5, left_behind: 9) + days_of(95, left_behind: 9, road_time: 60)
+  expect winner_of([lucky, steady], preferred: :road_time) == 1
+
+  unlucky = days_of(5, left_behind: 9, stranded: 1) + days_of(95, left_behind: 9)
+  expect winner_of([unlucky, steady], preferred: :road_time) == 0
+}
+
+// Any score from 0 to 2 on each measure, which stays the same from day to day.
+fn each_steady_layout() -> List<Score> {
+  days_of(20, left_behind: each(0..3), stranded: each(0..3), road_time: each(0..3))
+}
+
+test "every pair is judged as the rule for a preference says" {
+  (a, b, preferred) = (each_steady_layout(), each_steady_layout(), each(Measure.all))
+  (ours, theirs) = (a[0].of(preferred), b[0].of(preferred))
+  expect beats(a, b, 10, preferred)
+    == if ours == theirs {
+      beats(a, b, 10, none)
+    } else {
+      ours < theirs and a[0].stranded <= b[0].stranded
+    }
 }
 
 // Each measure has its own luck, and every gap is the same size, which gives the most false alarms.
