@@ -10,6 +10,7 @@ import ./erand48 { Erand48 }
 import ./explanation
 import ./port_file { Port }
 import ./report
+import ./scores { Measure }
 import ./trial { DayCount, DayNumber }
 
 // C's numbers only come in through the one function that checks them.
@@ -26,6 +27,7 @@ type Command =
   | replay(port_file: cli.File, Replay)    // show a layout's worst day as a timeline
 
 data Compare {
+  prefer: Measure?,               // what settles a trade-off: left-behind, stranded or road
   days: DayCount = default_days,  // how many days to play
   seed: u64 = default_seed,       // the same seed gives the same days
 }
@@ -45,6 +47,7 @@ data Replay {
 }
 
 Command is cli.Cli
+Compare is cli.Cli { prefer as "--prefer MEASURE" }
 Explain is cli.Cli { layout as "--layout NAME" }
 Replay is cli.Cli { layout as "--layout NAME" }
 
@@ -118,20 +121,23 @@ fn replay(ferry_port: Port, options: Replay) -> Text {
 }
 
 fn run(command: Command) -> Text {
-  // What's compared is the trial of this port, with the seed and the days that were asked for.
-  claim before report.comparison(reported, results) {
+  // What's compared is the trial of this port, with the seed, the days and the preference that were
+  // asked for.
+  claim before report.comparison(reported, results, preferred) {
     command is :compare(_, options)
       and last trial.run(tried, seed, days) returned played
       and identical(tried, reported)
       and played == results
       and seed == options.seed
       and days == options.days
+      and preferred == options.prefer
   }
 
   match command {
     :compare(file, options) => {
       ferry_port = read_port(file)
-      report.comparison(ferry_port, trial.run(ferry_port, options.seed, options.days))
+      results = trial.run(ferry_port, options.seed, options.days)
+      report.comparison(ferry_port, results, options.prefer)
     }
     :explain(file, options) => explain(read_port(file), options)
     :replay(file, options) => replay(read_port(file), options)

@@ -52,6 +52,50 @@ test "a latecomer that got through the booths first can take the last room" with
   with_tool(() => expect_case("latecomer_in_front", "replay port.json --day 6 --every-move"))
 }
 
+test "preferring fewer left behind doesn't make a winner of stranding more" with scenarios {
+  with_tool(() => {
+    write_file("port.json", case_file("stranding_trade_off.json"))
+    expect run_command("compare port.json --prefer left-behind") == CommandResult {
+      stdout: case_file("stranding_trade_off.txt")
+        .replace("No winner", "Preferred: fewer vehicles left behind.\nNo winner"),
+    }
+  })
+}
+
+test "a layout that wins anyway only gains the line that names the preference" with scenarios {
+  with_tool(() => {
+    (word, wording) = each(
+      ("left-behind", "vehicles left behind"),
+      ("stranded", "vehicles stranded"),
+      ("road", "minutes on the road"),
+    )
+
+    expect run_command("compare cove.json --days 100 --prefer {word}") == CommandResult {
+      stdout: expected_comparison.utf8_lossy()
+        .replace("Winner:", "Preferred: fewer {wording}.\nWinner:"),
+    }
+  })
+}
+
+test "only the three measures can be preferred, as they're spelled" with scenarios {
+  with_tool(() => {
+    word = each("waits", "left_behind", "road-time", "Road", "''")
+    expect run_command("compare cove.json --prefer {word}") == CommandResult {
+      exit_code: 2,
+      stderr: "ferry-trials: --prefer must be left-behind, stranded or road (see --help)\n",
+    }
+  })
+}
+
+test "explain and replay take no preference" with scenarios {
+  with_tool(() => {
+    expect run_command("{each("explain", "replay")} cove.json --prefer road") == CommandResult {
+      exit_code: 2,
+      stderr: "ferry-trials: unknown option --prefer (see --help)\n",
+    }
+  })
+}
+
 test "an explanation shows that trucks pay for a short shared lane" with scenarios {
   with_tool(() => expect_case("trucks_pay", "explain port.json"))
 }

@@ -17,7 +17,7 @@ import ./verdict { Difference, Strictness }
 // A shorter trial's report carries a caution, since it gets passed on without README.md.
 const enough_days = 500
 
-pub fn comparison(ferry_port: Port, trial: Trial) -> Text {
+pub fn comparison(ferry_port: Port, trial: Trial, preferred: Measure?) -> Text {
   // It ends with the conclusion for these layouts, at the strictness for this many of them,
   // and then any caution.
   claim result.ends_with(
@@ -25,6 +25,7 @@ pub fn comparison(ferry_port: Port, trial: Trial) -> Text {
       ferry_port.layouts.map(layout => layout.name),
       trial,
       verdict.strictness_for(ferry_port.layouts.size),
+      preferred,
     ) + caution(trial.days)
   )
 
@@ -36,7 +37,7 @@ pub fn comparison(ferry_port: Port, trial: Trial) -> Text {
     head_to_head(names, trial, :left_behind, strictness),
     head_to_head(names, trial, :stranded, strictness),
     head_to_head(names, trial, :road_time, strictness),
-    conclusion(names, trial, strictness) + caution(trial.days),
+    conclusion(names, trial, strictness, preferred) + caution(trial.days),
   ]
 
   sections.join("\n")
@@ -151,19 +152,37 @@ fn pairs_table(
   unicode.format_table(rows, [:left, :right, :right, :left])
 }
 
-fn conclusion(names: [Text], trial: Trial, strictness: Strictness) -> Text {
-  claim match verdict.winner(trial.scores, strictness, none) {
-    some(best) => result.starts_with("Winner: {names[best]}\n")
-    none => result.starts_with("No winner:")
+table preference_line(preferred: Measure?) -> Str {
+  none               => ""
+  some(:left_behind) => "Preferred: fewer vehicles left behind.\n"
+  some(:stranded)    => "Preferred: fewer vehicles stranded.\n"
+  some(:road_time)   => "Preferred: fewer minutes on the road.\n"
+}
+
+fn conclusion(
+  names: [Text],
+  trial: Trial,
+  strictness: Strictness,
+  preferred: Measure? = none,
+) -> Text {
+  claim match verdict.winner(trial.scores, strictness, preferred) {
+    some(best) => result.starts_with("{preference_line(preferred)}Winner: {names[best]}\n")
+    none => result.starts_with("{preference_line(preferred)}No winner:")
   }
 
-  if verdict.winner(trial.scores, strictness, none) is some(best) {
-    return "Winner: {names[best]}\nAgainst every other layout, it's clearly better on at least one measure and clearly worse on none.\n"
+  if verdict.winner(trial.scores, strictness, preferred) is some(best) {
+    why = if verdict.winner(trial.scores, strictness, none) == best {
+      "Against every other layout, it's clearly better on at least one measure and clearly worse on none."
+    } else {
+      "It wins only by that preference, and is clearly worse on another measure."
+    }
+
+    return "{preference_line(preferred)}Winner: {names[best]}\n{why}\n"
   }
 
-  var text = "No winner: no layout stands clear of all the others.\n"
+  var text = "{preference_line(preferred)}No winner: no layout stands clear of all the others.\n"
   for index, days in trial.scores {
-    if trial.scores.find_where(rival => verdict.beats(rival, days, strictness, none))
+    if trial.scores.find_where(rival => verdict.beats(rival, days, strictness, preferred))
         is some(rival) {
       text.add("Ruled out: {names[index]}, which is beaten by {names[rival]}.\n")
     }

@@ -18,6 +18,39 @@ test "a layout isn't ruled out by one that strands more, but may be by one that 
     .ends_with("\nRuled out: a, which is beaten by b.\n")
 }
 
+test "a winner is said to need its preference if it does against any one layout" {
+  on_road = List.filled(50, Score { left_behind: 1, road_time: 60 })
+  trial = Trial { seed: 1, days: 50, scores: [steady_days(9), steady_days(5), on_road] }
+  expect conclusion(["a", "b", "c"], trial, strictness: 12, preferred: :road_time).lines() == [
+    "Preferred: fewer minutes on the road.",
+    "Winner: b",
+    "It wins only by that preference, and is clearly worse on another measure.",
+  ]
+}
+
+test "with a preference, a layout still isn't ruled out by one that strands more" {
+  on_road = List.filled(50, Score { left_behind: 1, road_time: 60 })
+  strands_some = List.filled(50, Score { left_behind: 2, stranded: 1 })
+  trial = Trial { seed: 1, days: 50, scores: [on_road, strands_some, steady_days(9)] }
+  expect conclusion(["a", "b", "c"], trial, strictness: 12, preferred: :road_time).lines() == [
+    "Preferred: fewer minutes on the road.",
+    "No winner: no layout stands clear of all the others.",
+    "Ruled out: a, which is beaten by c.",
+  ]
+}
+
+// The freak days hide the road's differences with b, so left behind decides those pairs.
+test "layouts that beat each other in a circle are all ruled out" {
+  freak_days = List.filled(1, Score { left_behind: 2, road_time: 9000 }) + steady_days(2)[1..]
+  on_road = List.filled(50, Score { left_behind: 1, road_time: 60 })
+  trial = Trial { seed: 1, days: 50, scores: [steady_days(3), freak_days, on_road] }
+  expect conclusion(["a", "b", "c"], trial, strictness: 12, preferred: :road_time).lines()[2..] == [
+    "Ruled out: a, which is beaten by b.",
+    "Ruled out: b, which is beaten by c.",
+    "Ruled out: c, which is beaten by a.",
+  ]
+}
+
 test "each pair of layouts is compared once, and the better one is named whichever is first" {
   scores: List<List<Score>> = [steady_days(5), steady_days(9), steady_days(1), steady_days(5)]
   rows = head_to_head(["a", "b", "c", "d"], Trial { seed: 1, days: 50, scores }, :left_behind, 8)

@@ -22,8 +22,23 @@ pub data Score {
   road_time: Seconds = 0,
 }
 
-// The measures on which a layout can win. Less is better.
-pub type Measure = left_behind | stranded | road_time
+// The measures on which a layout can win, each with its word for `--prefer`. Less is better.
+pub table Measure | word: Str {
+  left_behind     | "left-behind"
+  stranded        | "stranded"
+  road_time       | "road"
+}
+
+pub Measure is Shown {
+  fn text(self) -> Text { @word }
+}
+
+// As one of cli's own choices, it would take "left_behind" too.
+pub Measure is FromText {
+  misfit = "must be left-behind, stranded or road"
+
+  fn read(text: Str) -> Measure? { Measure.all.first_where(measure => measure.word == text) }
+}
 
 pub fn Score.of(self, measure: Measure) -> Size {
   // The claims about the winner rely on this function.
