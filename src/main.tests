@@ -19,7 +19,7 @@ test "a comparison, in full" with scenarios {
   })
 }
 
-// NAME.txt is what a command prints, and NAME.json is its port, unless that's the small one.
+// NAME.txt is what a command prints, and NAME.json is its port, unless a test gives another.
 const cases = embed "../test/cases/"
 
 fn case_file(name: Str) -> Text {
@@ -52,6 +52,42 @@ test "a latecomer that got through the booths first can take the last room" with
   with_tool(() => expect_case("latecomer_in_front", "replay port.json --day 6 --every-move"))
 }
 
+const otter_bay: [u8] = embed "../ports/otter-bay.json"
+
+test "each preference has its own conclusion for the same trade-off" with scenarios {
+  with_tool(() => {
+    (word, name) = each(
+      ("road", "prefer_road"),
+      ("left-behind", "prefer_left_behind"),
+      ("stranded", "prefer_too_close"),
+    )
+
+    write_file("port.json", otter_bay)
+    expect run_command("compare port.json --prefer {word}")
+      == CommandResult { stdout: case_file("{name}.txt") }
+  })
+}
+
+test "preferring fewer stranded settles a trade-off" with scenarios {
+  with_tool(
+    () => expect_case("prefer_stranded", "compare port.json --prefer stranded --days 200 --seed 3")
+  )
+}
+
+test "a winner that didn't need the preference keeps its sentence" with scenarios {
+  with_tool(() => expect_case("prefer_not_needed", "compare port.json --prefer road"))
+}
+
+test "a preference can rule a layout out without making a winner" with scenarios {
+  with_tool(
+    () => expect_case("prefer_rules_out", "compare port.json --prefer road --days 150 --seed 2")
+  )
+}
+
+test "a preference doesn't make up for too few days" with scenarios {
+  with_tool(() => expect_case("prefer_eight_days", "compare port.json --prefer road --days 8"))
+}
+
 test "preferring fewer left behind doesn't make a winner of stranding more" with scenarios {
   with_tool(() => {
     write_file("port.json", case_file("stranding_trade_off.json"))
@@ -74,6 +110,18 @@ test "a layout that wins anyway only gains the line that names the preference" w
       stdout: expected_comparison.utf8_lossy()
         .replace("Winner:", "Preferred: fewer {wording}.\nWinner:"),
     }
+  })
+}
+
+test "a preference changes nothing above the conclusion" with scenarios {
+  with_tool(() => {
+    write_file("port.json", otter_bay)
+    command = "compare port.json --days {each(1, 60)}"
+    plain = run_command(command).stdout.split_text("\n\n").list()
+    preferring =
+      run_command("{command} --prefer {each(Measure.all)}").stdout.split_text("\n\n").list()
+    expect plain.size == 6 and preferring.size == 6
+    expect preferring[..5] == plain[..5]
   })
 }
 
