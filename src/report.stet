@@ -18,17 +18,25 @@ import ./verdict { Difference, Strictness }
 const enough_days = 500
 
 pub fn comparison(ferry_port: Port, trial: Trial, preferred: Measure?) -> Text {
-  // It ends with the conclusion for these layouts, at the strictness for this many of them,
-  // and then any caution.
-  claim result.ends_with(
-    conclusion(
-      ferry_port.layouts.map(layout => layout.name),
-      trial,
-      verdict.strictness_for(ferry_port.layouts.size),
-      preferred,
-    ) + caution(trial.days)
-  )
+  // The tables don't depend on the preference. After them comes the conclusion for these layouts,
+  // at the strictness for this many of them, and then any caution.
+  claim result
+    == tables(ferry_port, trial)
+      + conclusion(
+        ferry_port.layouts.map(layout => layout.name),
+        trial,
+        verdict.strictness_for(ferry_port.layouts.size),
+        preferred,
+      )
+      + caution(trial.days)
 
+  names = ferry_port.layouts.map(layout => layout.name)
+  strictness = verdict.strictness_for(names.size)
+  tables(ferry_port, trial) + conclusion(names, trial, strictness, preferred) + caution(trial.days)
+}
+
+// Returns all of a comparison that comes before its conclusion.
+fn tables(ferry_port: Port, trial: Trial) -> Text {
   names = ferry_port.layouts.map(layout => layout.name)
   strictness = verdict.strictness_for(names.size)
   sections: List<Text> = [
@@ -37,10 +45,9 @@ pub fn comparison(ferry_port: Port, trial: Trial, preferred: Measure?) -> Text {
     head_to_head(names, trial, :left_behind, strictness),
     head_to_head(names, trial, :stranded, strictness),
     head_to_head(names, trial, :road_time, strictness),
-    conclusion(names, trial, strictness, preferred) + caution(trial.days),
   ]
 
-  sections.join("\n")
+  sections.join("\n") + "\n"
 }
 
 fn average(total: Int, count: Size) -> F64 { F64(total) / F64(count) }

@@ -5,6 +5,8 @@
 // that (sum of differences)² exceeds k × (sum of squared differences) is then at most 2 × e^(-k/2).
 // Unlike a t-test, that holds for any number of days, and for days that are mostly zero with a few
 // disasters, as these are.
+part proofs/verdict
+
 import ./scores { Measure, Score }
 
 // The most that chance alone may produce any clear difference, over all of a trial's comparisons.
@@ -105,13 +107,16 @@ spec fn clearly_strands_more(a: [Score], b: [Score], strictness: Int) -> Bool {
     and stands_clear(a, b, :stranded, strictness)
 }
 
+spec fn is_clearly_lower(a: [Score], b: [Score], measure: Measure, strictness: Int) -> Bool {
+  stands_clear(a, b, measure, strictness) and is_lower(a, b, measure)
+}
+
 // Better with no preference, or else clearly better on the preferred measure without clearly
 // stranding more.
 spec fn prevails(a: [Score], b: [Score], strictness: Int, preferred: Measure?) -> Bool {
   is_better(a, b, strictness)
     or (preferred is some(measure)
-      and stands_clear(a, b, measure, strictness)
-      and is_lower(a, b, measure)
+      and is_clearly_lower(a, b, measure, strictness)
       and not clearly_strands_more(a, b, strictness))
 }
 
@@ -122,6 +127,10 @@ pub fn beats(a: [Score], b: [Score], strictness: Strictness, preferred: Measure?
   // Nothing else makes up for nights on the quay, not even the preferred measure.
   claim if clearly_strands_more(a, b, strictness) { not result }
 
+  // Nor does a layout ever beat one that's clearly better on what the planner cares about most.
+  claim if preferred is some(measure) and is_clearly_lower(b, a, measure, strictness) { not result }
+
+  proof clear_either_way(a, b, strictness)
   if preferred is some(measure) and difference(a, b, measure).finding(strictness) == :lower {
     return difference(a, b, :stranded).finding(strictness) != :higher
   }
@@ -160,6 +169,55 @@ pub fn winner(layouts: [List<Score>], strictness: Strictness, preferred: Measure
   }
 
   none
+}
+
+pub proof fn preference_keeps_a_winner(
+  layouts: [List<Score>],
+  strictness: Strictness,
+  preferred: Measure,
+) {
+  require every days in layouts { days.size == layouts[0].size }
+  claim if winner(layouts, strictness, none) is some(best) {
+    winner(layouts, strictness, preferred) == best
+  }
+
+  if winner(layouts, strictness, none) is some(best) {
+    prove is_best(layouts, best, strictness, preferred)
+    if winner(layouts, strictness, preferred) is some(other) {
+      clear_either_way(layouts[best], layouts[other], strictness)
+    }
+  }
+}
+
+// The report says this of a layout that only wins by a preference.
+pub proof fn new_winner_is_worse_on_another_measure(
+  layouts: [List<Score>],
+  strictness: Strictness,
+  preferred: Measure,
+) {
+  require every days in layouts { days.size == layouts[0].size }
+  claim if winner(layouts, strictness, preferred) is some(best)
+      and winner(layouts, strictness, none) != best {
+    any days in layouts {
+      any measure: Measure {
+        measure != preferred and is_clearly_lower(days, layouts[best], measure, strictness)
+      }
+    }
+  }
+
+  preference_keeps_a_winner(layouts, strictness, preferred)
+  if winner(layouts, strictness, preferred) is some(best) {
+    prove every days in layouts {
+      every measure: Measure {
+        if stands_clear(layouts[best], days, measure, strictness)
+            and not is_lower(layouts[best], days, measure) {
+          is_clearly_lower(days, layouts[best], measure, strictness)
+        }
+      }
+    } by {
+      clear_gap_has_a_side(layouts[best], days, strictness)
+    }
+  }
 }
 
 spec fn is_best(layouts: [List<Score>], index: Int, strictness: Int, preferred: Measure?) -> Bool {
