@@ -19,6 +19,10 @@ END
 "$PROGRAM" compare large.json --days 1 > out
 grep -q '^No winner' out
 
+"$PROGRAM" compare large.json --days 1 --prefer road > preferring
+grep -vxF 'Preferred: fewer minutes on the road.' preferring | diff out -
+grep -q '^Preferred' preferring
+
 # The deck holds exactly 20,000 cars, so both sailings leave full.
 "$PROGRAM" replay large.json --day 1 > out
 test "$(grep -c 'sails with 20000 (100000 of 100000 m)' out)" = 2
