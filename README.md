@@ -37,9 +37,34 @@ Against every other layout, it's clearly better on at least one measure and clea
 - **Stranded** vehicles are still there after the last sailing.
 - A **wait** runs from arrival to departure, or to the last sailing for a stranded vehicle.
 - **On the road** is the time for which the queue for the booths is longer than the approach.
-- A layout beats another if it's clearly better on at least one of the three measures and clearly worse on none. So stranding alone can decide a trial, and a trade-off has no winner.
+- A layout beats another if it's clearly better on at least one of the three measures and clearly worse on none. So stranding alone can decide a trial, and a trade-off has no winner unless you prefer a measure.
 - A difference is clear only if it's larger than the **noise**. The noise comes from the day-by-day differences, by Hoeffding's inequality, and more days make it smaller. If each day's difference is as likely to fall one way as the other, at most 5% of trials show any clear difference, over all three measures. It takes at least 11 days to tell two layouts apart, and 13 for three.
 - A few freak days can't decide a trial, and a short one may not meet any. So it can favor a layout that's a little better on most days and far worse on a few. Use at least the default 500 days for a decision. A shorter comparison ends with a caution that says so.
+
+## Saying which measure matters most
+In ports/otter-bay.json, a long approach keeps the queue off the road, but a second booth leaves fewer behind. That's a trade-off, so there's no winner. `--prefer MEASURE` can settle it, where MEASURE is `left-behind`, `stranded` or `road`.
+```
+$ out/ferry-trials compare ports/otter-bay.json --prefer road
+...
+Vehicles left behind a day     Difference  Noise  Clearly better
+...
+second booth vs long approach      -17.33   4.06  second booth
+...
+Minutes on the road a day      Difference  Noise  Clearly better
+long approach vs today             -68.05  14.57  long approach
+second booth vs today              -52.54  11.18  second booth
+second booth vs long approach      +15.51   4.50  long approach
+
+Preferred: fewer minutes on the road.
+Winner: long approach
+It wins only by that preference, and is clearly worse on another measure.
+```
+**Choose the measure before you see the figures.** With `--prefer left-behind`, the same days make "second booth" the winner. If you choose afterward, you may only be picking the answer that you like.
+
+- A layout that's clearly better than another on the preferred measure beats it, however much worse it is on left behind or on the road. Here the clear road costs 17 more vehicles left behind a day.
+- **No preference makes up for stranding.** A layout that clearly strands more vehicles than another never beats it, so it can't win.
+- Where the preferred measure is too close to call, that pair is judged as it is without the option. The winner still has to beat every other layout.
+- Only the conclusion changes, and a layout that wins without the option still wins with it. `explain` and `replay` don't take it.
 
 ## Explaining who is left behind
 `explain` plays the same days as `compare`, given the same `--days` and `--seed`, and shows what to change next and who pays for it. Each layout gets three tables: by type, by sailing and by holding lane. `--layout NAME` shows only that layout and the pairs that include it, and changes no figure.
@@ -172,8 +197,9 @@ The proofs start from the port as it was read, and hold for any numbers that C g
 **The scores**
 - A day's score counts each of its vehicles once. Left behind, missed a sailing, stranded, and the total and longest wait are as defined above, and a stranded vehicle always counts as left behind.
 - The time on the road is the number of seconds for which the queue is longer than the approach.
-- A layout is picked as the winner exactly when, against every other, it's clearly better on one of the three measures and clearly worse on none, at the strictness that's worked out for that many layouts. The comparison's conclusion names that layout, or says that there's no winner.
-- A layout that clearly strands more vehicles than another never beats it, and is never the winner. That the "Ruled out" lines name the right layouts is only tested.
+- A layout is picked as the winner exactly when it beats every other, at the strictness that's worked out for that many layouts. To beat one, it's either clearly better on one of the three measures and clearly worse on none, or clearly better on the preferred measure without clearly stranding more. The comparison's conclusion names that layout, or says that there's no winner.
+- Whatever is preferred, a layout that clearly strands more vehicles than another never beats it, and is never the winner. Nor does a layout beat one that's clearly better on the preferred measure. That the "Ruled out" lines name the right layouts is only tested.
+- `--prefer` changes nothing in a comparison but its conclusion. A layout that wins without it also wins with it, and one that only wins with it is clearly worse than some layout on another measure. Reading the option's word, the wording of the "Preferred" line and which sentence goes under the winner are only tested.
 - Without `--day`, a replay plays the chosen layout's worst day, with ties broken as NOTES.md says. It asks for that day's vehicles just as the trial did. That it gets the same ones depends on C, and is only tested.
 
 **The explanation**
