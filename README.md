@@ -179,9 +179,10 @@ Times run from `00:00` to `48:00`, for a day that goes past midnight. Lengths ar
 The proofs start from the port as it was read, and hold for any numbers that C gives. They're about runs that finish: it isn't proved that the program never panics or always ends.
 
 **The vehicles**
-- Each vehicle has its type's length and a check-in time in its type's range, and arrives during a flow that has its type in the mix. They're numbered in order of arrival. How many come is only tested.
-- If a port is accepted, every such vehicle has a lane in each layout, and is in time for a ferry that can carry it.
-- A trial draws each day's vehicles once, from the seed that was asked for, and plays exactly those once through each layout. Each score is filed under its own layout and day.
+- Each vehicle has its type's length, and comes from a flow that has its type in the mix. They're numbered in order of arrival. How many come is only tested.
+- If a port is accepted, every vehicle has a lane in each layout, and is in time for a ferry that can carry it.
+- A comparison draws each day's vehicles once, and plays exactly those once through each layout. Each score is filed under its own layout and day.
+- All three commands ask for a day's vehicles in the same way, by your seed and the day's number. That asking again gives the same vehicles, and that another seed or day gives others, is only tested.
 
 **A day**
 - Each sailing in the timetable is made once, in order, with its own deck.
@@ -190,26 +191,32 @@ The proofs start from the port as it was read, and hold for any numbers that C g
 - No vehicle sails before it has arrived and checked in.
 - A vehicle arrives when it's due, only queues while every booth is in use, and takes just its own time to check in.
 - A vehicle only blocks its booth while no lane has room for it, or while vehicles are boarding and the room is being saved for one that was held before it.
-- A ferry only leaves without a vehicle that checked in before that second if the deck has no room for it, or for another checked-in vehicle that's still waiting and whose type shares a holding lane with it. That the other is really in front of it is only tested.
+- If a ferry leaves without a vehicle that had already checked in, then either that vehicle doesn't fit aboard, or another that's waiting, and could share a holding lane with it, doesn't. That the other is really in front of it is only tested.
 - A latecomer is never chosen to board while a vehicle that was in time for that sailing is at the front of a lane and fits aboard.
-- The queue and each lane are first in, first out. A lane is chosen by the rule in NOTES.md, and the next vehicle to board by the policy, among those that were in time or else among the latecomers. These are proved of each single choice. That a whole day is made of those choices is only tested.
+- Nobody overtakes in the queue or in a lane. A vehicle goes to the lane with room that takes the fewest types, and then to the first that's listed. The layout's `loading` picks who boards next, with latecomers last. These are proved of each single choice. That a whole day is made of those choices is only tested.
 
 **The scores**
 - A day's score counts each of its vehicles once. Left behind, missed a sailing, stranded, and the total and longest wait are as defined above, and a stranded vehicle always counts as left behind.
 - The time on the road is the number of seconds for which the queue is longer than the approach.
-- A layout is picked as the winner exactly when it beats every other, at the strictness that's worked out for that many layouts. To beat one, it's either clearly better on one of the three measures and clearly worse on none, or clearly better on the preferred measure without clearly stranding more. The comparison's conclusion names that layout, or says that there's no winner.
-- Whatever is preferred, a layout that clearly strands more vehicles than another never beats it, and is never the winner. Nor does a layout beat one that's clearly better on the preferred measure. That the "Ruled out" lines name the right layouts is only tested.
-- `--prefer` changes nothing in a comparison but its conclusion. A layout that wins without it also wins with it, and one that only wins with it is clearly worse than some layout on another measure. Reading the option's word, the wording of the "Preferred" line and which sentence goes under the winner are only tested.
-- Without `--day`, a replay plays the chosen layout's worst day, with ties broken as NOTES.md says. It asks for that day's vehicles just as the trial did. That it gets the same ones depends on C, and is only tested.
+- Without `--day`, a replay plays the chosen layout's worst day: the one with the most left behind, then the longest on the road, and then the earliest.
+
+**The winner**
+
+Here "clearly" means by more than the noise. That the noise is the right size for the 5% promised above is only tested.
+- The conclusion names a winner exactly when one layout beats every other, and otherwise says that there's none.
+- One layout beats another if it's clearly better on at least one measure and clearly worse on none. With `--prefer`, it's also enough to be clearly better on that measure, unless it clearly strands more.
+- Whatever is preferred, a layout that clearly strands more vehicles than another never beats it, and is never the winner. One that strands more by less than the noise can still win.
+- A layout never beats one that's clearly better on the preferred measure.
+- `--prefer` changes only the conclusion. A layout that wins without it also wins with it. One that only wins with it is clearly worse than some layout on another measure.
 
 **The explanation**
-- It asks for each day's vehicles and scores each layout just as a trial does. That it gets the same vehicles depends on C, and is only tested.
-- For each layout, what its types left behind adds up to exactly the total of those scores, and so do its sailings' four reasons. That's proved of the counts, before they're averaged and printed.
-- On each day, a type's count is of its own vehicles, and a sailing gives one reason for each vehicle that it left. That each day's counts are added to the right row is only tested.
-- Those that are counted as stuck at a sailing were left behind by it, and would all fit aboard together, beside those that were in time and sailed on it. None of the others that it left would fit as well. The order in which they're tried, and where a stuck vehicle stood, are only tested.
+- It scores each layout just as a comparison does.
+- Before rounding, a layout's total left behind is exactly the sum over its types, and exactly the sum over its sailings' four reasons.
+- On each day, a type's left behind counts only its own vehicles, and a sailing gives one reason for each vehicle that it left. That each day's counts are added to the right row is only tested.
+- Those that are counted as stuck at a sailing were left behind by it, and would all fit aboard together, beside those that were in time and sailed on it. None of the rest would fit in the gaps that remain, though repacking the deck might make room. The order in which they're tried, and where a stuck vehicle stood, are only tested.
 
-**Checked by the compiler:** C's numbers only come in through the function that checks them, and a trial or an explanation uses no clock, file or other source of chance.
+**Checked by the compiler:** C's numbers only come in through the function that checks them, and the days are played with no clock, file or other source of chance.
 
-**Checked at run time:** every number from C is at least 0 and below 1, or the program stops with no results. It's proved that the check takes a batch whole and unchanged, or else fails.
+**Checked at run time:** every number from C is at least 0 and below 1, or the program stops with no results. It's proved that this check lets no bad number through, and changes no good one. Each arrival is also checked to be within its flow's hours, and each check-in time within its type's range, or the program panics.
 
-**Only tested:** that a seed repeats its result; the C code, against the formula in POSIX; the traffic's distributions, and its three separate streams; the order of events within a second, and of held vehicles; whole days, against a model that ticks a second at a time; the strictness that gives the 5%, in a comparison and in an explanation; what each sailing carried, each type's other figures, and each lane's peak and time full; that the port is read as the file describes it, and that a fair one is accepted; the averages, the tables, the caution and the timeline; and printing.
+**Also only tested:** the C code, against the formula in POSIX; the traffic's distributions, and its three separate streams; the order of events within a second, and of held vehicles; whole days, against a model that ticks a second at a time; an explanation's own 5%; what each sailing carried, each type's other figures, and each lane's peak and time full; that the port is read as the file describes it, and that a fair one is accepted; reading the options; and printing. So are the averages, the "Noise" and "Clearly better" columns, the "Preferred" and "Ruled out" lines, the sentence under the winner, the caution and the timeline.
