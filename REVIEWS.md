@@ -24,7 +24,7 @@ Each follows a written rule, but could mislead a planner. The worst is first.
 4. **Leaving out `loading_minutes` changes the figures greatly.** Without the sample's 10 minutes, "today" leaves 85.87 behind a day, not 7.51, and strands 6.03, not 0.25. Should it have no default?
 5. **A sailing written as `00:30` leaves before the day's traffic, with no warning.** Give Otter Bay traffic from 20:00 to 22:55, and sailings at 21:00, 22:00, 23:00 and 00:30. "today" strands 9.07 a day, against 1.11 with `24:30`. Should a sailing that nobody can be in time for be refused?
 6. **NOTES.md's open question still stands.** test/cases/stranding_trade_off.json with `--prefer left-behind` has no winner, where the ticket's words give "cars first". The report doesn't say that stranding is the reason.
-7. **A very large yard is slow once it fills.** With 200 lanes, 30 booths, 48 sailings of twenty 180 m lanes and 23,000 vehicles a day, comparing three layouts took 7 minutes. With 20 lanes it's about a minute. That's beyond any one-berth port, so it isn't counted as a bug. With 60 lanes and 4,700 vehicles it's about 14 s.
+7. **A very large yard is slow once it fills.** With 200 lanes, 30 booths, 48 sailings of twenty 180 m lanes and 23,000 vehicles a day, comparing three layouts took 7 minutes. With 20 lanes it took 68 s. That's beyond any one-berth port, so it isn't counted as a bug. With 60 lanes and 4,700 vehicles it took 18 s.
 
 These gaps were settled by an earlier ticket, and are still as README.md says:
 - A short trial can name a layout that's far worse on a few days. Take the sample's first two layouts, with approaches of 5000 and 0. "today" wins for 99 of 100 seeds at 30 days, with the caution, and for none at 500.
