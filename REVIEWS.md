@@ -30,3 +30,23 @@ These gaps were settled by an earlier ticket, and are still as README.md says:
 - A short trial can name a layout that's far worse on a few days. Take the sample's first two layouts, with approaches of 5000 and 0. "today" wins for 99 of 100 seeds at 30 days, with the caution, and for none at 500.
 - A short shared lane wins at the trucks' cost. In test/cases/trucks_pay.json it leaves 2.64 trucks behind a day against 1.87, and only `explain` shows that.
 - A latecomer can take the last room. In test/cases/latecomer_in_front.json, one shared lane leaves 0.82 behind a day, against 0.38 with two.
+
+## 2027-01-06, at f3b04d8
+No new bug. The code is the same as in the review above, so its bug and its seven points still stand. This review looked where that one didn't.
+
+### What was tried
+- **The random traffic,** read from about 7,000 replayed days. The counts, arrival times, mixes, check-in times and daily swing fit their distributions. Neighboring days and seeds are unrelated, and changing a mix or a check-in time moves no arrival.
+- **False alarms.** Two mirror-image layouts showed a clear difference for 0, 5 and 2 of 1,000 seeds, at 15, 100 and 500 days. That's well within the 5%.
+- **The timeline.** A separate checker followed 299,000 lines of `replay --every-move`, on 400 random ports. It agreed with every column, choice of lane, boarding and total.
+- **Changes that shouldn't matter,** on those ports: shifting every time, tripling every length, reordering layouts or ferries, scaling a mix, and adding an empty flow or a lane that nothing fits. None changed a figure or a winner.
+- **Bad numbers from C,** in a scratch copy. With 1, NaN or a number just below 0, each command exits with 4 and prints no results. 0 and erand48's largest number cause no panic.
+- **The released program:** through a link, from another folder, reading a pipe, 32 at once, and paused for over a minute. Each gave the same output. With its C helper missing, cut short or killed, it stops with a message and no results. A helper that can't start exits with 2, as a bad option does.
+- **Size:** a million days of Otter Bay take 3 minutes and 180 MB. An overloaded ferry every 5 minutes, 999 booths, 150 types and 790 flows each take at most 15 s for 500 days.
+
+### For the owner to decide
+Each follows a written rule, but could mislead a planner. The worst is first.
+
+1. **Longer shared lanes can lose clearly to shorter ones, because cars park behind trucks while other lanes stand empty.** In ports/otter-bay.json, let Tern leave at 09:00, 11:00 and 12:00. Add a ferry at 08:00 and 10:00, which loads for 5 minutes and has one 300 m lane for cars only. Give two layouts two booths, a 60 m approach and eight lanes that take every type, of 60 m in one and 150 m in the other. The short lanes win for all of seeds 1 to 20. With seed 1 they leave 18.87 behind a day, against 34.94. In the long layout, the car ferry sails a fifth full while four lanes are never used. A marshal would keep the trucks apart, so the trial judges the parking rule more than the yard. This is the rule of point 3 above, but no order of the lanes avoids it. It's not common: of 600 variants of the sample with a booth, a lane or length added, the smaller layout won 9, and 8 of those had shared lanes made longer. Should the choice of a lane change, or README.md warn of it?
+2. **A port that never closes looks far better than it is.** Each day starts empty, which NOTES.md says and README.md doesn't. Give Otter Bay 30 vehicles an hour from 00:00 to 23:55, and a sailing every hour from 01:00 to 24:00. "today" leaves 731.94 behind a day, and strands 52.85. Run the same pattern to 48:00, and it leaves 2511.64, so about 1,780 on the second day. "second booth" goes from 35.58 to 70.87, so only the layout that can't keep up is flattered. Should the report warn when many are stranded?
+3. **The winner can have by far the longest wait.** In ports/gannet-sound.json, raise the first flow to 45 an hour, and give "two truck lanes" the loading `lane_by_lane`. It wins, and is said to be "clearly worse on none", with a longest wait of 451 minutes against 289 and 232. With `first_come` its longest is 209. The table shows this, but waits aren't among the three measures. Should the conclusion mention them?
+4. **A weight of 0 in a `mix` is refused,** with `"traffic[0].mix.*": must be at least 1`. README.md only asks for whole numbers, and `{"car": 9, "truck": 0}` is a natural way to try a day with no trucks. Should it be allowed?
