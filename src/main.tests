@@ -52,6 +52,14 @@ test "a latecomer that got through the booths first can take the last room" with
   with_tool(() => expect_case("latecomer_in_front", "replay port.json --day 6 --every-move"))
 }
 
+test "a type with no traffic doesn't change the choice of a holding lane" with scenarios {
+  with_tool(() => expect_case("van_in_yard", "compare port.json"))
+}
+
+test "a type at 0 an hour doesn't change the choice of a deck lane, but is shown" with scenarios {
+  with_tool(() => expect_case("van_on_deck", "explain port.json --layout 'second booth' --days 97"))
+}
+
 const otter_bay: [u8] = embed "../ports/otter-bay.json"
 
 test "each preference has its own conclusion for the same trade-off" with scenarios {
