@@ -18,6 +18,7 @@
 12. If no layout is really better for any type, in the sense of rule 9, at most 5% of explanations show any clear difference.
 13. `--prefer` changes only the conclusion. Every figure, noise and "Clearly better" stays as it is.
 14. A layout that wins without `--prefer` also wins with it, whichever measure is preferred.
+15. A type that never comes changes no figure of a comparison, whichever lanes take it.
 
 ## Other rules
 - Layouts are compared on three measures: vehicles left behind, vehicles stranded and time on the road. One beats another if it's clearly better on at least one and clearly worse on none, so without `--prefer` a trade-off has no winner. A truck counts as one, as a car does.
@@ -26,7 +27,7 @@
 - With `--prefer`, the conclusion begins with the preference, with or without a winner. A winner that wouldn't have won without it is said to win only by that preference.
 - There's no minimum number of days, but every comparison or explanation of fewer than 500 ends with a caution, with or without a winner. A replay has none.
 - Each day starts with an empty terminal, and ends at the last sailing. Stranded vehicles aren't carried over.
-- In the yard and on deck, a vehicle goes to the lane with room that takes the fewest types, and then to the first that's listed.
+- In the yard and on deck, a vehicle goes to the lane with room that takes the fewest types, and then to the first that's listed. Only the types that come are counted: those in the mix of a flow with more than 0 an hour. `explain` still shows every type.
 - Nobody overtakes in the queue or in a lane, so a vehicle that doesn't fit aboard holds up those behind it.
 - Vehicles that block booths move up as each vehicle boards, and get the new room in the order that they were held. So a held car waits for a truck that was held before it and could use the same lane.
 - Once nobody else can board, that car may take room that's too short for the truck. So may a car that has just checked in, as a marshal would wave it in to keep the booth open.
@@ -39,6 +40,6 @@
 - A holding lane's peak counts a vehicle that parks and boards in the same second, as `replay --every-move` shows it. A lane is full while a vehicle that it could take when empty, by type and by length, blocks a booth, up to the last sailing.
 - An explanation's tables for each type share a 5% of their own among every pair of layouts and every type, even one that never comes. Fewer than three types count as three. They name no winner, and `--layout` changes none of their figures.
 - A day's vehicles depend only on the seed, the day's number, and the port's vehicle types, traffic and daily swing. Adding days or layouts doesn't change them, though more layouts raise the noise that a difference has to clear.
-- A port is refused if a type in its traffic has no lane in some layout, or may arrive too late for every ferry that can carry it.
+- A port is refused if a type in its traffic has no lane in some layout, or may arrive too late for every ferry that can carry it. That goes for a flow with 0 an hour too.
 - There's one berth, so a port is refused if two ferries would load or leave at the same time. It's also refused if a ferry would start loading before 00:00.
 - A port is refused if it has a field that isn't known, or two layouts or vehicle types with the same name. Case, spaces at either end and the way that an accent was typed don't make a name different.

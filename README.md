@@ -171,6 +171,10 @@ Vehicles join one queue for the booths, check in, and park in a holding lane. On
 
 Times run from `00:00` to `48:00`, for a day that goes past midnight. Lengths are exact to the centimeter, up to 100,000 m, and a flow may have up to 100,000 vehicles an hour.
 
+**A vehicle takes the least shared lane.** In the yard and on deck, it goes to the lane with room that takes the fewest types, and then to the first that's listed. Only types that come are counted: those in the mix of a flow with more than 0 an hour. The rule has two limits.
+- **Even a very rare type counts, so the lanes' order matters.** With one van a year, a lane for cars and vans is as shared as one for cars and trucks. Cars then fill whichever is listed first, even if it's the trucks' only lane. So list first the lanes that should fill first.
+- **Longer lanes can lose.** Cars may park behind trucks while other shared lanes stand empty, and are then held up when a truck can't board. Shorter lanes fill sooner, which spreads the vehicles out. The lanes' peaks in `explain` show whether some go unused.
+
 **Latecomers board last.** A latecomer isn't in time for the sailing that's being loaded. It only boards when no vehicle that was in time is at the front of a lane and fits aboard. But nobody overtakes in a lane, and no deck room is saved for a vehicle that hasn't reached the front of one. So a latecomer that got through the booths first can still take the last room.
 
 **A car may pass a held truck.** A car that has just checked in may take room that's too short for a truck that's held at its booth. Several cars may then sail in that truck's place. So a short shared lane can leave fewer vehicles behind than a long one, at the trucks' cost. `explain` shows whether it does.

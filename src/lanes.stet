@@ -2,8 +2,15 @@
 import ./traffic { TypeIndex, Vehicle }
 import ./units { Length, Meters }
 
-// `takes` lists the types of vehicle that may use the lane.
-pub data LanePlan { length: Length, takes: List<TypeIndex> }
+pub data LanePlan {
+  length: Length,
+  takes: List<TypeIndex>,  // the types of vehicle that may use the lane
+  shared_by: Size,         // how many of those types ever come
+}
+
+pub fn LanePlan.new(length: Length, takes: List<TypeIndex>, coming: Set<TypeIndex>) -> LanePlan {
+  LanePlan { length, takes, shared_by: takes.count(type_index => coming.has(type_index)) }
+}
 
 // Whether the lane would take such a vehicle if it were empty.
 pub fn LanePlan.suits(self, type_index: TypeIndex, length: Length) -> Bool {
@@ -70,8 +77,8 @@ pub fn Lane.without_latecomers(self, late_from: Int) -> Lane {
   Lane { plan: @plan, vehicles: Deque.of(kept), used }
 }
 
-// Chooses the lane that takes the fewest types, so that a truck doesn't use up a shared lane while
-// its own has room. Among those, lanes fill in the order that they're listed.
+// Chooses the lane that's shared by the fewest types, so that a truck doesn't use up a shared lane
+// while its own has room. Among those, lanes fill in the order that they're listed.
 pub fn choose_lane(lanes: [Lane], vehicle: Vehicle, ahead: [Vehicle] = []) -> Size? {
   claim if result is some(index) {
     index < lanes.size and lanes[index].is_open_to(vehicle, ahead)
@@ -85,15 +92,15 @@ pub fn choose_lane(lanes: [Lane], vehicle: Vehicle, ahead: [Vehicle] = []) -> Si
   claim if result is some(chosen) {
     every index, lane in lanes {
       not lane.is_open_to(vehicle, ahead)
-        or lanes[chosen].plan.takes.size < lane.plan.takes.size
-        or (lanes[chosen].plan.takes.size == lane.plan.takes.size and chosen <= index)
+        or lanes[chosen].plan.shared_by < lane.plan.shared_by
+        or (lanes[chosen].plan.shared_by == lane.plan.shared_by and chosen <= index)
     }
   }
 
   var best: Size? = none
   for index, lane in lanes {
     if not lane.is_open_to(vehicle, ahead) { continue }
-    if best is some(chosen) and lanes[chosen].plan.takes.size <= lane.plan.takes.size { continue }
+    if best is some(chosen) and lanes[chosen].plan.shared_by <= lane.plan.shared_by { continue }
     best = index
   }
 

@@ -11,6 +11,9 @@ import ./terminal { Layout }
 import ./traffic { Vehicle }
 import ./units { Meters }
 
+// Lanes may also take types 3 and 4, which never come.
+const types_that_come: List<Size> = [0, 1, 2]
+
 fn length_of(vehicles: [Vehicle]) -> Meters { vehicles.sum(vehicle => Meters(vehicle.length)) }
 
 fn lane_for(
@@ -23,9 +26,8 @@ fn lane_for(
     for index, plan in plans {
       if saved.has(index) { continue }
       has_room = length_of(lanes[index]) + vehicle.length <= plan.length
-      if plan.takes.size == type_count and plan.takes.has(vehicle.type_index) and has_room {
-        return index
-      }
+      counted = types_that_come.count(type_index => plan.takes.has(type_index))
+      if counted == type_count and plan.takes.has(vehicle.type_index) and has_room { return index }
     }
   }
 
@@ -205,10 +207,15 @@ fn run_model(layout: Layout, timetable: Timetable, vehicles: [Vehicle]) -> Model
 
 fn some_lanes(edit rng: Rng) -> List<LanePlan> {
   takes: List<List<Size>> = [[0, 1, 2], [0, 1, 2], [0, 1], [1, 2], [0], [2]]
-  List.filled_by(1 + rng.below(4), _ => LanePlan {
-    length: Meters(2 + rng.below(14)),
-    takes: takes[rng.below(takes.size)],
-  })
+  idle: List<List<Size>> = [[], [], [3], [3, 4]]
+  List.filled_by(
+    1 + rng.below(4),
+    _ => LanePlan(
+      Meters(2 + rng.below(14)),
+      takes[rng.below(takes.size)] + idle[rng.below(idle.size)],
+      Set.of(types_that_come),
+    ),
+  )
 }
 
 // Every vehicle arrives before the last sailing, as a port file has to promise.

@@ -93,11 +93,13 @@ pub fn read(source: [u8]) -> Port {
   })
 
   flows = entry.traffic.map(flow => flow.resolve(types))
+  expected = Traffic { types, flows, daily_swing: entry.daily_swing_percent }
+  coming = expected.types_that_come()
   described = Port {
     name: entry.name,
-    traffic: Traffic { types, flows, daily_swing: entry.daily_swing_percent },
-    timetable: entry.timetable(types),
-    layouts: entry.layouts.map(layout => layout.resolve(types)),
+    traffic: expected,
+    timetable: entry.timetable(types, coming),
+    layouts: entry.layouts.map(layout => layout.resolve(types, coming)),
   }
 
   for flow in flows {
@@ -132,21 +134,21 @@ fn FlowEntry.resolve(self, types: [VehicleType]) -> Flow {
   Flow { from: @from.seconds, to: @to.seconds, per_hour: @per_hour, mix }
 }
 
-fn LaneEntry.resolve(self, types: [VehicleType]) -> LanePlan {
+fn LaneEntry.resolve(self, types: [VehicleType], coming: Set<TypeIndex>) -> LanePlan {
   var takes = List<TypeIndex>()
   for name in @takes else types.map(each => each.name) { takes.push_unique(find_type(types, name)) }
-  LanePlan { length: @length_m, takes }
+  LanePlan(@length_m, takes, coming)
 }
 
-fn LayoutEntry.resolve(self, types: [VehicleType]) -> Layout {
-  lanes = @lanes.map(lane => lane.resolve(types))
+fn LayoutEntry.resolve(self, types: [VehicleType], coming: Set<TypeIndex>) -> Layout {
+  lanes = @lanes.map(lane => lane.resolve(types, coming))
   Layout { name: @name, booths: @booths, approach: @approach_m, lanes, loading: @loading }
 }
 
-fn PortEntry.timetable(self, types: [VehicleType]) -> Timetable {
+fn PortEntry.timetable(self, types: [VehicleType], coming: Set<TypeIndex>) -> Timetable {
   var sailings = List<Sailing>()
   for ferry in @ferries {
-    deck = ferry.deck.map(lane => lane.resolve(types))
+    deck = ferry.deck.map(lane => lane.resolve(types, coming))
     for time in ferry.departs {
       loads_from = Seconds.of(time.seconds - ferry.loading_minutes * minute)
         else fail InvalidPort { message: "the {time} sailing would start loading before 00:00" }

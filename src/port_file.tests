@@ -32,6 +32,19 @@ test "the order of a mix, and a repeat in `takes`, change nothing" {
   expect read(small_port_with(`["car"]`, `["car", "car"]`)) == read(small_port)
 }
 
+test "a lane is shared by the types that come, however rare they are" {
+  (flow, shared_by) = each(
+    (`"per_hour": 20, "mix": {"car": 3}`, [1, 0, 1]),
+    (`"per_hour": 20, "mix": {"car": 4294967295, "truck": 1}`, [1, 1, 2]),
+    (`"per_hour": 1e-300, "mix": {"truck": 1}`, [0, 1, 1]),
+    (`"per_hour": 0, "mix": {"car": 3, "truck": 1}`, [0, 0, 0]),
+  )
+
+  cove = read(small_port_with(`"per_hour": 20, "mix": {"car": 3, "truck": 1}`, flow))
+  plans = cove.layouts[0].lanes + cove.timetable.sailings[0].deck
+  expect plans.map(plan => Int(plan.shared_by)) == shared_by
+}
+
 fn refusal(old_text: Str, new_text: Str) -> Text {
   _ = read(small_port_with(old_text, new_text)) catch e { return e.message }
   "accepted"

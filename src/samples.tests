@@ -13,9 +13,9 @@ pub fn truck(number: Size, arrives: Seconds = 0, check_in: Seconds = 10) -> Vehi
   Vehicle { number, type_index: 1, length: 18, arrives, check_in }
 }
 
-pub fn car_lane(length: Length) -> LanePlan { LanePlan { length, takes: [0] } }
-pub fn truck_lane(length: Length) -> LanePlan { LanePlan { length, takes: [1] } }
-pub fn shared_lane(length: Length) -> LanePlan { LanePlan { length, takes: [0, 1] } }
+pub fn car_lane(length: Length) -> LanePlan { LanePlan { length, takes: [0], shared_by: 1 } }
+pub fn truck_lane(length: Length) -> LanePlan { LanePlan { length, takes: [1], shared_by: 1 } }
+pub fn shared_lane(length: Length) -> LanePlan { LanePlan { length, takes: [0, 1], shared_by: 2 } }
 
 pub fn layout_of(lanes: List<LanePlan>, booths: Booths = 1, approach: Approach = 10) -> Layout {
   Layout { name: "A", booths, approach, lanes, loading: :first_come }

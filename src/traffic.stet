@@ -51,6 +51,26 @@ pub spec fn Traffic.may_bring(self, vehicle: Vehicle) -> Bool {
     and any flow in @flows { flow.may_bring(vehicle.type_index, vehicle.arrives) }
 }
 
+// A type comes if it's in the mix of a flow with more than 0 an hour, however rare it is.
+pub spec fn Traffic.ever_brings(self, type_index: Int) -> Bool {
+  any flow in @flows {
+    flow.per_hour > 0.0 and any share in flow.mix { share.type_index == type_index }
+  }
+}
+
+pub fn Traffic.types_that_come(self) -> Set<TypeIndex> {
+  claim every type_index: TypeIndex { result.has(type_index) == @ever_brings(type_index) }
+
+  var coming = Set<TypeIndex>()
+  for flow in @flows {
+    if flow.per_hour > 0.0 {
+      for share in flow.mix { coming.add(share.type_index) }
+    }
+  }
+
+  coming
+}
+
 // Returns the day's vehicles in order of arrival, numbered from 1.
 pub fn Traffic.vehicles(self, seed: u64, day: Int) -> List<Vehicle> {
   claim if succeeds {
