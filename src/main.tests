@@ -60,6 +60,29 @@ test "a type at 0 an hour doesn't change the choice of a deck lane, but is shown
   with_tool(() => expect_case("van_on_deck", "explain port.json --layout 'second booth' --days 97"))
 }
 
+test "a sailing that leaves by the time that the traffic starts is refused" with scenarios {
+  with_tool(() => {
+    (name, command, departs, starts) = each(
+      ("after_midnight", "compare", "00:30", "20:00"),
+      ("sails_as_traffic_starts", "replay", "07:00", "07:00"),
+    )
+
+    write_file("port.json", case_file("{name}.json"))
+    expect run_command("{command} port.json") == CommandResult {
+      exit_code: 1,
+      stderr: "ferry-trials: port.json: the {departs} sailing leaves before any traffic, which starts at {starts}. Times after midnight go on from 24:00\n",
+    }
+  })
+}
+
+test "a sailing after midnight is played if it's written from 24:00" with scenarios {
+  with_tool(() => {
+    write_file("port.json", case_file("after_midnight.json").replace("00:30", "24:30"))
+    today = run_command("compare port.json").stdout.lines()[4].words().list()
+    expect today[0] == "today" and today[2] == "1.11"
+  })
+}
+
 const otter_bay: [u8] = embed "../ports/otter-bay.json"
 
 test "each preference has its own conclusion for the same trade-off" with scenarios {
