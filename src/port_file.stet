@@ -84,6 +84,11 @@ pub fn read(source: [u8]) -> Port {
     }
   }
 
+  // No sailing is lost by leaving before anyone could have come.
+  claim if succeeds {
+    every sailing in result.timetable.sailings { result.traffic.is_under_way_by(sailing.departs) }
+  }
+
   entry = json.decode_strict<PortEntry>(source) catch e { fail InvalidPort { message: "{e}" } }
   check_unique("vehicle types", entry.vehicle_types.map(each => Text(each.name)))
   check_unique("layouts", entry.layouts.map(each => Text(each.name)))

@@ -1,3 +1,4 @@
+import random
 import ./samples { car_lane, shared_lane, small_port, small_port_with, truck_lane }
 import ./units { hour }
 
@@ -45,10 +46,14 @@ test "a lane is shared by the types that come, however rare they are" {
   expect plans.map(plan => Int(plan.shared_by)) == shared_by
 }
 
-fn refusal(old_text: Str, new_text: Str) -> Text {
-  _ = read(small_port_with(old_text, new_text)) catch e { return e.message }
+fn outcome(source: [u8]) -> Text {
+  _ = read(source) catch e { return e.message }
   "accepted"
 }
+
+fn refusal(old_text: Str, new_text: Str) -> Text { outcome(small_port_with(old_text, new_text)) }
+
+const small_flow = `{"from": "07:00", "to": "08:50", "per_hour": 20, "mix": {"car": 3, "truck": 1}}`
 
 test "a port that couldn't give a fair trial is refused" {
   expect refusal(`"new"`, `"old"`) == `two layouts are named "old"`
@@ -69,6 +74,26 @@ test "a port that couldn't give a fair trial is refused" {
     == "a car may arrive until 08:51, which isn't in time for any ferry that can carry it"
   expect refusal(`"length_m": 300`, `"length_m": 17`)
     == "a truck may arrive until 08:50, which isn't in time for any ferry that can carry it"
+}
+
+test "a port is refused just when a sailing leaves by the start of its traffic" (seed: u64) {
+  var rng = random.new(seed)
+  times = ["00:00", "00:30", "07:00", "07:01", "20:00", "24:30"]
+  flows = List.filled_by(rng.below(4), _ => (times[rng.below(times.size)], rng.below(2)))
+  departs = rng.sample(times, rng.below(3))
+
+  flow_entries = flows.map(((from, per_hour)) => {
+    "\{\"from\": \"{from}\", \"to\": \"25:00\", \"per_hour\": {per_hour}, \"mix\": \{\"car\": 1}}"
+  })
+
+  source = small_port_with(small_flow, flow_entries.join(", "))
+    .replace(`"09:00", "08:00"`, departs.map(time => "\"{time}\", ").join("") + `"26:00"`)
+  starts = flows.filter(flow => flow.1 > 0).map(flow => flow.0).min()
+  if starts is some(start) and departs.first_where(time => time <= start) is some(lost) {
+    expect outcome(source).starts_with("the {lost} sailing leaves before any traffic")
+  } else {
+    expect outcome(source) == "accepted"
+  }
 }
 
 test "names that read the same count as the same" {

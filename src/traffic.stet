@@ -51,6 +51,12 @@ pub spec fn Traffic.may_bring(self, vehicle: Vehicle) -> Bool {
     and any flow in @flows { flow.may_bring(vehicle.type_index, vehicle.arrives) }
 }
 
+// A vehicle may have come before this time, or else none ever comes.
+pub spec fn Traffic.is_under_way_by(self, time: Int) -> Bool {
+  (any flow in @flows { flow.per_hour > 0.0 and flow.from < time })
+    or every flow in @flows { not (flow.per_hour > 0.0) }
+}
+
 // A type comes if it's in the mix of a flow with more than 0 an hour, however rare it is.
 pub spec fn Traffic.ever_brings(self, type_index: Int) -> Bool {
   any flow in @flows {
