@@ -41,5 +41,6 @@
 - An explanation's tables for each type share a 5% of their own among every pair of layouts and every type, even one that never comes. Fewer than three types count as three. They name no winner, and `--layout` changes none of their figures.
 - A day's vehicles depend only on the seed, the day's number, and the port's vehicle types, traffic and daily swing. Adding days or layouts doesn't change them, though more layouts raise the noise that a difference has to clear.
 - A port is refused if a type in its traffic has no lane in some layout, or may arrive too late for every ferry that can carry it. That goes for a flow with 0 an hour too.
+- If several sailings leave by the time that the traffic starts, the refusal names the first that's listed.
 - There's one berth, so a port is refused if two ferries would load or leave at the same time. It's also refused if a ferry would start loading before 00:00.
 - A port is refused if it has a field that isn't known, or two layouts or vehicle types with the same name. Case, spaces at either end and the way that an accent was typed don't make a name different.

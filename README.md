@@ -171,6 +171,8 @@ Vehicles join one queue for the booths, check in, and park in a holding lane. On
 
 Times run from `00:00` to `48:00`, for a day that goes past midnight. Lengths are exact to the centimeter, up to 100,000 m, and a flow may have up to 100,000 vehicles an hour.
 
+**Times after midnight go on from `24:00`,** so half past midnight is `24:30`. A port is refused if a sailing leaves at or before the start of the earliest flow with more than 0 an hour, unless there's no such flow. That can't catch every slip: if traffic starts at `05:00`, or a night flow is written from `00:00`, the next morning's `06:00` passes as that same day's. Write it as `30:00`.
+
 **A vehicle takes the least shared lane.** In the yard and on deck, it goes to the lane with room that takes the fewest types, and then to the first that's listed. Only types that come are counted: those in the mix of a flow with more than 0 an hour. The rule has two limits.
 - **Even a very rare type counts, so the lanes' order matters.** With one van a year, a lane for cars and vans is as shared as one for cars and trucks. Cars then fill whichever is listed first, even if it's the trucks' only lane. So list first the lanes that should fill first.
 - **Longer lanes can lose.** Cars may park behind trucks while other shared lanes stand empty, and are then held up when a truck can't board. Shorter lanes fill sooner, which spreads the vehicles out. The lanes' peaks in `explain` show whether some go unused.

@@ -103,7 +103,7 @@ pub fn read(source: [u8]) -> Port {
   described = Port {
     name: entry.name,
     traffic: expected,
-    timetable: entry.timetable(types, coming),
+    timetable: entry.timetable(types, coming, expected.starts()),
     layouts: entry.layouts.map(layout => layout.resolve(types, coming)),
   }
 
@@ -150,11 +150,27 @@ fn LayoutEntry.resolve(self, types: [VehicleType], coming: Set<TypeIndex>) -> La
   Layout { name: @name, booths: @booths, approach: @approach_m, lanes, loading: @loading }
 }
 
-fn PortEntry.timetable(self, types: [VehicleType], coming: Set<TypeIndex>) -> Timetable {
+fn PortEntry.timetable(
+  self,
+  types: [VehicleType],
+  coming: Set<TypeIndex>,
+  traffic_starts: Seconds?,
+) -> Timetable {
+  claim if succeeds and traffic_starts is some(start) {
+    every sailing in result.sailings { start < sailing.departs }
+  }
+
   var sailings = List<Sailing>()
   for ferry in @ferries {
     deck = ferry.deck.map(lane => lane.resolve(types, coming))
     for time in ferry.departs {
+      // This comes first, since it's the likelier cause of the other refusals.
+      if traffic_starts is some(start) and time.seconds <= start {
+        fail InvalidPort {
+          message: "the {time} sailing leaves before any traffic, which starts at {TimeOfDay { seconds: start }}. Times after midnight go on from 24:00",
+        }
+      }
+
       loads_from = Seconds.of(time.seconds - ferry.loading_minutes * minute)
         else fail InvalidPort { message: "the {time} sailing would start loading before 00:00" }
       sailings.push(Sailing { loads_from, departs: time.seconds, ferry: ferry.name, deck })

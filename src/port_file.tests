@@ -96,6 +96,13 @@ test "a port is refused just when a sailing leaves by the start of its traffic" 
   }
 }
 
+test "a sailing after midnight is named, even if it makes the port unfair in another way" {
+  // Either leaves the last vehicles with no ferry, and 00:00 would also start loading too early.
+  time = each("00:00", "00:30")
+  expect refusal(`"departs": ["09:00"`, "\"loading_minutes\": 5, \"departs\": [\"{time}\"")
+    == "the {time} sailing leaves before any traffic, which starts at 07:00. Times after midnight go on from 24:00"
+}
+
 test "names that read the same count as the same" {
   expect refusal(`"new"`, `"old "`) == `two layouts are named "old "`
   expect refusal(`"name": "truck"`, `"name": "Car"`) == `two vehicle types are named "Car"`

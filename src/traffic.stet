@@ -57,6 +57,15 @@ pub spec fn Traffic.is_under_way_by(self, time: Int) -> Bool {
     or every flow in @flows { not (flow.per_hour > 0.0) }
 }
 
+// Returns the start of the earliest flow with more than 0 an hour.
+pub fn Traffic.starts(self) -> Seconds? {
+  claim every time: Int {
+    @is_under_way_by(time) == (if result is some(start) { start < time } else { true })
+  }
+
+  @flows.filter(flow => flow.per_hour > 0.0).map(flow => flow.from).min()
+}
+
 // A type comes if it's in the mix of a flow with more than 0 an hour, however rare it is.
 pub spec fn Traffic.ever_brings(self, type_index: Int) -> Bool {
   any flow in @flows {
