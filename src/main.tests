@@ -109,6 +109,10 @@ test "a winner that didn't need the preference keeps its sentence" with scenario
   with_tool(() => expect_case("prefer_not_needed", "compare port.json --prefer road"))
 }
 
+test "a winner that the preferred measure didn't decide says so" with scenarios {
+  with_tool(() => expect_case("prefer_undecided", "compare port.json --prefer road --seed 2"))
+}
+
 test "a preference can rule a layout out without making a winner" with scenarios {
   with_tool(
     () => expect_case("prefer_rules_out", "compare port.json --prefer road --days 150 --seed 2")

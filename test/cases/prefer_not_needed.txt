@@ -24,3 +24,4 @@ both vs second booth               -15.78   4.65  both
 Preferred: fewer minutes on the road.
 Winner: both
 Against every other layout, it's clearly better on at least one measure and clearly worse on none.
+Against long approach, the preferred measure is too close to call, so the other measures decided.
