@@ -1,4 +1,4 @@
-import random
+import random { Rng }
 
 fn steady_days(left_behind: Size) -> List<Score> { List.filled(50, Score { left_behind }) }
 
@@ -130,4 +130,47 @@ test "each of a sailing's columns has its own average, and no deck has no share 
   expect sailing_row("a", tally, days: 2)
     == ["a", "4.5", "22.5%", "5.00", "0.50", "1.00", "1.50", "2.00"]
   expect sailing_row("a", Tally {}, days: 2)[2] == "-"
+}
+
+const three_names: List<Text> = ["a", "b", "c"]
+
+// A freak day may make any of a layout's differences too close to call.
+fn some_trial(edit rng: Rng) -> Trial {
+  scores = three_names.map(_ => {
+    usual = Score { left_behind: rng.below(3), stranded: rng.below(2), road_time: rng.below(3) }
+    var days = List.filled(20, usual)
+    if rng.chance(0.2) { days[0].left_behind = 900 }
+    if rng.chance(0.2) { days[1].stranded = 900 }
+    if rng.chance(0.2) { days[2].road_time = 900 }
+    days
+  })
+
+  Trial { seed: 1, days: 20, scores }
+}
+
+// Returns what the planner reads under "Clearly better" for this pair.
+fn shown_better(trial: Trial, measure: Measure, one: Str, other: Str) -> Text {
+  rows = head_to_head(three_names, trial, measure, strictness: 12).lines()
+  row = rows.first_where(
+    line => line.starts_with("{one} vs {other}") or line.starts_with("{other} vs {one}")
+  ) else panic("each pair has a row")
+  row.words().list()[5..].join(" ")
+}
+
+test "a winner is shown as better on the preferred measure, or else said not to be" (seed: u64) {
+  var rng = random.new(seed)
+  for _ in 0..10 {
+    trial = some_trial(edit rng)
+    expect not conclusion(three_names, trial, strictness: 12).contains("prefer")
+    for preferred in Measure.all {
+      lines = conclusion(three_names, trial, strictness: 12, preferred).lines()
+      best = lines[1].strip_prefix("Winner: ") else continue
+      expect lines[3..].map(line => Text(line))
+        == three_names
+          .filter(other => other != best and shown_better(trial, preferred, best, other) != best)
+          .map(
+            other => "Against {other}, the preferred measure is too close to call, so the other measures decided."
+          )
+    }
+  }
 }
