@@ -24,7 +24,7 @@
 - Layouts are compared on three measures: vehicles left behind, vehicles stranded and time on the road. One beats another if it's clearly better on at least one and clearly worse on none, so without `--prefer` a trade-off has no winner. A truck counts as one, as a car does.
 - With `compare --prefer MEASURE`, a layout also beats another if it's clearly better on that measure, unless it clearly strands more. Where that measure is too close to call, the pair is judged as without the option. A winner still has to beat every other layout.
 - A "Ruled out" line names the first listed layout that beats the loser, with any preference. Layouts can beat each other in a circle, and then all of them are ruled out.
-- With `--prefer`, the conclusion begins with the preference, with or without a winner. A winner that wouldn't have won without it is said to win only by that preference.
+- With `--prefer`, the conclusion begins with the preference, with or without a winner. A winner that wouldn't have won without it is said to win only by that preference. It ends with a line for each layout against which the winner is too close to call on that measure, in listed order, before any caution.
 - There's no minimum number of days, but every comparison or explanation of fewer than 500 ends with a caution, with or without a winner. A replay has none.
 - Each day starts with an empty terminal, and ends at the last sailing. Stranded vehicles aren't carried over.
 - In the yard and on deck, a vehicle goes to the lane with room that takes the fewest types, and then to the first that's listed. Only the types that come are counted: those in the mix of a flow with more than 0 an hour. `explain` still shows every type.

@@ -184,7 +184,8 @@ fn conclusion(
       "It wins only by that preference, and is clearly worse on another measure."
     }
 
-    return "{preference_line(preferred)}Winner: {names[best]}\n{why}\n"
+    fallbacks = fallback_lines(names, trial, best, strictness, preferred)
+    return "{preference_line(preferred)}Winner: {names[best]}\n{why}\n{fallbacks}"
   }
 
   var text = "{preference_line(preferred)}No winner: no layout stands clear of all the others.\n"
@@ -198,6 +199,27 @@ fn conclusion(
   // Even the steadiest difference needs more days than this to stand clear.
   if trial.days <= strictness {
     text.add("It takes at least {strictness + 1} days to tell {names.size} layouts apart.\n")
+  }
+
+  text
+}
+
+// Names each layout that the winner didn't beat on the preferred measure.
+fn fallback_lines(
+  names: [Text],
+  trial: Trial,
+  best: Size,
+  strictness: Strictness,
+  preferred: Measure?,
+) -> Text {
+  measure = preferred else return ""
+  var text = ""
+  for other, days in trial.scores {
+    if other != best and verdict.is_too_close(trial.scores[best], days, strictness, measure) {
+      text.add(
+        "Against {names[other]}, the preferred measure is too close to call, so the other measures decided.\n"
+      )
+    }
   }
 
   text

@@ -25,6 +25,7 @@ test "a winner is said to need its preference if it does against any one layout"
     "Preferred: fewer minutes on the road.",
     "Winner: b",
     "It wins only by that preference, and is clearly worse on another measure.",
+    "Against a, the preferred measure is too close to call, so the other measures decided.",
   ]
 }
 

@@ -139,6 +139,18 @@ pub fn beats(a: [Score], b: [Score], strictness: Strictness, preferred: Measure?
   findings.has(:lower) and not findings.has(:higher)
 }
 
+pub fn is_too_close(a: [Score], b: [Score], strictness: Strictness, preferred: Measure) -> Bool {
+  require a.size == b.size
+  claim result == not stands_clear(a, b, preferred, strictness)
+
+  // A win is either clear on the preferred measure, or else it's the other measures' doing.
+  claim if prevails(a, b, strictness, preferred) {
+    if result { is_better(a, b, strictness) } else { is_lower(a, b, preferred) }
+  }
+
+  difference(a, b, preferred).finding(strictness) == :too_close
+}
+
 // Returns the layout that beats every other. `layouts` has each layout's score on each day.
 pub fn winner(layouts: [List<Score>], strictness: Strictness, preferred: Measure?) -> Size? {
   require every days in layouts { days.size == layouts[0].size }
