@@ -128,9 +128,16 @@ test "preferring fewer left behind doesn't make a winner of stranding more" with
     write_file("port.json", case_file("stranding_trade_off.json"))
     expect run_command("compare port.json --prefer left-behind") == CommandResult {
       stdout: case_file("stranding_trade_off.txt")
-        .replace("No winner", "Preferred: fewer vehicles left behind.\nNo winner"),
+          .replace("No winner", "Preferred: fewer vehicles left behind.\nNo winner")
+        + "Stranding outweighs the preference: cars first clearly strands more than trucks first.\n",
     }
   })
+}
+
+test "with no winner, the conclusion says where stranding outweighs the preference" with scenarios {
+  with_tool(
+    () => expect_case("prefer_outweighed", "compare port.json --prefer left-behind --days 300")
+  )
 }
 
 test "a layout that wins anyway only gains the line that names the preference" with scenarios {
