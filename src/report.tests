@@ -175,3 +175,29 @@ test "a winner is shown as better on the preferred measure, or else said not to 
     }
   }
 }
+
+test "with no winner, a lead on the preferred measure counts, or stranding is blamed" (seed: u64) {
+  var rng = random.new(seed)
+  for _ in 0..10 {
+    trial = some_trial(edit rng)
+    for preferred in Measure.all {
+      text = conclusion(three_names, trial, strictness: 12, preferred)
+      var reasons = List<Text>()
+      for first in three_names {
+        for second in three_names.filter(name => name != first) {
+          if shown_better(trial, preferred, first, second) != first { continue }
+          if shown_better(trial, :stranded, first, second) == second {
+            reasons.push(
+              "Stranding outweighs the preference: {first} clearly strands more than {second}.\n"
+            )
+          } else if text.contains("No winner") {
+            expect text.contains("Ruled out: {second},")
+          }
+        }
+      }
+
+      if text.contains("Winner:") { reasons.clear() }
+      expect text.ends_with(reasons.join("")) and text.count("Stranding") == reasons.size
+    }
+  }
+}
