@@ -1,7 +1,7 @@
 # Notes
 
 ## Open questions
-1. Should `--prefer road` or `--prefer left-behind` let a layout beat one that clearly strands fewer vehicles? The ticket for `--prefer` says that the preferred measure wins "even if it's clearly worse on another measure". But rule 7 forbids that for stranding, and the ticket doesn't name rule 7, so it's kept: neither of such a pair beats the other. Otherwise `--prefer left-behind` would name a layout that strands 2.60 vehicles a day over one that strands 0.03 (test/cases/stranding_trade_off.json), which is the very result that rule 7 was made to stop.
+None.
 
 ## Rules that must always hold
 1. Every layout faces the very same vehicles, arriving at the same moments.
@@ -25,6 +25,7 @@
 - With `compare --prefer MEASURE`, a layout also beats another if it's clearly better on that measure, unless it clearly strands more. Where that measure is too close to call, the pair is judged as without the option. A winner still has to beat every other layout.
 - A "Ruled out" line names the first listed layout that beats the loser, with any preference. Layouts can beat each other in a circle, and then all of them are ruled out.
 - With `--prefer`, the conclusion begins with the preference, with or without a winner. A winner that wouldn't have won without it is said to win only by that preference. It ends with a line for each layout against which the winner is too close to call on that measure, in listed order, before any caution.
+- With `--prefer` and no winner, the conclusion ends with a line for each pair where the first is clearly better on that measure but clearly strands more, in listed order of the first and then the second, before any caution.
 - There's no minimum number of days, but every comparison or explanation of fewer than 500 ends with a caution, with or without a winner. A replay has none.
 - Each day starts with an empty terminal, and ends at the last sailing. Stranded vehicles aren't carried over.
 - In the yard and on deck, a vehicle goes to the lane with room that takes the fewest types, and then to the first that's listed. Only the types that come are counted: those in the mix of a flow with more than 0 an hour. `explain` still shows every type.

@@ -62,7 +62,7 @@ It wins only by that preference, and is clearly worse on another measure.
 **Choose the measure before you see the figures.** With `--prefer left-behind`, the same days make "second booth" the winner. If you choose afterward, you may only be picking the answer that you like.
 
 - A layout that's clearly better than another on the preferred measure beats it, however much worse it is on left behind or on the road. Here the clear road costs 17 more vehicles left behind a day.
-- **No preference makes up for stranding.** A layout that clearly strands more vehicles than another never beats it, so it can't win.
+- **No preference makes up for stranding.** A layout that clearly strands more vehicles than another never beats it, so it can't win. If there's no winner, the conclusion names each pair where that cancels a clear lead on your measure: `Stranding outweighs the preference: cars first clearly strands more than trucks first.`
 - Where the preferred measure is too close to call, that pair is judged as it is without the option. The winner still has to beat every other layout, and the conclusion names each one that it beat this way: `Against today, the preferred measure is too close to call, so the other measures decided.` Another seed or more days may then name another winner.
 - Only the conclusion changes, and a layout that wins without the option still wins with it. `explain` and `replay` don't take it.
 

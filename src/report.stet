@@ -201,7 +201,7 @@ fn conclusion(
     text.add("It takes at least {strictness + 1} days to tell {names.size} layouts apart.\n")
   }
 
-  text
+  text + stranding_lines(names, trial, strictness, preferred)
 }
 
 // Names each layout that the winner didn't beat on the preferred measure.
@@ -219,6 +219,28 @@ fn fallback_lines(
       text.add(
         "Against {names[other]}, the preferred measure is too close to call, so the other measures decided.\n"
       )
+    }
+  }
+
+  text
+}
+
+// Names each pair in which stranding cancels a lead on the preferred measure.
+fn stranding_lines(
+  names: [Text],
+  trial: Trial,
+  strictness: Strictness,
+  preferred: Measure?,
+) -> Text {
+  measure = preferred else return ""
+  var text = ""
+  for first, days in trial.scores {
+    for second, rival in trial.scores {
+      if verdict.stranding_outweighs(days, rival, strictness, measure) {
+        text.add(
+          "Stranding outweighs the preference: {names[first]} clearly strands more than {names[second]}.\n"
+        )
+      }
     }
   }
 

@@ -37,6 +37,7 @@ test "with a preference, a layout still isn't ruled out by one that strands more
     "Preferred: fewer minutes on the road.",
     "No winner: no layout stands clear of all the others.",
     "Ruled out: a, which is beaten by c.",
+    "Stranding outweighs the preference: b clearly strands more than a.",
   ]
 }
 

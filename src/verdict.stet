@@ -151,6 +151,25 @@ pub fn is_too_close(a: [Score], b: [Score], strictness: Strictness, preferred: M
   difference(a, b, preferred).finding(strictness) == :too_close
 }
 
+pub fn stranding_outweighs(
+  a: [Score],
+  b: [Score],
+  strictness: Strictness,
+  preferred: Measure,
+) -> Bool {
+  require a.size == b.size
+  claim result
+    == (is_clearly_lower(a, b, preferred, strictness) and clearly_strands_more(a, b, strictness))
+
+  // A clear lead on the preferred measure never goes unrewarded for any other reason.
+  claim if is_clearly_lower(a, b, preferred, strictness) {
+    result != prevails(a, b, strictness, preferred)
+  }
+
+  difference(a, b, preferred).finding(strictness) == :lower
+    and difference(a, b, :stranded).finding(strictness) == :higher
+}
+
 // Returns the layout that beats every other. `layouts` has each layout's score on each day.
 pub fn winner(layouts: [List<Score>], strictness: Strictness, preferred: Measure?) -> Size? {
   require every days in layouts { days.size == layouts[0].size }
