@@ -210,6 +210,35 @@ test "a figure with nothing to divide by is a dash" with scenarios {
   with_tool(() => expect_case("no_traffic", "explain port.json --layout b --days 499"))
 }
 
+test "names are found however they're typed, and printed as they were defined" with scenarios {
+  with_tool(
+    () => expect_case("spellings", "replay port.json --layout 'caf\u{e9}\u{a0}side' --day 3")
+  )
+}
+
+test "the layout today is found as Today" with scenarios {
+  with_tool(() => {
+    write_file("port.json", otter_bay)
+    command = "{each("explain", "replay")} port.json --days 2 --layout"
+    expect run_command("{command} Today")
+      == CommandResult { stdout: run_command("{command} today").stdout }
+  })
+}
+
+test "a zero-width space doesn't make a layout's name new" with scenarios {
+  with_tool(() => {
+    write_file(
+      "port.json",
+      otter_bay.replace(`"today"`, `"old"`).replace(`"second booth"`, `"old\u200b"`),
+    )
+
+    expect run_command("compare port.json") == CommandResult {
+      exit_code: 1,
+      stderr: "ferry-trials: port.json: two layouts are named \"old\u{200b}\"\n",
+    }
+  })
+}
+
 test "an unknown layout isn't explained" with scenarios {
   with_tool(() => {
     write_file("port.json", case_file("one_type.json"))
