@@ -1,4 +1,6 @@
 // These tests run the real main on a simulated machine, with the real C code.
+import random { Rng }
+import unicode
 import server/scenarios { CommandResult, run_command, write_file }
 import ./erand48 { Batch, Erand48, State }
 import ./samples { small_port, small_port_with }
@@ -385,4 +387,53 @@ test "a bad number from C stops the program, with no results" with scenarios {
       stderr: "ferry-trials: erand48 gave 1.5, which isn't at least 0 and below 1\n",
     }
   })
+}
+
+// Returns a way to type the name that doesn't make it another name.
+fn some_spelling(edit rng: Rng, name: Str) -> Text {
+  ends = ["", "", " ", "\u{a0}", "\u{200b} "]
+  var typed = Text(ends[rng.below(ends.size)])
+  for c in (if rng.chance(0.5) { unicode.nfd(name) } else { unicode.nfc(name) }).chars {
+    if c == ' ' and rng.chance(0.5) {
+      typed.add("\u{a0}")
+    } else {
+      typed.push_char(if rng.chance(0.2) { unicode.upper_char(c) } else { c })
+    }
+
+    if rng.chance(0.1) { typed.add("\u{200b}") }
+  }
+
+  typed + ends[rng.below(ends.size)]
+}
+
+// Reads the small port, with each of these pieces of its text replaced.
+fn read_with(changes: [(Text, Text)]) -> Port? {
+  var source = copy small_port
+  for (old_text, new_text) in changes { source = source.replace(old_text, new_text) }
+  port_file.read(source) catch _ { return none }
+}
+
+test "a name is found just when it would be refused as a repeat" (seed: u64) {
+  var rng = random.new(seed)
+  words = ["caf\u{e9} van", "cafe van", "caf\u{e9}van"]
+  (one, other) = (words[0], words[if rng.chance(0.5) { 0 } else { rng.below(words.size) }])
+  defined = some_spelling(edit rng, one)
+  typed = some_spelling(edit rng, other)
+  is_same = one == other
+  (first, second) = ("\"{defined}\"", "\"{typed}\"")
+
+  expect (read_with([(`"old"`, first), (`"new"`, second)]) is none) == is_same
+  renamed = read_with([(`"new"`, first)]) else panic("the port is fair")
+  found = find_layout(renamed, typed) catch _ { -1 }
+  expect found == (if is_same { 1 } else { -1 })
+
+  // The car has the first name, and the truck, the mix or the lane has the second.
+  expect (read_with([(`"car"`, first), (`"truck"`, second)]) is none) == is_same
+  expected = if is_same { read_with([(`"car"`, first)]) } else { none }
+  expect read_with([(`"car": 3`, "{second}: 3"), (`"car"`, first)]) == expected
+  expect read_with([(`["car"]`, "[{second}]"), (`"car"`, first)]) == expected
+
+  // Naming it both ways counts once in a lane, and is refused in a mix.
+  expect read_with([(`["car"]`, "[{first}, {second}]"), (`"car"`, first)]) == expected
+  expect read_with([(`"car": 3`, "{first}: 3, {second}: 3"), (`"car"`, first)]) is none
 }
