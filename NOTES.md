@@ -19,6 +19,7 @@ None.
 13. `--prefer` changes only the conclusion. Every figure, noise and "Clearly better" stays as it is.
 14. A layout that wins without `--prefer` also wins with it, whichever measure is preferred.
 15. A type that never comes changes no figure of a comparison, whichever lanes take it.
+16. A name is found exactly when it would be refused as a repeat.
 
 ## Other rules
 - Layouts are compared on three measures: vehicles left behind, vehicles stranded and time on the road. One beats another if it's clearly better on at least one and clearly worse on none, so without `--prefer` a trade-off has no winner. A truck counts as one, as a car does.
@@ -44,4 +45,4 @@ None.
 - A port is refused if a type in its traffic has no lane in some layout, or may arrive too late for every ferry that can carry it. That goes for a flow with 0 an hour too.
 - If several sailings leave by the time that the traffic starts, the refusal names the first that's listed.
 - There's one berth, so a port is refused if two ferries would load or leave at the same time. It's also refused if a ferry would start loading before 00:00.
-- A port is refused if it has a field that isn't known, or two layouts or vehicle types with the same name. Case, spaces at either end and the way that an accent was typed don't make a name different.
+- A port is refused if it has a field that isn't known, or two layouts or vehicle types with the same name. README.md says which names are the same.

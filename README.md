@@ -171,6 +171,8 @@ Vehicles join one queue for the booths, check in, and park in a holding lane. On
 
 Times run from `00:00` to `48:00`, for a day that goes past midnight. Lengths are exact to the centimeter, up to 100,000 m, and a flow may have up to 100,000 vehicles an hour.
 
+**Names are the same** if they differ only in case, spaces at either end, the way that an accent was typed, a zero-width space (U+200B), or a no-break space (U+00A0) in place of a space. Two layouts or two types can't have the same name. `--layout`, `mix` and `takes` find a name however it's typed, and it's printed as it was defined. A `mix` that names a type twice is refused, and in `takes` it counts once. Other look-alikes, such as a Cyrillic "о" for a Latin "o", may pass as different names.
+
 **Times after midnight go on from `24:00`,** so half past midnight is `24:30`. A port is refused if a sailing leaves at or before the start of the earliest flow with more than 0 an hour, unless there's no such flow. That can't catch every slip: if traffic starts at `05:00`, or a night flow is written from `00:00`, the next morning's `06:00` passes as that same day's. Write it as `30:00`.
 
 **A vehicle takes the least shared lane.** In the yard and on deck, it goes to the lane with room that takes the fewest types, and then to the first that's listed. Only types that come are counted: those in the mix of a flow with more than 0 an hour. The rule has two limits.

@@ -8,6 +8,7 @@ import system
 import ./draws
 import ./erand48 { Erand48 }
 import ./explanation
+import ./names { key_of }
 import ./port_file { Port }
 import ./report
 import ./scores { Measure }
@@ -59,7 +60,7 @@ fn read_port(file: cli.File) -> Port {
 }
 
 fn find_layout(ferry_port: Port, name: Str) -> Size {
-  ferry_port.layouts.find_where(layout => layout.name == name) else {
+  ferry_port.layouts.find_where(layout => key_of(layout.name) == key_of(name)) else {
     names = ferry_port.layouts.map(layout => "\"{layout.name}\"").join(", ")
     message = system.unquoted_line("there's no layout named \"{name}\", only {names}")
     fail Failure { exit_code: 2, message }
@@ -88,7 +89,11 @@ fn replay(ferry_port: Port, options: Replay) -> Text {
       and seed == options.seed
       and any index, listed in ferry_port.layouts {
         listed == layout
-          and (if options.layout is some(name) { listed.name == name } else { index == 0 })
+          and (if options.layout is some(name) {
+            key_of(listed.name) == key_of(name)
+          } else {
+            index == 0
+          })
           and if options.day is some(asked) {
             day == asked
           } else {

@@ -1,10 +1,10 @@
 // Reads the planner's description of her port, and refuses one that couldn't give a fair trial.
 import json { Json }
 import system
-import unicode
 import ./day { Sailing, Timetable }
 import ./lanes { LanePlan }
 import ./loading { Policy }
+import ./names { NameKey, key_of }
 import ./terminal { Approach, Booths, Layout }
 import ./traffic {
   CheckIn, Flow, Percent, Rate, Share, Traffic, TypeIndex, Vehicle, VehicleType, Weight,
@@ -90,21 +90,21 @@ pub fn read(source: [u8]) -> Port {
   }
 
   entry = json.decode_strict<PortEntry>(source) catch e { fail InvalidPort { message: "{e}" } }
-  check_unique("vehicle types", entry.vehicle_types.map(each => Text(each.name)))
-  check_unique("layouts", entry.layouts.map(each => Text(each.name)))
+  type_names = index_names("vehicle types", entry.vehicle_types.map(each => Text(each.name)))
+  _ = index_names("layouts", entry.layouts.map(each => Text(each.name)))
 
   types = entry.vehicle_types.map(each => {
     VehicleType { name: each.name, length: each.length_m, check_in: each.check_in_seconds }
   })
 
-  flows = entry.traffic.map(flow => flow.resolve(types))
+  flows = entry.traffic.map(flow => flow.resolve(types, type_names))
   expected = Traffic { types, flows, daily_swing: entry.daily_swing_percent }
   coming = expected.types_that_come()
   described = Port {
     name: entry.name,
     traffic: expected,
-    timetable: entry.timetable(types, coming, expected.starts()),
-    layouts: entry.layouts.map(layout => layout.resolve(types, coming)),
+    timetable: entry.timetable(type_names, coming, expected.starts()),
+    layouts: entry.layouts.map(layout => layout.resolve(type_names, coming)),
   }
 
   for flow in flows {
@@ -114,24 +114,38 @@ pub fn read(source: [u8]) -> Port {
   described
 }
 
-fn check_unique(what: Str, names: [Text]) {
-  var seen = Set<Text>()
-  for name in names {
-    if not seen.add(unicode.name_key(name)) {
+// Each name's position in its list.
+type NameIndex { positions: Map<NameKey, Size> }
+
+// Refuses a name that's repeated.
+fn index_names(what: Str, names: [Text]) -> NameIndex {
+  var positions = Map<NameKey, Size>()
+  for position, name in names {
+    key = key_of(name)
+    if positions.has(key) {
       fail InvalidPort { message: "two {what} are named \"{name}\"" }
     }
+
+    positions[key] = position
   }
+
+  NameIndex { positions }
 }
 
-fn find_type(types: [VehicleType], name: Str) -> TypeIndex {
-  types.find_where(each => each.name == name)
+fn find_type(type_names: NameIndex, name: Str) -> TypeIndex {
+  type_names.positions.get(key_of(name))
     else fail InvalidPort { message: "there's no vehicle type named \"{name}\"" }
 }
 
-fn FlowEntry.resolve(self, types: [VehicleType]) -> Flow {
+fn FlowEntry.resolve(self, types: [VehicleType], type_names: NameIndex) -> Flow {
   var mix = List<Share>()
   for name, weight in @mix {
-    mix.push(Share { type_index: find_type(types, name), weight })
+    type_index = find_type(type_names, name)
+    if mix.any(share => share.type_index == type_index) {
+      fail InvalidPort { message: "a mix names \"{types[type_index].name}\" twice" }
+    }
+
+    mix.push(Share { type_index, weight })
   }
 
   // The order of a JSON object's names means nothing, so it mustn't change the result.
@@ -139,20 +153,21 @@ fn FlowEntry.resolve(self, types: [VehicleType]) -> Flow {
   Flow { from: @from.seconds, to: @to.seconds, per_hour: @per_hour, mix }
 }
 
-fn LaneEntry.resolve(self, types: [VehicleType], coming: Set<TypeIndex>) -> LanePlan {
+fn LaneEntry.resolve(self, type_names: NameIndex, coming: Set<TypeIndex>) -> LanePlan {
+  listed = @takes else return LanePlan(@length_m, type_names.positions.values(), coming)
   var takes = List<TypeIndex>()
-  for name in @takes else types.map(each => each.name) { takes.push_unique(find_type(types, name)) }
+  for name in listed { takes.push_unique(find_type(type_names, name)) }
   LanePlan(@length_m, takes, coming)
 }
 
-fn LayoutEntry.resolve(self, types: [VehicleType], coming: Set<TypeIndex>) -> Layout {
-  lanes = @lanes.map(lane => lane.resolve(types, coming))
+fn LayoutEntry.resolve(self, type_names: NameIndex, coming: Set<TypeIndex>) -> Layout {
+  lanes = @lanes.map(lane => lane.resolve(type_names, coming))
   Layout { name: @name, booths: @booths, approach: @approach_m, lanes, loading: @loading }
 }
 
 fn PortEntry.timetable(
   self,
-  types: [VehicleType],
+  type_names: NameIndex,
   coming: Set<TypeIndex>,
   traffic_starts: Seconds?,
 ) -> Timetable {
@@ -162,7 +177,7 @@ fn PortEntry.timetable(
 
   var sailings = List<Sailing>()
   for ferry in @ferries {
-    deck = ferry.deck.map(lane => lane.resolve(types, coming))
+    deck = ferry.deck.map(lane => lane.resolve(type_names, coming))
     for time in ferry.departs {
       // This comes first, since it's the likelier cause of the other refusals.
       if traffic_starts is some(start) and time.seconds <= start {

@@ -112,6 +112,11 @@ test "names that read the same count as the same" {
   expect read(accents) fails InvalidPort { .. }
 }
 
+test "a mix that names a type twice is refused, however it's typed" {
+  expect refusal(`"car": 3`, `"CAR": 3, " Car": 1`) == `a mix names "car" twice`
+  expect refusal(`"car": 3`, `"car": 3, "car": 1`) == `"traffic[0].mix.*, line 7": appears twice`
+}
+
 test "a bad value is refused, with its place in the file" {
   expect refusal(`"booths": 1`, `"booths": 0`) == `"layouts[0].booths": must be at least 1`
   expect refusal(`"booths"`, `"boths"`)
