@@ -12,6 +12,13 @@ pub fn LanePlan.new(length: Length, takes: List<TypeIndex>, coming: Set<TypeInde
   LanePlan { length, takes, shared_by: takes.count(type_index => coming.has(type_index)) }
 }
 
+// Each lane is shared by just those of its types that are `coming`.
+pub spec fn count_only(plans: [LanePlan], coming: Set<TypeIndex>) -> Bool {
+  every plan in plans {
+    plan.shared_by == plan.takes.count(type_index => coming.has(type_index))
+  }
+}
+
 // Whether the lane would take such a vehicle if it were empty.
 pub fn LanePlan.suits(self, type_index: TypeIndex, length: Length) -> Bool {
   length <= @length and @takes.has(type_index)

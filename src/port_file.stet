@@ -2,7 +2,7 @@
 import json { Json }
 import system
 import ./day { Sailing, Timetable }
-import ./lanes { LanePlan }
+import ./lanes { LanePlan, count_only }
 import ./loading { Policy }
 import ./names { NameKey, key_of }
 import ./terminal { Approach, Booths, Layout }
@@ -89,6 +89,14 @@ pub fn read(source: [u8]) -> Port {
     every sailing in result.timetable.sailings { result.traffic.is_under_way_by(sailing.departs) }
   }
 
+  // Only the types that come count as sharing a holding lane or a deck lane.
+  claim if succeeds {
+    (every layout in result.layouts { count_only(layout.lanes, result.traffic.types_that_come()) })
+      and every sailing in result.timetable.sailings {
+        count_only(sailing.deck, result.traffic.types_that_come())
+      }
+  }
+
   entry = json.decode_strict<PortEntry>(source) catch e { fail InvalidPort { message: "{e}" } }
   type_names = index_names("vehicle types", entry.vehicle_types.map(each => Text(each.name)))
   _ = index_names("layouts", entry.layouts.map(each => Text(each.name)))
@@ -107,10 +115,7 @@ pub fn read(source: [u8]) -> Port {
     layouts: entry.layouts.map(layout => layout.resolve(type_names, coming)),
   }
 
-  for flow in flows {
-    for share in flow.mix { described.check_served(flow, share.type_index) }
-  }
-
+  described.check_all_served()
   described
 }
 
@@ -160,8 +165,20 @@ fn LaneEntry.resolve(self, type_names: NameIndex, coming: Set<TypeIndex>) -> Lan
   LanePlan(@length_m, takes, coming)
 }
 
+fn resolve_lanes(
+  lanes: [LaneEntry],
+  type_names: NameIndex,
+  coming: Set<TypeIndex>,
+) -> List<LanePlan> {
+  claim if succeeds { count_only(result, coming) }
+
+  lanes.map(lane => lane.resolve(type_names, coming))
+}
+
 fn LayoutEntry.resolve(self, type_names: NameIndex, coming: Set<TypeIndex>) -> Layout {
-  lanes = @lanes.map(lane => lane.resolve(type_names, coming))
+  claim if succeeds { count_only(result.lanes, coming) }
+
+  lanes = resolve_lanes(@lanes, type_names, coming)
   Layout { name: @name, booths: @booths, approach: @approach_m, lanes, loading: @loading }
 }
 
@@ -171,14 +188,22 @@ fn PortEntry.timetable(
   coming: Set<TypeIndex>,
   traffic_starts: Seconds?,
 ) -> Timetable {
+  claim if succeeds {
+    every sailing in result.sailings { count_only(sailing.deck, coming) }
+  }
+
   claim if succeeds and traffic_starts is some(start) {
     every sailing in result.sailings { start < sailing.departs }
   }
 
   var sailings = List<Sailing>()
   for ferry in @ferries {
-    deck = ferry.deck.map(lane => lane.resolve(type_names, coming))
+    invariant every sailing in sailings { count_only(sailing.deck, coming) }
+
+    deck = resolve_lanes(ferry.deck, type_names, coming)
     for time in ferry.departs {
+      invariant every sailing in sailings { count_only(sailing.deck, coming) }
+
       // This comes first, since it's the likelier cause of the other refusals.
       if traffic_starts is some(start) and time.seconds <= start {
         fail InvalidPort {
@@ -204,6 +229,18 @@ fn PortEntry.timetable(
   }
 
   Timetable { sailings, cutoff: @cutoff_minutes * minute }
+}
+
+fn Port.check_all_served(self) {
+  claim if succeeds {
+    every vehicle: Vehicle {
+      if @traffic.may_bring(vehicle) { @serves(vehicle) }
+    }
+  }
+
+  for flow in @traffic.flows {
+    for share in flow.mix { @check_served(flow, share.type_index) }
+  }
 }
 
 // A vehicle with no lane would block a booth all day, and one with no ferry would be stranded
