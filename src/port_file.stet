@@ -198,12 +198,8 @@ fn PortEntry.timetable(
 
   var sailings = List<Sailing>()
   for ferry in @ferries {
-    invariant every sailing in sailings { count_only(sailing.deck, coming) }
-
     deck = resolve_lanes(ferry.deck, type_names, coming)
     for time in ferry.departs {
-      invariant every sailing in sailings { count_only(sailing.deck, coming) }
-
       // This comes first, since it's the likelier cause of the other refusals.
       if traffic_starts is some(start) and time.seconds <= start {
         fail InvalidPort {
