@@ -1,7 +1,7 @@
 # Notes
 
 ## Open questions
-None.
+1. Should a flow with 0 an hour be let off the check that its types have a lane and a ferry? Such a flow doesn't count for the choice of a lane, or for when the traffic starts. But a port is still refused if a type in its mix has no lane in some layout, or no ferry, though that type may never come. The ticket doesn't name that check, so it's kept.
 
 ## Rules that must always hold
 1. Every layout faces the very same vehicles, arriving at the same moments.

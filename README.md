@@ -189,6 +189,7 @@ The proofs start from the port as it was read, and hold for any numbers that C g
 **The vehicles**
 - Each vehicle has its type's length, and comes from a flow that has its type in the mix. They're numbered in order of arrival. How many come is only tested.
 - If a port is accepted, every vehicle has a lane in each layout, and is in time for a ferry that can carry it.
+- If a port is accepted and has traffic, every sailing leaves after the start of some flow with more than 0 an hour.
 - A comparison draws each day's vehicles once, and plays exactly those once through each layout. Each score is filed under its own layout and day.
 - All three commands ask for a day's vehicles in the same way, by your seed and the day's number. That asking again gives the same vehicles, and that another seed or day gives others, is only tested.
 
@@ -201,7 +202,7 @@ The proofs start from the port as it was read, and hold for any numbers that C g
 - A vehicle only blocks its booth while no lane has room for it, or while vehicles are boarding and the room is being saved for one that was held before it.
 - If a ferry leaves without a vehicle that had already checked in, then either that vehicle doesn't fit aboard, or another that's waiting, and could share a holding lane with it, doesn't. That the other is really in front of it is only tested.
 - A latecomer is never chosen to board while a vehicle that was in time for that sailing is at the front of a lane and fits aboard.
-- Nobody overtakes in the queue or in a lane. A vehicle goes to the lane with room that takes the fewest types, and then to the first that's listed. The layout's `loading` picks who boards next, with latecomers last. These are proved of each single choice. That a whole day is made of those choices is only tested.
+- Nobody overtakes in the queue or in a lane. A vehicle goes to the lane with room that takes the fewest types that come, and then to the first that's listed. The layout's `loading` picks who boards next, with latecomers last. These are proved of each single choice. That a whole day is made of those choices is only tested, and so is the rule that a type that never comes changes no figure of a comparison.
 
 **The scores**
 - A day's score counts each of its vehicles once. Left behind, missed a sailing, stranded, and the total and longest wait are as defined above, and a stranded vehicle always counts as left behind.
@@ -215,6 +216,7 @@ Here "clearly" means by more than the noise. That the noise is the right size fo
 - One layout beats another if it's clearly better on at least one measure and clearly worse on none. With `--prefer`, it's also enough to be clearly better on that measure, unless it clearly strands more.
 - Whatever is preferred, a layout that clearly strands more vehicles than another never beats it, and is never the winner. One that strands more by less than the noise can still win.
 - A layout never beats one that's clearly better on the preferred measure.
+- Where one layout beats another although the preferred measure is too close to call, it's clearly better on another measure and clearly worse on none. And only clearly stranding more can keep a clear lead on the preferred measure from beating a layout. That the conclusion has a line for just the right pairs is only tested.
 - `--prefer` changes only the conclusion. A layout that wins without it also wins with it. One that only wins with it is clearly worse than some layout on another measure.
 
 **The explanation**
@@ -227,4 +229,4 @@ Here "clearly" means by more than the noise. That the noise is the right size fo
 
 **Checked at run time:** every number from C is at least 0 and below 1, or the program stops with no results. It's proved that this check lets no bad number through, and changes no good one. Each arrival is also checked to be within its flow's hours, and each check-in time within its type's range, or the program panics.
 
-**Also only tested:** the C code, against the formula in POSIX; the traffic's distributions, and its three separate streams; the order of events within a second, and of held vehicles; whole days, against a model that ticks a second at a time; an explanation's own 5%; what each sailing carried, each type's other figures, and each lane's peak and time full; that the port is read as the file describes it, and that a fair one is accepted; reading the options; and printing. So are the averages, the "Noise" and "Clearly better" columns, the "Preferred" and "Ruled out" lines, the sentence under the winner, the caution and the timeline.
+**Also only tested:** the C code, against the formula in POSIX; the traffic's distributions, and its three separate streams; the order of events within a second, and of held vehicles; whole days, against a model that ticks a second at a time; an explanation's own 5%; what each sailing carried, each type's other figures, and each lane's peak and time full; that the port is read as the file describes it, and that a fair one is accepted; which names are the same, and that a name is found exactly when it would be refused as a repeat; reading the options; and printing. So are the averages, the "Noise" and "Clearly better" columns, the "Preferred" and "Ruled out" lines, the sentences under the winner, the caution and the timeline.
