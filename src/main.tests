@@ -3,7 +3,7 @@ import random { Rng }
 import unicode
 import server/scenarios { CommandResult, run_command, write_file }
 import ./erand48 { Batch, Erand48, State }
-import ./samples { small_port, small_port_with }
+import ./samples { port_with, rows_of, small_port, small_port_with }
 
 fn with_tool(scene: fn()) {
   scenarios.run(main, autostart: false, files: [], () => {
@@ -288,9 +288,7 @@ test "a trial that's one day short of 500 ends with a caution, even with a winne
 test "a port with no traffic has no waits and no winner" with scenarios {
   with_tool(() => {
     write_file("quiet.json", small_port_with(`"per_hour": 20`, `"per_hour": 0`))
-    lines = run_command("compare quiet.json --days 20").stdout
-      .lines()
-      .map(line => line.words().list().join(" "))
+    lines = rows_of(run_command("compare quiet.json --days 20").stdout)
     expect lines[4] == "old 0.00 0.00 - - - 0.00"
     expect lines.last_items(2) == [
       "No winner: no layout stands clear of all the others.",
@@ -323,19 +321,14 @@ test "a lane's peak is the most that a replay of every move shows in it" with sc
   })
 }
 
-// Returns what a command prints, without the padding that lines up its tables.
-fn rows_of(command: Str) -> List<Text> {
-  run_command(command).stdout.lines().map(line => line.words().list().join(" "))
-}
-
 test "showing one layout only leaves lines out, and changes no figure" with scenarios {
   with_tool(() => {
     third =
       `"layouts": [{"name": "tiny", "booths": 1, "approach_m": 0, "lanes": [{"length_m": 18}]},`
     write_file("three.json", small_port_with(`"layouts": [`, third))
     name = each("tiny", "old", "new")
-    whole = rows_of("explain three.json --days 20")
-    shown = rows_of("explain three.json --days 20 --layout {name}")
+    whole = rows_of(run_command("explain three.json --days 20").stdout)
+    shown = rows_of(run_command("explain three.json --days 20 --layout {name}").stdout)
     expect shown.all(line => whole.has(line))
     expect shown.filter(line => line.contains(" vs "))
       == whole.filter(line => line.contains(" vs ") and line.contains(name))
@@ -406,11 +399,9 @@ fn some_spelling(edit rng: Rng, name: Str) -> Text {
   typed + ends[rng.below(ends.size)]
 }
 
-// Reads the small port, with each of these pieces of its text replaced.
-fn read_with(changes: [(Text, Text)]) -> Port? {
-  var source = copy small_port
-  for (old_text, new_text) in changes { source = source.replace(old_text, new_text) }
-  port_file.read(source) catch _ { return none }
+// Reads the small port with these changes, or returns none if it's refused.
+fn accepted(changes: [(Text, Text)]) -> Port? {
+  port_file.read(port_with(small_port, changes)) catch _ { return none }
 }
 
 test "a name is found just when it would be refused as a repeat" (seed: u64) {
@@ -422,18 +413,18 @@ test "a name is found just when it would be refused as a repeat" (seed: u64) {
   is_same = one == other
   (first, second) = ("\"{defined}\"", "\"{typed}\"")
 
-  expect (read_with([(`"old"`, first), (`"new"`, second)]) is none) == is_same
-  renamed = read_with([(`"new"`, first)]) else panic("the port is fair")
+  expect (accepted([(`"old"`, first), (`"new"`, second)]) is none) == is_same
+  renamed = accepted([(`"new"`, first)]) else panic("the port is fair")
   found = find_layout(renamed, typed) catch _ { -1 }
   expect found == (if is_same { 1 } else { -1 })
 
   // The car has the first name, and the truck, the mix or the lane has the second.
-  expect (read_with([(`"car"`, first), (`"truck"`, second)]) is none) == is_same
-  expected = if is_same { read_with([(`"car"`, first)]) } else { none }
-  expect read_with([(`"car": 3`, "{second}: 3"), (`"car"`, first)]) == expected
-  expect read_with([(`["car"]`, "[{second}]"), (`"car"`, first)]) == expected
+  expect (accepted([(`"car"`, first), (`"truck"`, second)]) is none) == is_same
+  expected = if is_same { accepted([(`"car"`, first)]) } else { none }
+  expect accepted([(`"car": 3`, "{second}: 3"), (`"car"`, first)]) == expected
+  expect accepted([(`["car"]`, "[{second}]"), (`"car"`, first)]) == expected
 
   // Naming it both ways counts once in a lane, and is refused in a mix.
-  expect read_with([(`["car"]`, "[{first}, {second}]"), (`"car"`, first)]) == expected
-  expect read_with([(`"car": 3`, "{first}: 3, {second}: 3"), (`"car"`, first)]) is none
+  expect accepted([(`["car"]`, "[{first}, {second}]"), (`"car"`, first)]) == expected
+  expect accepted([(`"car": 3`, "{first}: 3, {second}: 3"), (`"car"`, first)]) is none
 }

@@ -1,26 +1,43 @@
 import random { Rng }
-
-fn steady_days(left_behind: Size) -> List<Score> { List.filled(50, Score { left_behind }) }
+import ./samples { rows_of, steady_days }
 
 test "with no winner, the layouts that were beaten are still ruled out" {
-  trial = Trial { seed: 1, days: 50, scores: [steady_days(9), steady_days(1), steady_days(1)] }
+  trial = Trial {
+    seed: 1,
+    days: 50,
+    scores: [
+      steady_days(50, left_behind: 9),
+      steady_days(50, left_behind: 1),
+      steady_days(50, left_behind: 1),
+    ],
+  }
+
   expect conclusion(["a", "b", "c"], trial, strictness: 11)
     == "No winner: no layout stands clear of all the others.\nRuled out: a, which is beaten by b.\n"
 }
 
 test "a layout isn't ruled out by one that strands more, but may be by one that strands fewer" {
-  strands_some = List.filled(50, Score { left_behind: 2, stranded: 1 })
-  trial = Trial { seed: 1, days: 50, scores: [strands_some, steady_days(9)] }
+  strands_some = steady_days(50, left_behind: 2, stranded: 1)
+  trial = Trial { seed: 1, days: 50, scores: [strands_some, steady_days(50, left_behind: 9)] }
   expect not conclusion(["a", "b"], trial, strictness: 10).contains("Ruled out")
 
-  with_ties = Trial { ..trial, scores: [strands_some, steady_days(2), steady_days(2)] }
+  with_ties = Trial {
+    ..trial,
+    scores: [strands_some, steady_days(50, left_behind: 2), steady_days(50, left_behind: 2)],
+  }
+
   expect conclusion(["a", "b", "c"], with_ties, strictness: 12)
     .ends_with("\nRuled out: a, which is beaten by b.\n")
 }
 
 test "a winner is said to need its preference if it does against any one layout" {
-  on_road = List.filled(50, Score { left_behind: 1, road_time: 60 })
-  trial = Trial { seed: 1, days: 50, scores: [steady_days(9), steady_days(5), on_road] }
+  on_road = steady_days(50, left_behind: 1, road_time: 60)
+  trial = Trial {
+    seed: 1,
+    days: 50,
+    scores: [steady_days(50, left_behind: 9), steady_days(50, left_behind: 5), on_road],
+  }
+
   expect conclusion(["a", "b", "c"], trial, strictness: 12, preferred: :road_time).lines() == [
     "Preferred: fewer minutes on the road.",
     "Winner: b",
@@ -30,9 +47,14 @@ test "a winner is said to need its preference if it does against any one layout"
 }
 
 test "with a preference, a layout still isn't ruled out by one that strands more" {
-  on_road = List.filled(50, Score { left_behind: 1, road_time: 60 })
-  strands_some = List.filled(50, Score { left_behind: 2, stranded: 1 })
-  trial = Trial { seed: 1, days: 50, scores: [on_road, strands_some, steady_days(9)] }
+  on_road = steady_days(50, left_behind: 1, road_time: 60)
+  strands_some = steady_days(50, left_behind: 2, stranded: 1)
+  trial = Trial {
+    seed: 1,
+    days: 50,
+    scores: [on_road, strands_some, steady_days(50, left_behind: 9)],
+  }
+
   expect conclusion(["a", "b", "c"], trial, strictness: 12, preferred: :road_time).lines() == [
     "Preferred: fewer minutes on the road.",
     "No winner: no layout stands clear of all the others.",
@@ -43,9 +65,14 @@ test "with a preference, a layout still isn't ruled out by one that strands more
 
 // The freak days hide the road's differences with b, so left behind decides those pairs.
 test "layouts that beat each other in a circle are all ruled out" {
-  freak_days = List.filled(1, Score { left_behind: 2, road_time: 9000 }) + steady_days(2)[1..]
-  on_road = List.filled(50, Score { left_behind: 1, road_time: 60 })
-  trial = Trial { seed: 1, days: 50, scores: [steady_days(3), freak_days, on_road] }
+  freak_days = steady_days(1, left_behind: 2, road_time: 9000) + steady_days(49, left_behind: 2)
+  on_road = steady_days(50, left_behind: 1, road_time: 60)
+  trial = Trial {
+    seed: 1,
+    days: 50,
+    scores: [steady_days(50, left_behind: 3), freak_days, on_road],
+  }
+
   expect conclusion(["a", "b", "c"], trial, strictness: 12, preferred: :road_time).lines()[2..] == [
     "Ruled out: a, which is beaten by b.",
     "Ruled out: b, which is beaten by c.",
@@ -54,9 +81,14 @@ test "layouts that beat each other in a circle are all ruled out" {
 }
 
 test "each pair of layouts is compared once, and the better one is named whichever is first" {
-  scores: List<List<Score>> = [steady_days(5), steady_days(9), steady_days(1), steady_days(5)]
-  rows = head_to_head(["a", "b", "c", "d"], Trial { seed: 1, days: 50, scores }, :left_behind, 8)
-  expect rows.lines()[1..].map(row => row.words().list().join(" ")) == [
+  scores: List<List<Score>> = [
+    steady_days(50, left_behind: 5),
+    steady_days(50, left_behind: 9),
+    steady_days(50, left_behind: 1),
+    steady_days(50, left_behind: 5),
+  ]
+  pairs = head_to_head(["a", "b", "c", "d"], Trial { seed: 1, days: 50, scores }, :left_behind, 8)
+  expect rows_of(pairs)[1..] == [
     "b vs a +4.00 1.60 a",
     "c vs a -4.00 1.60 c",
     "d vs a 0.00 0.00 (too close to call)",
@@ -95,7 +127,7 @@ fn row_for(gaps: [Int], measure: Measure, strictness: Strictness) -> Text {
     gaps.map(gap => Score { left_behind: 200 + gap, stranded: 200 + gap, road_time: 200 + gap })
   base = gaps.map(_ => Score { left_behind: 200, stranded: 200, road_time: 200 })
   trial = Trial { seed: 1, days: gaps.size, scores: [base, rival] }
-  head_to_head(["a", "b"], trial, measure, strictness).lines()[1].words().list().join(" ")
+  rows_of(head_to_head(["a", "b"], trial, measure, strictness))[1]
 }
 
 test "a difference that's only just clear is shown as larger than its noise" {

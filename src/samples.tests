@@ -1,6 +1,7 @@
-// Vehicles, lanes and ports for the other tests.
+// Vehicles, lanes, scores and ports for the other tests, and a way to read a table.
 import ./day { Sailing, Timetable }
 import ./lanes { LanePlan }
+import ./scores { Score }
 import ./terminal { Approach, Booths, Layout }
 import ./traffic { Vehicle }
 import ./units { Length, Seconds }
@@ -39,11 +40,35 @@ pub fn timetable_of(
   }
 }
 
+// A layout's scores, if every day goes the same way.
+pub fn steady_days(
+  count: Size,
+  left_behind: Size,
+  stranded: Size = 0,
+  road_time: Seconds = 0,
+) -> List<Score> {
+  List.filled(count, Score { left_behind, stranded, road_time })
+}
+
 // A morning at a small port, where the second layout has room for more trucks.
 pub const small_port: [u8] = embed "../test/small_port.json"
 
-pub fn small_port_with(old_text: Str, new_text: Str) -> List<u8> {
-  require small_port.contains(old_text)
+// Replaces each of these pieces of a port's text, in turn.
+pub fn port_with(original: [u8], changes: [(Text, Text)]) -> List<u8> {
+  var source = copy original
+  for (old_text, new_text) in changes {
+    if not source.contains(old_text) { panic("the port has the text that's to be replaced") }
+    source = source.replace(old_text, new_text)
+  }
 
-  small_port.replace(old_text, new_text)
+  source
+}
+
+pub fn small_port_with(old_text: Str, new_text: Str) -> List<u8> {
+  port_with(small_port, [(old_text, new_text)])
+}
+
+// Returns the lines of a report, without the padding that lines up its tables.
+pub fn rows_of(report: Str) -> List<Text> {
+  report.lines().map(line => line.words().list().join(" "))
 }

@@ -1,14 +1,5 @@
 import random
-import ./units { Seconds }
-
-fn days_of(
-  count: Size,
-  left_behind: Size,
-  stranded: Size = 0,
-  road_time: Seconds = 0,
-) -> List<Score> {
-  List.filled(count, Score { left_behind, stranded, road_time })
-}
+import ./samples { steady_days }
 
 fn winner_of(layouts: [List<Score>], preferred: Measure? = none) -> Size? {
   winner(layouts, strictness_for(layouts.size), preferred)
@@ -47,64 +38,64 @@ test "the types share their 5% as closely as they can, and fewer than three coun
 }
 
 test "a steady difference wins once there are enough days" {
-  expect winner_of([days_of(10, left_behind: 50), days_of(10, left_behind: 1)]) is none
-  expect winner_of([days_of(11, left_behind: 50), days_of(11, left_behind: 1)]) == 1
+  expect winner_of([steady_days(10, left_behind: 50), steady_days(10, left_behind: 1)]) is none
+  expect winner_of([steady_days(11, left_behind: 50), steady_days(11, left_behind: 1)]) == 1
 }
 
 test "a few freak days don't make a winner, however bad they were" {
-  unlucky = days_of(5, left_behind: 1_000_000_000_000) + days_of(995, left_behind: 0)
-  expect winner_of([unlucky, days_of(1000, left_behind: 0)]) is none
+  unlucky = steady_days(5, left_behind: 1_000_000_000_000) + steady_days(995, left_behind: 0)
+  expect winner_of([unlucky, steady_days(1000, left_behind: 0)]) is none
 }
 
 test "a tie for first place has no winner" {
-  (good, bad) = (days_of(100, left_behind: 1), days_of(100, left_behind: 9))
+  (good, bad) = (steady_days(100, left_behind: 1), steady_days(100, left_behind: 9))
   expect winner_of([good, bad, good]) is none
   expect winner_of([bad, good, bad]) == 1
 }
 
 test "the road alone can decide, but a trade-off has no winner" {
-  clear_road = days_of(100, left_behind: 5)
-  expect winner_of([clear_road, days_of(100, left_behind: 5, road_time: 60)]) == 0
-  expect winner_of([clear_road, days_of(100, left_behind: 4, road_time: 60)]) is none
+  clear_road = steady_days(100, left_behind: 5)
+  expect winner_of([clear_road, steady_days(100, left_behind: 5, road_time: 60)]) == 0
+  expect winner_of([clear_road, steady_days(100, left_behind: 4, road_time: 60)]) is none
 }
 
 test "stranding alone can decide, and nothing makes up for it" {
-  strands_some = days_of(100, left_behind: 5, stranded: 1)
-  expect winner_of([strands_some, days_of(100, left_behind: 5)]) == 1
-  expect winner_of([strands_some, days_of(100, left_behind: 5000, road_time: 9000)]) is none
+  strands_some = steady_days(100, left_behind: 5, stranded: 1)
+  expect winner_of([strands_some, steady_days(100, left_behind: 5)]) == 1
+  expect winner_of([strands_some, steady_days(100, left_behind: 5000, road_time: 9000)]) is none
 }
 
 test "stranding more on a few freak days doesn't cost a layout its win" {
-  unlucky = days_of(5, left_behind: 1, stranded: 1) + days_of(95, left_behind: 1)
-  expect winner_of([unlucky, days_of(100, left_behind: 9)]) == 0
+  unlucky = steady_days(5, left_behind: 1, stranded: 1) + steady_days(95, left_behind: 1)
+  expect winner_of([unlucky, steady_days(100, left_behind: 9)]) == 0
 }
 
 test "a preference settles a trade-off, unless that measure is too close to call" {
-  layouts = [days_of(100, left_behind: 5), days_of(100, left_behind: 4, road_time: 60)]
+  layouts = [steady_days(100, left_behind: 5), steady_days(100, left_behind: 4, road_time: 60)]
   expect winner_of(layouts, preferred: :road_time) == 0
   expect winner_of(layouts, preferred: :left_behind) == 1
   expect winner_of(layouts, preferred: :stranded) is none
 }
 
 test "no preference makes up for stranding" {
-  strands_some = days_of(100, left_behind: 5, stranded: 1)
-  layouts = [strands_some, days_of(100, left_behind: 5000, road_time: 9000)]
+  strands_some = steady_days(100, left_behind: 5, stranded: 1)
+  layouts = [strands_some, steady_days(100, left_behind: 5000, road_time: 9000)]
   expect winner_of(layouts, preferred: each(Measure.left_behind, Measure.road_time)) is none
   expect winner_of(layouts, preferred: :stranded) == 1
 }
 
 test "a few freak days neither win by a preference nor cost a layout that win" {
-  steady = days_of(100, left_behind: 1, road_time: 60)
-  lucky = days_of(5, left_behind: 9) + days_of(95, left_behind: 9, road_time: 60)
+  steady = steady_days(100, left_behind: 1, road_time: 60)
+  lucky = steady_days(5, left_behind: 9) + steady_days(95, left_behind: 9, road_time: 60)
   expect winner_of([lucky, steady], preferred: :road_time) == 1
 
-  unlucky = days_of(5, left_behind: 9, stranded: 1) + days_of(95, left_behind: 9)
+  unlucky = steady_days(5, left_behind: 9, stranded: 1) + steady_days(95, left_behind: 9)
   expect winner_of([unlucky, steady], preferred: :road_time) == 0
 }
 
 // Any score from 0 to 2 on each measure, which stays the same from day to day.
 fn each_steady_layout() -> List<Score> {
-  days_of(20, left_behind: each(0..3), stranded: each(0..3), road_time: each(0..3))
+  steady_days(20, left_behind: each(0..3), stranded: each(0..3), road_time: each(0..3))
 }
 
 test "every pair is judged as the rule for a preference says" {
@@ -160,7 +151,7 @@ test "luck alone shows a clear difference for any type in at most 5% of explanat
 test "the noise that's shown agrees with the finding" (gaps: List<i8>) {
   if gaps.is_empty() { return }
   days = gaps.map(gap => Score { left_behind: 200 + Int(gap) })
-  found = difference(days, days_of(gaps.size, left_behind: 200), :left_behind)
+  found = difference(days, steady_days(gaps.size, left_behind: 200), :left_behind)
   margin = found.per_day().abs() - found.noise(9)
   expect if found.finding(9) == :too_close { margin < 1e-9 } else { margin > 0.0 }
 }
