@@ -3,8 +3,9 @@ import random { Rng }
 import unicode
 import server/scenarios { CommandResult, run_command, write_file }
 import ./erand48 { Batch, Erand48, State }
-import ./samples { port_with, rows_of, small_port, small_port_with }
+import ./samples { otter_bay, port_with, rows_of, small_port, small_port_with }
 
+// The machine starts with the small port in cove.json.
 fn with_tool(scene: fn()) {
   scenarios.run(main, autostart: false, files: [], () => {
     write_file("cove.json", small_port)
@@ -12,16 +13,12 @@ fn with_tool(scene: fn()) {
   })
 }
 
-const expected_comparison: [u8] = embed "../test/small_port.compare.txt"
-
-test "a comparison, in full" with scenarios {
-  with_tool(() => {
-    expect run_command("compare cove.json --days 100")
-      == CommandResult { stdout: expected_comparison.utf8_lossy() }
-  })
+// Runs a command with this port in port.json.
+fn run_on(source: [u8], command: Str) -> CommandResult {
+  write_file("port.json", source)
+  run_command(command)
 }
 
-// NAME.txt is what a command prints, and NAME.json is its port, unless a test gives another.
 const cases = embed "../test/cases/"
 
 fn case_file(name: Str) -> Text {
@@ -29,9 +26,28 @@ fn case_file(name: Str) -> Text {
   contents.utf8_lossy()
 }
 
-fn expect_case(name: Str, command: Str) {
-  write_file("port.json", case_file("{name}.json"))
-  expect run_command(command) == CommandResult { stdout: case_file("{name}.txt") }
+fn case_port(name: Str) -> Text { case_file("{name}.json") }
+fn case_output(name: Str) -> Text { case_file("{name}.txt") }
+
+// The command has to print the case's output. It runs `on` the port that's given, or else on the
+// one with the case's name.
+fn expect_case(name: Str, command: Str, on: [u8]? = none) {
+  outcome = if on is some(source) {
+    run_on(source, command)
+  } else {
+    run_on(case_port(name), command)
+  }
+
+  expect outcome == CommandResult { stdout: case_output(name) }
+}
+
+// What the tool gives if it refuses port.json.
+fn refusal(message: Str) -> CommandResult {
+  CommandResult { exit_code: 1, stderr: "ferry-trials: port.json: {message}\n" }
+}
+
+test "a comparison, in full" with scenarios {
+  with_tool(() => expect_case("small_port_compare", "compare port.json --days 100", on: small_port))
 }
 
 test "leaving fewer behind by stranding more doesn't win" with scenarios {
@@ -69,35 +85,29 @@ test "a sailing that leaves by the time that the traffic starts is refused" with
       ("sails_as_traffic_starts", "replay", "07:00", "07:00"),
     )
 
-    write_file("port.json", case_file("{name}.json"))
-    expect run_command("{command} port.json") == CommandResult {
-      exit_code: 1,
-      stderr: "ferry-trials: port.json: the {departs} sailing leaves before any traffic, which starts at {starts}. Times after midnight go on from 24:00\n",
-    }
+    expect run_on(case_port(name), "{command} port.json") == refusal(
+      "the {departs} sailing leaves before any traffic, which starts at {starts}. Times after midnight go on from 24:00"
+    )
   })
 }
 
 test "a sailing after midnight is played if it's written from 24:00" with scenarios {
   with_tool(() => {
-    write_file("port.json", case_file("after_midnight.json").replace("00:30", "24:30"))
-    today = run_command("compare port.json").stdout.lines()[4].words().list()
+    mended = port_with(case_port("after_midnight"), [("00:30", "24:30")])
+    today = run_on(mended, "compare port.json").stdout.lines()[4].words().list()
     expect today[0] == "today" and today[2] == "1.11"
   })
 }
 
-const otter_bay: [u8] = embed "../ports/otter-bay.json"
-
 test "each preference has its own conclusion for the same trade-off" with scenarios {
   with_tool(() => {
     (word, name) = each(
-      ("road", "prefer_road"),
-      ("left-behind", "prefer_left_behind"),
-      ("stranded", "prefer_too_close"),
+      ("road", "otter_bay_prefer_road"),
+      ("left-behind", "otter_bay_prefer_left_behind"),
+      ("stranded", "otter_bay_prefer_stranded"),
     )
 
-    write_file("port.json", otter_bay)
-    expect run_command("compare port.json --prefer {word}")
-      == CommandResult { stdout: case_file("{name}.txt") }
+    expect_case(name, "compare port.json --prefer {word}", on: otter_bay)
   })
 }
 
@@ -112,7 +122,7 @@ test "a winner that didn't need the preference keeps its sentence" with scenario
 }
 
 test "a winner that the preferred measure didn't decide says so" with scenarios {
-  with_tool(() => expect_case("prefer_undecided", "compare port.json --prefer road --seed 2"))
+  with_tool(() => expect_case("other_measures_decide", "compare port.json --prefer road --seed 2"))
 }
 
 test "a preference can rule a layout out without making a winner" with scenarios {
@@ -127,12 +137,12 @@ test "a preference doesn't make up for too few days" with scenarios {
 
 test "preferring fewer left behind doesn't make a winner of stranding more" with scenarios {
   with_tool(() => {
-    write_file("port.json", case_file("stranding_trade_off.json"))
-    expect run_command("compare port.json --prefer left-behind") == CommandResult {
-      stdout: case_file("stranding_trade_off.txt")
-          .replace("No winner", "Preferred: fewer vehicles left behind.\nNo winner")
-        + "Stranding outweighs the preference: cars first clearly strands more than trucks first.\n",
-    }
+    expect run_on(case_port("stranding_trade_off"), "compare port.json --prefer left-behind")
+      == CommandResult {
+        stdout: case_output("stranding_trade_off")
+            .replace("No winner", "Preferred: fewer vehicles left behind.\nNo winner")
+          + "Stranding outweighs the preference: cars first clearly strands more than trucks first.\n",
+      }
   })
 }
 
@@ -151,7 +161,7 @@ test "a layout that wins anyway only gains the line that names the preference" w
     )
 
     expect run_command("compare cove.json --days 100 --prefer {word}") == CommandResult {
-      stdout: expected_comparison.utf8_lossy()
+      stdout: case_output("small_port_compare")
         .replace("Winner:", "Preferred: fewer {wording}.\nWinner:"),
     }
   })
@@ -197,7 +207,13 @@ test "one day in which vehicles are left for all four reasons" with scenarios {
 }
 
 test "a truck whose room went to a latecomer was stuck" with scenarios {
-  with_tool(() => expect_case("latecomers_room", "explain port.json --layout 'one lane' --days 41"))
+  with_tool(
+    () => expect_case(
+      "latecomers_room",
+      "explain port.json --layout 'one lane' --days 41",
+      on: case_port("latecomer_in_front"),
+    )
+  )
 }
 
 test "one of three layouts, with odd lanes and a type that never comes" with scenarios {
@@ -229,33 +245,23 @@ test "the layout today is found as Today" with scenarios {
 
 test "a zero-width space doesn't make a layout's name new" with scenarios {
   with_tool(() => {
-    write_file(
-      "port.json",
-      otter_bay.replace(`"today"`, `"old"`).replace(`"second booth"`, `"old\u200b"`),
-    )
-
-    expect run_command("compare port.json") == CommandResult {
-      exit_code: 1,
-      stderr: "ferry-trials: port.json: two layouts are named \"old\u{200b}\"\n",
-    }
+    repeated = port_with(otter_bay, [(`"today"`, `"old"`), (`"second booth"`, `"old\u200b"`)])
+    expect run_on(repeated, "compare port.json") == refusal("two layouts are named \"old\u{200b}\"")
   })
 }
 
 test "an unknown layout isn't explained" with scenarios {
   with_tool(() => {
-    write_file("port.json", case_file("one_type.json"))
-    expect run_command("explain port.json --layout middle") == CommandResult {
+    expect run_on(case_port("one_type"), "explain port.json --layout middle") == CommandResult {
       exit_code: 2,
       stderr: "ferry-trials: there's no layout named \"middle\", only \"small\", \"large\"\n",
     }
   })
 }
 
-const expected_replay: [u8] = embed "../test/small_port.replay.txt"
-
 test "the worst day, in full, and the same day by its number" with scenarios {
   with_tool(() => {
-    worst = expected_replay.utf8_lossy()
+    worst = case_output("small_port_replay")
     expect run_command("replay cove.json --layout new --days 100")
       == CommandResult { stdout: worst }
     expect run_command("replay cove.json --layout new --day 4")
@@ -272,23 +278,19 @@ test "a replay shows the first layout unless it's told otherwise, on any day" wi
 }
 
 test "too few days have no winner, and the report says why" with scenarios {
-  with_tool(() => {
-    expect run_command("compare cove.json --days 10")
-      == CommandResult { stdout: case_file("ten_days.txt") }
-  })
+  with_tool(() => expect_case("small_port_10_days", "compare port.json --days 10", on: small_port))
 }
 
 test "a trial that's one day short of 500 ends with a caution, even with a winner" with scenarios {
-  with_tool(() => {
-    expect run_command("compare cove.json --days 499")
-      == CommandResult { stdout: case_file("499_days.txt") }
-  })
+  with_tool(
+    () => expect_case("small_port_499_days", "compare port.json --days 499", on: small_port)
+  )
 }
 
 test "a port with no traffic has no waits and no winner" with scenarios {
   with_tool(() => {
-    write_file("quiet.json", small_port_with(`"per_hour": 20`, `"per_hour": 0`))
-    lines = rows_of(run_command("compare quiet.json --days 20").stdout)
+    quiet = small_port_with(`"per_hour": 20`, `"per_hour": 0`)
+    lines = rows_of(run_on(quiet, "compare port.json --days 20").stdout)
     expect lines[4] == "old 0.00 0.00 - - - 0.00"
     expect lines.last_items(2) == [
       "No winner: no layout stands clear of all the others.",

@@ -51,7 +51,10 @@ pub fn steady_days(
 }
 
 // A morning at a small port, where the second layout has room for more trucks.
-pub const small_port: [u8] = embed "../test/small_port.json"
+pub const small_port: [u8] = embed "../test/cases/small_port.json"
+
+// README.md's port, where one layout keeps the road clear and another leaves fewer behind.
+pub const otter_bay: [u8] = embed "../ports/otter-bay.json"
 
 // Replaces each of these pieces of a port's text, in turn.
 pub fn port_with(original: [u8], changes: [(Text, Text)]) -> List<u8> {

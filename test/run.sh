@@ -19,9 +19,10 @@ expect_text() {
 }
 
 sample=$(dirname "$0")/../ports/gannet-sound.json
+cases=$(dirname "$0")/cases
 
 expect_exit 0 "$PROGRAM" compare "$sample"
-diff "$(dirname "$0")/gannet-sound.compare.txt" out
+diff "$cases/gannet_sound_compare.txt" out
 
 # The same seed repeats the result in a new process, and another seed gives other days.
 mv out first
@@ -31,7 +32,7 @@ expect_exit 0 "$PROGRAM" compare "$sample" --seed 2
 test "$(grep '^today' first)" != "$(grep '^today' out)"
 
 expect_exit 0 "$PROGRAM" explain "$sample"
-diff "$(dirname "$0")/gannet-sound.explain.txt" out
+diff "$cases/gannet_sound_explain.txt" out
 
 expect_exit 0 "$PROGRAM" replay "$sample"
 expect_text out 'the worst of 500'
