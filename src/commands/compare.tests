@@ -1,6 +1,6 @@
 // What `compare` prints without a preference.
 import server/scenarios
-import ../main { expect_case, run_on, with_tool }
+import ../main { case_port, expect_case, refusal, run_on, with_tool }
 import ../samples { rows_of, small_port, small_port_with }
 
 test "a comparison, in full" with scenarios {
@@ -32,5 +32,12 @@ test "a port with no traffic has no waits and no winner" with scenarios {
       "No winner: no layout stands clear of all the others.",
       "A trial of fewer than 500 days can miss rare bad days.",
     ]
+  })
+}
+
+test "a type in a flow with 0 an hour still needs a lane" with scenarios {
+  with_tool(() => {
+    expect run_on(case_port("idle_bus"), "compare port.json")
+      == refusal(`layout "today" has no lane that can take a bus of 12.00 m`)
   })
 }

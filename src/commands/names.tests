@@ -28,6 +28,13 @@ test "a zero-width space doesn't make a layout's name new" with scenarios {
   })
 }
 
+test "a mix that names a type in two ways is refused" with scenarios {
+  with_tool(() => {
+    repeated = port_with(otter_bay, [(`"truck": 1`, `"truck": 1, "Car ": 2`)])
+    expect run_on(repeated, "replay port.json") == refusal(`a mix names "car" twice`)
+  })
+}
+
 test "an unknown layout isn't explained" with scenarios {
   with_tool(() => {
     expect run_on(case_port("one_type"), "explain port.json --layout middle") == CommandResult {

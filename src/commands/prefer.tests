@@ -1,7 +1,7 @@
 // What `compare --prefer` concludes.
 import server/scenarios { CommandResult, run_command, write_file }
 import ../main { case_output, case_port, expect_case, run_on, with_tool }
-import ../samples { otter_bay }
+import ../samples { otter_bay, port_with }
 import ../scores { Measure }
 
 test "each preference has its own conclusion for the same trade-off" with scenarios {
@@ -43,6 +43,14 @@ test "a layout that wins anyway only gains the line that names the preference" w
 
 test "a winner that the preferred measure didn't decide says so" with scenarios {
   with_tool(() => expect_case("other_measures_decide", "compare port.json --prefer road --seed 2"))
+}
+
+test "each layout that was too close to call has its line, before the caution" with scenarios {
+  with_tool(() => {
+    roomy =
+      port_with(otter_bay, [(`"booths": 2, "approach_m": 20`, `"booths": 2, "approach_m": 300`)])
+    expect_case("two_too_close", "compare port.json --prefer stranded --days 120", on: roomy)
+  })
 }
 
 test "a preference can rule a layout out without making a winner" with scenarios {

@@ -27,3 +27,11 @@ test "latecomers board last, in the policy's order" with scenarios {
 test "a latecomer that got through the booths first can take the last room" with scenarios {
   with_tool(() => expect_case("latecomer_in_front", "replay port.json --day 6 --every-move"))
 }
+
+test "a timeline's clock goes on past 24:00" with scenarios {
+  with_tool(() => expect_case("night_replay", "replay port.json --days 40 --seed 5"))
+}
+
+test "if nobody is ever left behind, the worst day is the longest on the road" with scenarios {
+  with_tool(() => expect_case("worst_by_road", "replay port.json --days 30 --seed 3"))
+}
