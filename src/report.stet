@@ -4,14 +4,15 @@ part report_explanation
 import unicode
 import ./day { Day, Sailing }
 import ./explanation { Account, Explanation }
+import ./numbers { average, figure, meters_text, minutes }
 import ./port_file { Port }
 import ./reasons { Tally }
 import ./scores { Measure, Score }
 import ./terminal { Layout }
-import ./timeline { short }
+import ./timeline
 import ./traffic { VehicleType }
 import ./trial { DayCount, Trial }
-import ./units { TimeOfDay, minute }
+import ./units { TimeOfDay }
 import ./verdict { Difference, Strictness }
 
 // A shorter trial's report carries a caution, since it gets passed on without README.md.
@@ -49,9 +50,6 @@ fn tables(ferry_port: Port, trial: Trial) -> Text {
 
   sections.join("\n") + "\n"
 }
-
-fn average(total: Int, count: Size) -> F64 { F64(total) / F64(count) }
-fn minutes(seconds: F64) -> F64 { seconds / F64(minute) }
 
 // Every layout has the same vehicles, so `days` may be any layout's scores.
 fn opening(ferry_port: Port, seed: u64, days: [Score]) -> Text {
@@ -103,16 +101,6 @@ fn in_shown_unit(amount: F64, measure: Measure) -> F64 {
     :road_time => minutes(amount)
   }
 }
-
-// A small amount gets more places, so that a real difference is never shown as zero.
-fn figure(amount: F64, extra_places: Int = 0) -> Text {
-  var places = 2
-  while 0.0 < amount.abs() < 10.0.powi(1 - places) { places += 1 }
-  amount.to_fixed(places + extra_places)
-}
-
-expect [0.0, 0.004, -0.05, 0.5, 12.345].map(amount => figure(amount))
-  == ["0.00", "0.0040", "-0.050", "0.50", "12.35"]
 
 // Returns a difference and its noise, with enough places to show that a clear one is the larger.
 fn figures(difference: Difference, measure: Measure, strictness: Strictness) -> (Text, Text) {

@@ -84,9 +84,9 @@ fn by_lane(layout: Layout, types: [VehicleType], account: Account) -> Text {
     plan = layout.lanes[index]
     rows.push([
       "L{index + 1}",
-      short(plan.length),
+      meters_text(plan.length),
       (F64(totals.sum_of_peaks) / F64(days)).to_fixed(1),
-      short(totals.highest_peak),
+      meters_text(totals.highest_peak),
       minutes(average(totals.full_time, days)).to_fixed(2),
       plan.takes.sorted().map(type_index => types[type_index].name).join(", "),
     ])

@@ -2,6 +2,7 @@
 import unicode { Align }
 import ./day { Crossing, Day }
 import ./logbook { Happening }
+import ./numbers { meters_text }
 import ./port_file { Port }
 import ./scores
 import ./terminal { Layout }
@@ -39,12 +40,10 @@ fn Snapshot.row(self, at: Seconds, note: Str) -> List<Text> {
     "{@queue}",
     "{@held}",
   ]
-  for used in @lanes { cells.push(short(used)) }
+  for used in @lanes { cells.push(meters_text(used)) }
   cells.push(note)
   cells
 }
-
-pub fn short(length: Meters) -> Text { length.text().without_trailing_zeros() }
 
 // Whether it's shown even when the planner hasn't asked for every vehicle's moves.
 fn is_notable(happening: Happening) -> Bool {
@@ -79,8 +78,8 @@ fn Narrator.describe(self, happening: Happening) -> Text {
 fn Narrator.describe_sailing(self, index: Size) -> Text {
   Crossing { sailing, deck } = @crossings[index]
   aboard = deck.sum(lane => lane.vehicles.size)
-  used = short(deck.sum(lane => lane.used))
-  length = short(deck.sum(lane => Meters(lane.plan.length)))
+  used = meters_text(deck.sum(lane => lane.used))
+  length = meters_text(deck.sum(lane => Meters(lane.plan.length)))
   "{sailing.ferry} sails with {aboard} ({used} of {length} m), leaving {@left_behind[index]} behind"
 }
 
@@ -114,7 +113,7 @@ fn headings(layout: Layout) -> List<List<Text>> {
   var names: List<Text> = ["Time", "Queue", "Blocked"], units: List<Text> = ["", "", "booths"]
   for index, lane in layout.lanes {
     names.push("L{index + 1}")
-    units.push("{short(lane.length)}m")
+    units.push("{meters_text(lane.length)}m")
   }
 
   names.push("")
