@@ -1,7 +1,7 @@
 // Measures from a day's log how much each holding lane was used.
 import ./lanes { LanePlan }
 import ./logbook { Entry }
-import ./timeline { Snapshot }
+import ./snapshot { Snapshot }
 import ./traffic { Vehicle }
 import ./units { Meters, Seconds }
 

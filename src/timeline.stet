@@ -5,6 +5,7 @@ import ./logbook { Happening }
 import ./numbers { meters_text }
 import ./port_file { Port }
 import ./scores
+import ./snapshot { Snapshot }
 import ./terminal { Layout }
 import ./traffic { Vehicle }
 import ./units { Meters, Seconds, TimeOfDay, minute }
@@ -12,35 +13,13 @@ import ./units { Meters, Seconds, TimeOfDay, minute }
 // The terminal's state is shown this often, even if nothing notable happens.
 const snapshot_interval = 30 * minute
 
-// The terminal as the log has left it so far. `lanes` has the length that's in use in each.
-pub type Snapshot { queue: Size = 0, held: Size = 0, pub readonly lanes: List<Meters> }
-
-pub fn Snapshot.new(lane_count: Size) -> Snapshot {
-  Snapshot { lanes: List.filled(lane_count, Meters(0)) }
-}
-
-pub fn Snapshot.apply(edit self, happening: Happening) {
-  match happening {
-    :arrived(_) => @queue += 1
-    :reached_booth(_) => @queue -= 1
-    :held(_) => @held += 1
-    :parked(parking) => @lanes[parking.lane] += parking.vehicle.length
-    :released(parking) => {
-      @held -= 1
-      @lanes[parking.lane] += parking.vehicle.length
-    }
-    :boarded(boarding) => @lanes[boarding.lane] -= boarding.vehicle.length
-    :began_loading(_) | :sailed(_) | :road_blocked | :road_cleared => {}
-  }
-}
-
-fn Snapshot.row(self, at: Seconds, note: Str) -> List<Text> {
+fn row(at: Seconds, snapshot: Snapshot, note: Str) -> List<Text> {
   var cells: List<Text> = [
     "{TimeOfDay { seconds: at }}:{(at % minute).zero_pad(2)}",
-    "{@queue}",
-    "{@held}",
+    "{snapshot.queue}",
+    "{snapshot.held}",
   ]
-  for used in @lanes { cells.push(meters_text(used)) }
+  for used in snapshot.lanes { cells.push(meters_text(used)) }
   cells.push(note)
   cells
 }
@@ -95,13 +74,13 @@ pub fn tell(ferry_port: Port, layout: Layout, day: Day, shows_every_move: Bool) 
   var next_snapshot = day.log[0].at.round_up(snapshot_interval)
   for entry in day.log {
     while next_snapshot < entry.at {
-      rows.push(snapshot.row(next_snapshot, ""))
+      rows.push(row(next_snapshot, snapshot, ""))
       next_snapshot += snapshot_interval
     }
 
     snapshot.apply(entry.happening)
     if shows_every_move or is_notable(entry.happening) {
-      rows.push(snapshot.row(entry.at, narrator.describe(entry.happening)))
+      rows.push(row(entry.at, snapshot, narrator.describe(entry.happening)))
       if entry.at == next_snapshot { next_snapshot += snapshot_interval }
     }
   }
