@@ -12,6 +12,7 @@ import ./names { key_of }
 import ./port_file { Port }
 import ./report
 import ./scores { Measure }
+import ./timeline { WhichDay }
 import ./trial { DayCount, DayNumber }
 
 // C's numbers only come in through the one function that checks them.
@@ -107,7 +108,7 @@ fn replay(ferry_port: Port, options: Replay) -> Text {
   }
 
   // What's reported is the day that was replayed, under its own port and layout.
-  claim before report.replay(reported, named, shown, _, _) {
+  claim before timeline.tell(reported, named, shown, _, _) {
     identical(reported, ferry_port)
       and last trial.replay(_, layout, _, _) returned played
       and named == layout
@@ -117,12 +118,12 @@ fn replay(ferry_port: Port, options: Replay) -> Text {
   index = if options.layout is some(name) { find_layout(ferry_port, name) } else { 0 }
   day_number = options.day
     else trial.worst_day(trial.run(ferry_port, options.seed, options.days).scores[index])
-  worst_of = if options.day is none { ", the worst of {options.days}" } else { "" }
-  which_day = "day {day_number}{worst_of}, seed {options.seed}"
+  worst_of: DayCount? = if options.day is none { options.days } else { none }
+  which = WhichDay { number: day_number, seed: options.seed, worst_of }
 
   layout = ferry_port.layouts[index]
   played = trial.replay(ferry_port, layout, options.seed, day_number)
-  report.replay(ferry_port, layout, played, which_day, options.every_move)
+  timeline.tell(ferry_port, layout, played, which, options.every_move)
 }
 
 fn run(command: Command) -> Text {

@@ -2,14 +2,13 @@
 part report_explanation
 
 import unicode
-import ./day { Day, Sailing }
+import ./day { Sailing }
 import ./explanation { Account, Explanation }
 import ./numbers { average, figure, meters_text, minutes }
 import ./port_file { Port }
 import ./reasons { Tally }
 import ./scores { Measure, Score }
 import ./terminal { Layout }
-import ./timeline
 import ./traffic { VehicleType }
 import ./trial { DayCount, Trial }
 import ./units { TimeOfDay }
@@ -238,24 +237,4 @@ fn stranding_lines(
 fn caution(days: DayCount) -> Text {
   if days >= enough_days { return "" }
   "A trial of fewer than {enough_days} days can miss rare bad days.\n"
-}
-
-// `which_day` says how the day was chosen.
-pub fn replay(
-  ferry_port: Port,
-  layout: Layout,
-  played: Day,
-  which_day: Str,
-  shows_every_move: Bool,
-) -> Text {
-  score = scores.score(played, ferry_port.timetable)
-  road = minutes(F64(score.road_time)).to_fixed(1)
-  """
-    {ferry_port.name}, layout "{layout.name}": {which_day}
-    Vehicles: {score.vehicles}, of which {score.delayed} missed a sailing and {score.stranded} never sailed
-    Left behind, over all sailings: {score.left_behind}
-    Minutes on the road: {road}
-
-    {timeline.tell(ferry_port, layout, played, shows_every_move)}
-    """
 }

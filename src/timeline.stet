@@ -1,17 +1,41 @@
-// Tells the story of one day in one layout, from the day's log.
+// Words a replay: which day it is, how it went, and then its story from the day's log.
 import unicode { Align }
 import ./day { Crossing, Day }
 import ./logbook { Happening }
-import ./numbers { meters_text }
+import ./numbers { meters_text, minutes }
 import ./port_file { Port }
 import ./scores
 import ./snapshot { Snapshot }
 import ./terminal { Layout }
 import ./traffic { Vehicle }
+import ./trial { DayCount, DayNumber }
 import ./units { Meters, Seconds, TimeOfDay, minute }
 
 // The terminal's state is shown this often, even if nothing notable happens.
 const snapshot_interval = 30 * minute
+
+// `worst_of` is how many days were searched, or none if the day was asked for by its number.
+pub data WhichDay { number: DayNumber, seed: u64, worst_of: DayCount? }
+
+pub fn tell(
+  ferry_port: Port,
+  layout: Layout,
+  day: Day,
+  which: WhichDay,
+  shows_every_move: Bool,
+) -> Text {
+  worst_of = if which.worst_of is some(count) { ", the worst of {count}" } else { "" }
+  score = scores.score(day, ferry_port.timetable)
+  road = minutes(F64(score.road_time)).to_fixed(1)
+  """
+    {ferry_port.name}, layout "{layout.name}": day {which.number}{worst_of}, seed {which.seed}
+    Vehicles: {score.vehicles}, of which {score.delayed} missed a sailing and {score.stranded} never sailed
+    Left behind, over all sailings: {score.left_behind}
+    Minutes on the road: {road}
+
+    {story(ferry_port, layout, day, shows_every_move)}
+    """
+}
 
 fn row(at: Seconds, snapshot: Snapshot, note: Str) -> List<Text> {
   var cells: List<Text> = [
@@ -62,7 +86,7 @@ fn Narrator.describe_sailing(self, index: Size) -> Text {
   "{sailing.ferry} sails with {aboard} ({used} of {length} m), leaving {@left_behind[index]} behind"
 }
 
-pub fn tell(ferry_port: Port, layout: Layout, day: Day, shows_every_move: Bool) -> Text {
+fn story(ferry_port: Port, layout: Layout, day: Day, shows_every_move: Bool) -> Text {
   var left_behind = List.filled(day.crossings.size, Size(0))
   for wait in scores.list_waits(day, ferry_port.timetable) {
     for index in wait.missed_sailings(ferry_port.timetable) { left_behind[index] += 1 }

@@ -6,7 +6,7 @@ fn small_day(shows_every_move: Bool) -> Text {
   cove = Port { ..port_file.read(small_port), timetable }
   layout = layout_of([shared_lane(20)])
   vehicles = [truck(1, arrives: 5), car(2, arrives: 6), truck(3, arrives: 7)]
-  tell(cove, layout, play(layout, timetable, vehicles), shows_every_move)
+  story(cove, layout, play(layout, timetable, vehicles), shows_every_move)
 }
 
 test "a timeline has what's notable, and the state every half hour" {
