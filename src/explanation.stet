@@ -20,38 +20,39 @@ fn LaneTotals.add(edit self, usage: LaneUse) {
 
 // How one layout has done so far.
 pub type Account {
-  pub readonly days: List<Score>,         // its score on each day, just as a trial has it
-  pub readonly types: List<List<Score>>,  // each type's score on each day
-  pub readonly sailings: List<Tally>,     // each sailing's tally, over all the days
-  pub readonly lanes: List<LaneTotals>,   // each holding lane's use, over all the days
+  pub readonly scores: List<Score>,                // its score on each day, just as a trial has it
+  pub readonly scores_by_type: List<List<Score>>,  // each type's score on each day
+  pub readonly sailings: List<Tally>,              // each sailing's tally, over all the days
+  pub readonly lanes: List<LaneTotals>,            // each holding lane's use, over all the days
 }
   // The types add up to all that was left behind, and so do the sailings and their four reasons.
-  claim @types.sum(of_type => total_left(of_type)) == total_left(@days)
+  claim @scores_by_type.sum(of_type => total_left(of_type)) == total_left(@scores)
   claim @sailings.sum(tally => tally.no_room + tally.in_lane + tally.at_booth + tally.in_queue)
-    == total_left(@days)
+    == total_left(@scores)
 
-spec fn total_left(days: [Score]) -> Int { days.sum(day => day.left_behind) }
+spec fn total_left(scores: [Score]) -> Int { scores.sum(day => day.left_behind) }
 
 fn Account.new(ferry_port: Port, layout: Layout) -> Account {
   Account {
-    days: [],
-    types: ferry_port.traffic.types.map(_ => List<Score>()),
+    scores: [],
+    scores_by_type: ferry_port.traffic.types.map(_ => List<Score>()),
     sailings: ferry_port.timetable.sailings.map(_ => Tally {}),
     lanes: layout.lanes.map(_ => LaneTotals {}),
   }
 }
 
 fn Account.add_day(edit self, layout: Layout, timetable: Timetable, vehicles: [Vehicle]) {
-  claim @days == old @days + [score(play(layout, timetable, vehicles), timetable)]
+  claim @scores == old @scores + [score(play(layout, timetable, vehicles), timetable)]
 
   played = play(layout, timetable, vehicles)
-  @days.push(score(played, timetable))
-  type_scores = score_types(played, timetable, @types.size)
+  @scores.push(score(played, timetable))
+  type_scores = score_types(played, timetable, @scores_by_type.size)
   for index, type_score in type_scores {
-    invariant @types.sum(of_type => total_left(of_type))
-      == (old @types).sum(of_type => total_left(of_type)) + total_left(type_scores[..index])
+    invariant @scores_by_type.sum(of_type => total_left(of_type))
+      == (old @scores_by_type).sum(of_type => total_left(of_type))
+        + total_left(type_scores[..index])
 
-    @types[index].push(type_score)
+    @scores_by_type[index].push(type_score)
   }
 
   for index, tally in tally_sailings(played, timetable) { @sailings[index].add(tally) }
@@ -75,21 +76,21 @@ pub fn run(ferry_port: Port, seed: u64, days: DayCount) -> Explanation uses Eran
   claim if succeeds { result.seed == seed and result.days == days }
   claim if succeeds { result.accounts.size == ferry_port.layouts.size }
   claim if succeeds {
-    every account in result.accounts { account.days.size == days }
+    every account in result.accounts { account.scores.size == days }
   }
 
   claim if succeeds {
     every day in 1..=days {
       any Traffic.vehicles(_, _, drawn_for) returned drawn {
         drawn_for == day
-          and are_filed(result.accounts.map(account => account.days), day, ferry_port, drawn)
+          and are_filed(result.accounts.map(account => account.scores), day, ferry_port, drawn)
       }
     }
   }
 
   var accounts = ferry_port.layouts.map(layout => Account(ferry_port, layout))
   for day_number in 1..=days {
-    invariant every account in accounts { account.days.size == day_number - 1 }
+    invariant every account in accounts { account.scores.size == day_number - 1 }
 
     add_to_each(edit accounts, ferry_port, ferry_port.traffic.vehicles(seed, day_number))
   }
@@ -102,8 +103,8 @@ fn add_to_each(edit accounts: List<Account>, ferry_port: Port, vehicles: [Vehicl
   require accounts.size == ferry_port.layouts.size
   claim accounts.size == ferry_port.layouts.size
   claim every index, layout in ferry_port.layouts {
-    accounts[index].days
-      == (old accounts)[index].days
+    accounts[index].scores
+      == (old accounts)[index].scores
         + [score(play(layout, ferry_port.timetable, vehicles), ferry_port.timetable)]
   }
 

@@ -102,7 +102,7 @@ fn replay(ferry_port: Port, options: Replay) -> Text {
               and identical(tried, ferry_port)
               and run_seed == seed
               and days == options.days
-              and day == trial.worst_day(played.scores[index])
+              and day == trial.worst_day(played.scores_by_layout[index])
           }
       }
   }
@@ -117,7 +117,7 @@ fn replay(ferry_port: Port, options: Replay) -> Text {
 
   index = if options.layout is some(name) { find_layout(ferry_port, name) } else { 0 }
   day_number = options.day
-    else trial.worst_day(trial.run(ferry_port, options.seed, options.days).scores[index])
+    else trial.worst_day(trial.run(ferry_port, options.seed, options.days).scores_by_layout[index])
   worst_of: DayCount? = if options.day is none { options.days } else { none }
   which = WhichDay { number: day_number, seed: options.seed, worst_of }
 

@@ -200,7 +200,7 @@ fn run_model(layout: Layout, timetable: Timetable, vehicles: [Vehicle]) -> Model
 
   for vehicle in model.waiting() { model.end_wait(vehicle, end) }
   model.score.vehicles = vehicles.size
-  model.score.delayed = model.missers.size
+  model.score.missed_a_sailing = model.missers.size
   model.score.stranded = model.waiting().size
   model
 }

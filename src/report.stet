@@ -40,7 +40,7 @@ fn tables(ferry_port: Port, trial: Trial) -> Text {
   names = ferry_port.layouts.map(layout => layout.name)
   strictness = verdict.strictness_for(names.size)
   sections: List<Text> = [
-    opening(ferry_port, trial.seed, trial.scores[0]),
+    opening(ferry_port, trial.seed, trial.scores_by_layout[0]),
     averages(names, trial),
     head_to_head(names, trial, :left_behind, strictness),
     head_to_head(names, trial, :stranded, strictness),
@@ -50,25 +50,25 @@ fn tables(ferry_port: Port, trial: Trial) -> Text {
   sections.join("\n") + "\n"
 }
 
-// Every layout has the same vehicles, so `days` may be any layout's scores.
-fn opening(ferry_port: Port, seed: u64, days: [Score]) -> Text {
-  "{ferry_port.name}: {days.size.with_noun("day", "days")}, seed {seed}, {vehicles_a_day(days)} vehicles a day\n"
+// Every layout has the same vehicles, so `scores` may be any layout's.
+fn opening(ferry_port: Port, seed: u64, scores: [Score]) -> Text {
+  "{ferry_port.name}: {scores.size.with_noun("day", "days")}, seed {seed}, {vehicles_a_day(scores)} vehicles a day\n"
 }
 
-fn vehicles_a_day(days: [Score]) -> Text {
-  average(days.sum(day => day.vehicles), days.size).to_fixed(1)
+fn vehicles_a_day(scores: [Score]) -> Text {
+  average(scores.sum(day => day.vehicles), scores.size).to_fixed(1)
 }
 
 // Returns the cells from "Left behind" to "Longest wait".
-fn how_vehicles_fared(days: [Score]) -> List<Text> {
-  vehicles = days.sum(day => day.vehicles)
-  delayed = 100.0 * average(days.sum(day => day.delayed), vehicles)
-  mean_wait = minutes(average(days.sum(day => day.total_wait), vehicles))
-  longest_wait = days.map(day => day.longest_wait).max() else panic("a trial has a day")
+fn how_vehicles_fared(scores: [Score]) -> List<Text> {
+  vehicles = scores.sum(day => day.vehicles)
+  missed_percent = 100.0 * average(scores.sum(day => day.missed_a_sailing), vehicles)
+  mean_wait = minutes(average(scores.sum(day => day.total_wait), vehicles))
+  longest_wait = scores.map(day => day.longest_wait).max() else panic("a trial has a day")
   [
-    average(days.sum(day => day.left_behind), days.size).to_fixed(2),
-    average(days.sum(day => day.stranded), days.size).to_fixed(2),
-    if vehicles == 0 { "-" } else { "{delayed.to_fixed(1)}%" },
+    average(scores.sum(day => day.left_behind), scores.size).to_fixed(2),
+    average(scores.sum(day => day.stranded), scores.size).to_fixed(2),
+    if vehicles == 0 { "-" } else { "{missed_percent.to_fixed(1)}%" },
     if vehicles == 0 { "-" } else { mean_wait.to_fixed(1) },
     if vehicles == 0 { "-" } else { minutes(F64(longest_wait)).to_fixed(0) },
   ]
@@ -80,9 +80,9 @@ fn averages(names: [Text], trial: Trial) -> Text {
     ["Layout", "a day", "a day", "sailing", "min", "min", "min a day"],
   ]
 
-  for index, days in trial.scores {
-    road = minutes(average(days.sum(day => day.road_time), days.size)).to_fixed(2)
-    rows.push([names[index]] + how_vehicles_fared(days) + [road])
+  for index, scores in trial.scores_by_layout {
+    road = minutes(average(scores.sum(day => day.road_time), scores.size)).to_fixed(2)
+    rows.push([names[index]] + how_vehicles_fared(scores) + [road])
   }
 
   unicode.format_table(rows, [:left, :right, :right, :right, :right, :right, :right])
@@ -114,14 +114,14 @@ fn figures(difference: Difference, measure: Measure, strictness: Strictness) -> 
 }
 
 fn head_to_head(names: [Text], trial: Trial, measure: Measure, strictness: Strictness) -> Text {
-  pairs_table(heading(measure), names, trial.scores, measure, strictness)
+  pairs_table(heading(measure), names, trial.scores_by_layout, measure, strictness)
 }
 
-// `layouts` has each layout's score on each day. With `only`, it shows just that layout's pairs.
+// With `only`, it shows just that layout's pairs.
 fn pairs_table(
   title: Str,
   names: [Text],
-  layouts: [List<Score>],
+  scores_by_layout: [List<Score>],
   measure: Measure,
   strictness: Strictness,
   only: Size? = none,
@@ -130,7 +130,7 @@ fn pairs_table(
   for base in 0..names.size {
     for rival in base + 1..names.size {
       if only is some(chosen) and chosen != base and chosen != rival { continue }
-      difference = verdict.difference(layouts[rival], layouts[base], measure)
+      difference = verdict.difference(scores_by_layout[rival], scores_by_layout[base], measure)
       (gap, noise) = figures(difference, measure, strictness)
       sign = if difference.total > 0 { "+" } else { "" }
       better: Text = match difference.finding(strictness) {
@@ -159,13 +159,13 @@ fn conclusion(
   strictness: Strictness,
   preferred: Measure? = none,
 ) -> Text {
-  claim match verdict.winner(trial.scores, strictness, preferred) {
+  claim match verdict.winner(trial.scores_by_layout, strictness, preferred) {
     some(best) => result.starts_with("{preference_line(preferred)}Winner: {names[best]}\n")
     none => result.starts_with("{preference_line(preferred)}No winner:")
   }
 
-  if verdict.winner(trial.scores, strictness, preferred) is some(best) {
-    why = if verdict.winner(trial.scores, strictness, none) == best {
+  if verdict.winner(trial.scores_by_layout, strictness, preferred) is some(best) {
+    why = if verdict.winner(trial.scores_by_layout, strictness, none) == best {
       "Against every other layout, it's clearly better on at least one measure and clearly worse on none."
     } else {
       "It wins only by that preference, and is clearly worse on another measure."
@@ -176,9 +176,10 @@ fn conclusion(
   }
 
   var text = "{preference_line(preferred)}No winner: no layout stands clear of all the others.\n"
-  for index, days in trial.scores {
-    if trial.scores.find_where(rival => verdict.beats(rival, days, strictness, preferred))
-        is some(rival) {
+  for index, scores in trial.scores_by_layout {
+    if trial.scores_by_layout.find_where(
+      rival => verdict.beats(rival, scores, strictness, preferred)
+    ) is some(rival) {
       text.add("Ruled out: {names[index]}, which is beaten by {names[rival]}.\n")
     }
   }
@@ -201,8 +202,9 @@ fn fallback_lines(
 ) -> Text {
   measure = preferred else return ""
   var text = ""
-  for other, days in trial.scores {
-    if other != best and verdict.is_too_close(trial.scores[best], days, strictness, measure) {
+  for other, scores in trial.scores_by_layout {
+    if other != best
+        and verdict.is_too_close(trial.scores_by_layout[best], scores, strictness, measure) {
       text.add(
         "Against {names[other]}, the preferred measure is too close to call, so the other measures decided.\n"
       )
@@ -221,9 +223,9 @@ fn stranding_lines(
 ) -> Text {
   measure = preferred else return ""
   var text = ""
-  for first, days in trial.scores {
-    for second, rival in trial.scores {
-      if verdict.stranding_outweighs(days, rival, strictness, measure) {
+  for first, scores in trial.scores_by_layout {
+    for second, rival in trial.scores_by_layout {
+      if verdict.stranding_outweighs(scores, rival, strictness, measure) {
         text.add(
           "Stranding outweighs the preference: {names[first]} clearly strands more than {names[second]}.\n"
         )

@@ -5,7 +5,7 @@ test "with no winner, the layouts that were beaten are still ruled out" {
   trial = Trial {
     seed: 1,
     days: 50,
-    scores: [
+    scores_by_layout: [
       steady_days(50, left_behind: 9),
       steady_days(50, left_behind: 1),
       steady_days(50, left_behind: 1),
@@ -18,12 +18,21 @@ test "with no winner, the layouts that were beaten are still ruled out" {
 
 test "a layout isn't ruled out by one that strands more, but may be by one that strands fewer" {
   strands_some = steady_days(50, left_behind: 2, stranded: 1)
-  trial = Trial { seed: 1, days: 50, scores: [strands_some, steady_days(50, left_behind: 9)] }
+  trial = Trial {
+    seed: 1,
+    days: 50,
+    scores_by_layout: [strands_some, steady_days(50, left_behind: 9)],
+  }
+
   expect not conclusion(["a", "b"], trial, strictness: 10).contains("Ruled out")
 
   with_ties = Trial {
     ..trial,
-    scores: [strands_some, steady_days(50, left_behind: 2), steady_days(50, left_behind: 2)],
+    scores_by_layout: [
+      strands_some,
+      steady_days(50, left_behind: 2),
+      steady_days(50, left_behind: 2),
+    ],
   }
 
   expect conclusion(["a", "b", "c"], with_ties, strictness: 12)
@@ -35,7 +44,7 @@ test "a winner is said to need its preference if it does against any one layout"
   trial = Trial {
     seed: 1,
     days: 50,
-    scores: [steady_days(50, left_behind: 9), steady_days(50, left_behind: 5), on_road],
+    scores_by_layout: [steady_days(50, left_behind: 9), steady_days(50, left_behind: 5), on_road],
   }
 
   expect conclusion(["a", "b", "c"], trial, strictness: 12, preferred: :road_time).lines() == [
@@ -52,7 +61,7 @@ test "with a preference, a layout still isn't ruled out by one that strands more
   trial = Trial {
     seed: 1,
     days: 50,
-    scores: [on_road, strands_some, steady_days(50, left_behind: 9)],
+    scores_by_layout: [on_road, strands_some, steady_days(50, left_behind: 9)],
   }
 
   expect conclusion(["a", "b", "c"], trial, strictness: 12, preferred: :road_time).lines() == [
@@ -70,7 +79,7 @@ test "layouts that beat each other in a circle are all ruled out" {
   trial = Trial {
     seed: 1,
     days: 50,
-    scores: [steady_days(50, left_behind: 3), freak_days, on_road],
+    scores_by_layout: [steady_days(50, left_behind: 3), freak_days, on_road],
   }
 
   expect conclusion(["a", "b", "c"], trial, strictness: 12, preferred: :road_time).lines()[2..] == [
@@ -87,7 +96,12 @@ test "each pair of layouts is compared once, and the better one is named whichev
     steady_days(50, left_behind: 1),
     steady_days(50, left_behind: 5),
   ]
-  pairs = head_to_head(["a", "b", "c", "d"], Trial { seed: 1, days: 50, scores }, :left_behind, 8)
+  pairs = head_to_head(
+    ["a", "b", "c", "d"],
+    Trial { seed: 1, days: 50, scores_by_layout: scores },
+    :left_behind,
+    8,
+  )
   expect rows_of(pairs)[1..] == [
     "b vs a +4.00 1.60 a",
     "c vs a -4.00 1.60 c",
@@ -102,7 +116,7 @@ test "each column has its own average" {
   first = Score {
     vehicles: 10,
     left_behind: 5,
-    delayed: 3,
+    missed_a_sailing: 3,
     stranded: 1,
     total_wait: 6000,
     longest_wait: 1200,
@@ -112,12 +126,12 @@ test "each column has its own average" {
   second = Score {
     vehicles: 30,
     left_behind: 2,
-    delayed: 2,
+    missed_a_sailing: 2,
     total_wait: 30_000,
     longest_wait: 3000,
   }
 
-  row = averages(["a"], Trial { seed: 1, days: 2, scores: [[first, second]] }).lines()[2]
+  row = averages(["a"], Trial { seed: 1, days: 2, scores_by_layout: [[first, second]] }).lines()[2]
   expect row.words().list() == ["a", "3.50", "0.50", "12.5%", "15.0", "50", "0.75"]
 }
 
@@ -126,7 +140,7 @@ fn row_for(gaps: [Int], measure: Measure, strictness: Strictness) -> Text {
   rival =
     gaps.map(gap => Score { left_behind: 200 + gap, stranded: 200 + gap, road_time: 200 + gap })
   base = gaps.map(_ => Score { left_behind: 200, stranded: 200, road_time: 200 })
-  trial = Trial { seed: 1, days: gaps.size, scores: [base, rival] }
+  trial = Trial { seed: 1, days: gaps.size, scores_by_layout: [base, rival] }
   rows_of(head_to_head(["a", "b"], trial, measure, strictness))[1]
 }
 
@@ -172,14 +186,14 @@ const three_names: List<Text> = ["a", "b", "c"]
 fn some_trial(edit rng: Rng) -> Trial {
   scores = three_names.map(_ => {
     usual = Score { left_behind: rng.below(3), stranded: rng.below(2), road_time: rng.below(3) }
-    var days = List.filled(20, usual)
-    if rng.chance(0.2) { days[0].left_behind = 900 }
-    if rng.chance(0.2) { days[1].stranded = 900 }
-    if rng.chance(0.2) { days[2].road_time = 900 }
-    days
+    var daily = List.filled(20, usual)
+    if rng.chance(0.2) { daily[0].left_behind = 900 }
+    if rng.chance(0.2) { daily[1].stranded = 900 }
+    if rng.chance(0.2) { daily[2].road_time = 900 }
+    daily
   })
 
-  Trial { seed: 1, days: 20, scores }
+  Trial { seed: 1, days: 20, scores_by_layout: scores }
 }
 
 // Returns what the planner reads under "Clearly better" for this pair.

@@ -3,7 +3,7 @@ part of report
 
 // With `only`, it shows just that layout, and the pairs that include it.
 pub fn explanation(ferry_port: Port, explained: Explanation, only: Size?) -> Text {
-  var sections: List<Text> = [opening(ferry_port, explained.seed, explained.accounts[0].days)]
+  var sections: List<Text> = [opening(ferry_port, explained.seed, explained.accounts[0].scores)]
   for index, layout in ferry_port.layouts {
     if only is some(chosen) and chosen != index { continue }
     account = explained.accounts[index]
@@ -17,8 +17,8 @@ pub fn explanation(ferry_port: Port, explained: Explanation, only: Size?) -> Tex
   strictness = verdict.strictness_for_types(names.size, ferry_port.traffic.types.size)
   for index, vehicle_type in ferry_port.traffic.types {
     title = "Left behind a day: {vehicle_type.name}"
-    layouts = explained.accounts.map(account => account.types[index])
-    sections.push(pairs_table(title, names, layouts, :left_behind, strictness, only))
+    scores_by_layout = explained.accounts.map(account => account.scores_by_type[index])
+    sections.push(pairs_table(title, names, scores_by_layout, :left_behind, strictness, only))
   }
 
   warning = caution(explained.days)
@@ -32,14 +32,14 @@ fn by_type(types: [VehicleType], account: Account) -> Text {
     ["Type", "a day", "a day", "a day", "sailing", "min", "min"],
   ]
 
-  for index, days in account.types { rows.push(type_row(types[index].name, days)) }
-  rows.push(type_row("All types", account.days))
+  for index, scores in account.scores_by_type { rows.push(type_row(types[index].name, scores)) }
+  rows.push(type_row("All types", account.scores))
   unicode.format_table(rows, [:left, :right, :right, :right, :right, :right, :right])
 }
 
-fn type_row(name: Str, days: [Score]) -> List<Text> {
-  var cells: List<Text> = [name, vehicles_a_day(days)]
-  cells + how_vehicles_fared(days)
+fn type_row(name: Str, scores: [Score]) -> List<Text> {
+  var cells: List<Text> = [name, vehicles_a_day(scores)]
+  cells + how_vehicles_fared(scores)
 }
 
 fn by_sailing(sailings: [Sailing], account: Account) -> Text {
@@ -51,11 +51,11 @@ fn by_sailing(sailings: [Sailing], account: Account) -> Text {
   var total = Tally {}
   for index, tally in account.sailings {
     Sailing { departs, ferry, .. } = sailings[index]
-    rows.push(sailing_row("{TimeOfDay { seconds: departs }} {ferry}", tally, account.days.size))
+    rows.push(sailing_row("{TimeOfDay { seconds: departs }} {ferry}", tally, account.scores.size))
     total.add(tally)
   }
 
-  rows.push(sailing_row("All sailings", total, account.days.size))
+  rows.push(sailing_row("All sailings", total, account.scores.size))
   unicode.format_table(rows, [:left, :right, :right, :right, :right, :right, :right, :right])
 }
 
@@ -79,7 +79,7 @@ fn by_lane(layout: Layout, types: [VehicleType], account: Account) -> Text {
     ["Lane", "m", "m", "m", "min a day", "Takes"],
   ]
 
-  days = account.days.size
+  days = account.scores.size
   for index, totals in account.lanes {
     plan = layout.lanes[index]
     rows.push([

@@ -15,7 +15,7 @@ pub data Score {
   // could look good by leaving the same few vehicles behind all day.
   left_behind: Size = 0,
 
-  delayed: Size = 0,  // The vehicles that missed at least one sailing.
+  missed_a_sailing: Size = 0,  // The vehicles that missed at least one sailing.
   stranded: Size = 0,
   total_wait: Size = 0,
   longest_wait: Seconds = 0,
@@ -129,7 +129,7 @@ pub fn Wait.missed_sailings(self, timetable: Timetable) -> List<Size> {
 fn Score.add_vehicle(edit self, wait: Seconds, missed: Size) {
   @vehicles += 1
   @left_behind += missed
-  if missed > 0 { @delayed += 1 }
+  if missed > 0 { @missed_a_sailing += 1 }
   @total_wait += wait
   @longest_wait = max(@longest_wait, wait)
 }
@@ -167,7 +167,7 @@ pub fn score(day: Day, timetable: Timetable) -> Score {
   spec waits = list_waits(day, timetable)
   claim result.vehicles == waits.size
   claim result.left_behind == waits.sum(wait => wait.misses(timetable))
-  claim result.delayed == waits.count(wait => wait.misses(timetable) > 0)
+  claim result.missed_a_sailing == waits.count(wait => wait.misses(timetable) > 0)
   claim result.total_wait == waits.sum(wait => wait.seconds())
   claim every wait in waits { wait.seconds() <= result.longest_wait }
   claim result.longest_wait == 0 or any wait in waits { wait.seconds() == result.longest_wait }
@@ -218,7 +218,7 @@ pub fn play_and_score(layout: Layout, timetable: Timetable, vehicles: [Vehicle])
 
   // A layout can't look good by stranding vehicles, since each of those counts as left behind.
   claim if every vehicle in vehicles { timetable.has_ferry_for(vehicle) } {
-    result.stranded <= result.delayed <= result.left_behind
+    result.stranded <= result.missed_a_sailing <= result.left_behind
   }
 
   // The time on the road is the number of seconds for which the queue is longer than the approach.

@@ -10,7 +10,7 @@ test "a small day, worked out by hand" {
   expect score_of(timetable_of([100, 200], deck: [shared_lane(20)]), vehicles) == Score {
     vehicles: 3,
     left_behind: 3,
-    delayed: 2,
+    missed_a_sailing: 2,
     stranded: 1,
     total_wait: 95 + 194 + 193,
     longest_wait: 194,
@@ -41,11 +41,11 @@ test "each type has its own score, even if none came" {
   timetable = timetable_of([100, 200], deck: [shared_lane(20)])
   vehicles = [truck(1, arrives: 5), car(2, arrives: 6), truck(3, arrives: 7)]
   expect score_types(play(layout_of([shared_lane(20)]), timetable, vehicles), timetable, 3) == [
-    Score { vehicles: 1, left_behind: 1, delayed: 1, total_wait: 194, longest_wait: 194 },
+    Score { vehicles: 1, left_behind: 1, missed_a_sailing: 1, total_wait: 194, longest_wait: 194 },
     Score {
       vehicles: 2,
       left_behind: 2,
-      delayed: 1,
+      missed_a_sailing: 1,
       stranded: 1,
       total_wait: 95 + 193,
       longest_wait: 193,

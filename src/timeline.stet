@@ -29,7 +29,7 @@ pub fn tell(
   road = minutes(F64(score.road_time)).to_fixed(1)
   """
     {ferry_port.name}, layout "{layout.name}": day {which.number}{worst_of}, seed {which.seed}
-    Vehicles: {score.vehicles}, of which {score.delayed} missed a sailing and {score.stranded} never sailed
+    Vehicles: {score.vehicles}, of which {score.missed_a_sailing} missed a sailing and {score.stranded} never sailed
     Left behind, over all sailings: {score.left_behind}
     Minutes on the road: {road}
 

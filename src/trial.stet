@@ -9,8 +9,8 @@ import ./traffic { Traffic, Vehicle }
 pub type DayCount = Int where it >= 1
 pub type DayNumber = Int where it >= 1
 
-// `scores` has a list for each layout, with its score on each day. Days are numbered from 1.
-pub data Trial { seed: u64, days: DayCount, scores: List<List<Score>> }
+// `scores_by_layout` has each layout's score on each day. Days are numbered from 1.
+pub data Trial { seed: u64, days: DayCount, scores_by_layout: List<List<Score>> }
 
 // It can't reach a clock, a file or any other source of chance than erand48, and nor can `replay`.
 pub fn run(ferry_port: Port, seed: u64, days: DayCount) -> Trial uses Erand48 {
@@ -26,35 +26,40 @@ pub fn run(ferry_port: Port, seed: u64, days: DayCount) -> Trial uses Erand48 {
 
   // What's filed under a layout and a day is that layout's score with that day's vehicles.
   claim if succeeds { result.seed == seed and result.days == days }
-  claim if succeeds { result.scores.size == ferry_port.layouts.size }
+  claim if succeeds { result.scores_by_layout.size == ferry_port.layouts.size }
   claim if succeeds {
-    every filed in result.scores { filed.size == days }
+    every filed in result.scores_by_layout { filed.size == days }
   }
 
   claim if succeeds {
     every day in 1..=days {
       any Traffic.vehicles(_, _, drawn_for) returned drawn {
-        drawn_for == day and are_filed(result.scores, day, ferry_port, drawn)
+        drawn_for == day and are_filed(result.scores_by_layout, day, ferry_port, drawn)
       }
     }
   }
 
-  var scores = ferry_port.layouts.map(_ => List<Score>())
+  var scores_by_layout = ferry_port.layouts.map(_ => List<Score>())
   for day_number in 1..=days {
-    invariant every filed in scores { filed.size == day_number - 1 }
+    invariant every filed in scores_by_layout { filed.size == day_number - 1 }
 
     for layout, day_score in score_layouts(ferry_port, seed, day_number) {
-      scores[layout].push(day_score)
+      scores_by_layout[layout].push(day_score)
     }
   }
 
-  Trial { seed, days, scores }
+  Trial { seed, days, scores_by_layout }
 }
 
 // Each layout's entry for this day is its score with these vehicles.
-pub spec fn are_filed(scores: [List<Score>], day: Int, ferry_port: Port, drawn: [Vehicle]) -> Bool {
+pub spec fn are_filed(
+  scores_by_layout: [List<Score>],
+  day: Int,
+  ferry_port: Port,
+  drawn: [Vehicle],
+) -> Bool {
   every index, layout in ferry_port.layouts {
-    scores.get(index) is some(filed)
+    scores_by_layout.get(index) is some(filed)
       and filed.get(day - 1)
         == score(play(layout, ferry_port.timetable, drawn), ferry_port.timetable)
   }
@@ -91,21 +96,22 @@ fn score_layouts(ferry_port: Port, seed: u64, day_number: DayNumber) -> List<Sco
 
 // The worst day left the most vehicles behind. A tie goes to the longer time on the road, and then
 // to the earlier day.
-pub fn worst_day(days: [Score]) -> DayNumber {
-  require days.size > 0
-  claim result <= days.size
-  claim every other in days {
-    worst = days[result - 1]
+pub fn worst_day(scores: [Score]) -> DayNumber {
+  require scores.size > 0
+  claim result <= scores.size
+  claim every other in scores {
+    worst = scores[result - 1]
     other.left_behind < worst.left_behind
       or (other.left_behind == worst.left_behind and other.road_time <= worst.road_time)
   }
 
-  claim every earlier in days[..result - 1] {
-    worst = days[result - 1]
+  claim every earlier in scores[..result - 1] {
+    worst = scores[result - 1]
     earlier.left_behind != worst.left_behind or earlier.road_time != worst.road_time
   }
 
-  index = days.find_min_by(each => (-each.left_behind, -each.road_time)) else panic("there's a day")
+  index =
+    scores.find_min_by(each => (-each.left_behind, -each.road_time)) else panic("there's a day")
   index + 1
 }
 

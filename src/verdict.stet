@@ -170,104 +170,122 @@ pub fn stranding_outweighs(
     and difference(a, b, :stranded).finding(strictness) == :higher
 }
 
-// Returns the layout that beats every other. `layouts` has each layout's score on each day.
-pub fn winner(layouts: [List<Score>], strictness: Strictness, preferred: Measure?) -> Size? {
-  require every days in layouts { days.size == layouts[0].size }
+// Returns the layout that beats every other. `scores_by_layout` has each layout's score on each
+// day.
+pub fn winner(
+  scores_by_layout: [List<Score>],
+  strictness: Strictness,
+  preferred: Measure?,
+) -> Size? {
+  require every scores in scores_by_layout { scores.size == scores_by_layout[0].size }
   claim if result is some(best) {
-    best < layouts.size and is_best(layouts, best, strictness, preferred)
+    best < scores_by_layout.size and is_best(scores_by_layout, best, strictness, preferred)
   }
 
   claim if result is none {
-    every index in 0..layouts.size { not is_best(layouts, index, strictness, preferred) }
+    every index in 0..scores_by_layout.size {
+      not is_best(scores_by_layout, index, strictness, preferred)
+    }
   }
 
   // A layout never wins over one that did at least as well in total on all three measures.
   claim if result is some(best) {
-    every other, days in layouts {
+    every other, scores in scores_by_layout {
       other == best
-        or is_lower(layouts[best], days, :left_behind)
-        or is_lower(layouts[best], days, :stranded)
-        or is_lower(layouts[best], days, :road_time)
+        or is_lower(scores_by_layout[best], scores, :left_behind)
+        or is_lower(scores_by_layout[best], scores, :stranded)
+        or is_lower(scores_by_layout[best], scores, :road_time)
     }
   }
 
   claim if result is some(best) {
-    every days in layouts { not clearly_strands_more(layouts[best], days, strictness) }
+    every scores in scores_by_layout {
+      not clearly_strands_more(scores_by_layout[best], scores, strictness)
+    }
   }
 
-  for index in 0..layouts.size {
-    if beats_the_rest(layouts, index, strictness, preferred) { return index }
+  for index in 0..scores_by_layout.size {
+    if beats_the_rest(scores_by_layout, index, strictness, preferred) { return index }
   }
 
   none
 }
 
 pub proof fn preference_keeps_a_winner(
-  layouts: [List<Score>],
+  scores_by_layout: [List<Score>],
   strictness: Strictness,
   preferred: Measure,
 ) {
-  require every days in layouts { days.size == layouts[0].size }
-  claim if winner(layouts, strictness, none) is some(best) {
-    winner(layouts, strictness, preferred) == best
+  require every scores in scores_by_layout { scores.size == scores_by_layout[0].size }
+  claim if winner(scores_by_layout, strictness, none) is some(best) {
+    winner(scores_by_layout, strictness, preferred) == best
   }
 
-  if winner(layouts, strictness, none) is some(best) {
-    prove is_best(layouts, best, strictness, preferred)
-    if winner(layouts, strictness, preferred) is some(other) {
-      clear_either_way(layouts[best], layouts[other], strictness)
+  if winner(scores_by_layout, strictness, none) is some(best) {
+    prove is_best(scores_by_layout, best, strictness, preferred)
+    if winner(scores_by_layout, strictness, preferred) is some(other) {
+      clear_either_way(scores_by_layout[best], scores_by_layout[other], strictness)
     }
   }
 }
 
 // The report says this of a layout that only wins by a preference.
 pub proof fn new_winner_is_worse_on_another_measure(
-  layouts: [List<Score>],
+  scores_by_layout: [List<Score>],
   strictness: Strictness,
   preferred: Measure,
 ) {
-  require every days in layouts { days.size == layouts[0].size }
-  claim if winner(layouts, strictness, preferred) is some(best)
-      and winner(layouts, strictness, none) != best {
-    any days in layouts {
+  require every scores in scores_by_layout { scores.size == scores_by_layout[0].size }
+  claim if winner(scores_by_layout, strictness, preferred) is some(best)
+      and winner(scores_by_layout, strictness, none) != best {
+    any scores in scores_by_layout {
       any measure: Measure {
-        measure != preferred and is_clearly_lower(days, layouts[best], measure, strictness)
+        measure != preferred
+          and is_clearly_lower(scores, scores_by_layout[best], measure, strictness)
       }
     }
   }
 
-  preference_keeps_a_winner(layouts, strictness, preferred)
-  if winner(layouts, strictness, preferred) is some(best) {
-    prove every days in layouts {
+  preference_keeps_a_winner(scores_by_layout, strictness, preferred)
+  if winner(scores_by_layout, strictness, preferred) is some(best) {
+    prove every scores in scores_by_layout {
       every measure: Measure {
-        if stands_clear(layouts[best], days, measure, strictness)
-            and not is_lower(layouts[best], days, measure) {
-          is_clearly_lower(days, layouts[best], measure, strictness)
+        if stands_clear(scores_by_layout[best], scores, measure, strictness)
+            and not is_lower(scores_by_layout[best], scores, measure) {
+          is_clearly_lower(scores, scores_by_layout[best], measure, strictness)
         }
       }
     } by {
-      clear_gap_has_a_side(layouts[best], days, strictness)
+      clear_gap_has_a_side(scores_by_layout[best], scores, strictness)
     }
   }
 }
 
-spec fn is_best(layouts: [List<Score>], index: Int, strictness: Int, preferred: Measure?) -> Bool {
-  0 <= index < layouts.size and every other, days in layouts {
-    other == index or prevails(layouts[index], days, strictness, preferred)
+spec fn is_best(
+  scores_by_layout: [List<Score>],
+  index: Int,
+  strictness: Int,
+  preferred: Measure?,
+) -> Bool {
+  0 <= index < scores_by_layout.size and every other, scores in scores_by_layout {
+    other == index or prevails(scores_by_layout[index], scores, strictness, preferred)
   }
 }
 
 fn beats_the_rest(
-  layouts: [List<Score>],
+  scores_by_layout: [List<Score>],
   index: Size,
   strictness: Strictness,
   preferred: Measure?,
 ) -> Bool {
-  require index < layouts.size, every days in layouts { days.size == layouts[0].size }
-  claim result == is_best(layouts, index, strictness, preferred)
+  require index < scores_by_layout.size,
+    every scores in scores_by_layout { scores.size == scores_by_layout[0].size }
+  claim result == is_best(scores_by_layout, index, strictness, preferred)
 
-  for other, days in layouts {
-    if other != index and not beats(layouts[index], days, strictness, preferred) { return false }
+  for other, scores in scores_by_layout {
+    if other != index and not beats(scores_by_layout[index], scores, strictness, preferred) {
+      return false
+    }
   }
 
   true

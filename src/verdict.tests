@@ -1,8 +1,8 @@
 import random
 import ./samples { steady_days }
 
-fn winner_of(layouts: [List<Score>], preferred: Measure? = none) -> Size? {
-  winner(layouts, strictness_for(layouts.size), preferred)
+fn winner_of(scores_by_layout: [List<Score>], preferred: Measure? = none) -> Size? {
+  winner(scores_by_layout, strictness_for(scores_by_layout.size), preferred)
 }
 
 // These are 2 ln(120), 2 ln(360) and 2 ln(5,400), rounded up.
@@ -71,17 +71,21 @@ test "stranding more on a few freak days doesn't cost a layout its win" {
 }
 
 test "a preference settles a trade-off, unless that measure is too close to call" {
-  layouts = [steady_days(100, left_behind: 5), steady_days(100, left_behind: 4, road_time: 60)]
-  expect winner_of(layouts, preferred: :road_time) == 0
-  expect winner_of(layouts, preferred: :left_behind) == 1
-  expect winner_of(layouts, preferred: :stranded) is none
+  scores_by_layout = [
+    steady_days(100, left_behind: 5),
+    steady_days(100, left_behind: 4, road_time: 60),
+  ]
+  expect winner_of(scores_by_layout, preferred: :road_time) == 0
+  expect winner_of(scores_by_layout, preferred: :left_behind) == 1
+  expect winner_of(scores_by_layout, preferred: :stranded) is none
 }
 
 test "no preference makes up for stranding" {
   strands_some = steady_days(100, left_behind: 5, stranded: 1)
-  layouts = [strands_some, steady_days(100, left_behind: 5000, road_time: 9000)]
-  expect winner_of(layouts, preferred: each(Measure.left_behind, Measure.road_time)) is none
-  expect winner_of(layouts, preferred: :stranded) == 1
+  scores_by_layout = [strands_some, steady_days(100, left_behind: 5000, road_time: 9000)]
+  expect winner_of(scores_by_layout, preferred: each(Measure.left_behind, Measure.road_time))
+    is none
+  expect winner_of(scores_by_layout, preferred: :stranded) == 1
 }
 
 test "a few freak days neither win by a preference nor cost a layout that win" {
@@ -115,11 +119,11 @@ test "luck alone shows a clear difference on any measure in at most 5% of trials
   strictness = strictness_for(layout_count)
   var rng = random.new(7), false_alarms = 0
   for _ in 0..1000 {
-    layouts = List.filled_by(layout_count, _ => List.filled_by(days, _ => {
+    scores_by_layout = List.filled_by(layout_count, _ => List.filled_by(days, _ => {
       Score { left_behind: rng.below(2), stranded: rng.below(2), road_time: rng.below(2) }
     }))
 
-    is_any_clear = layouts.any(a => layouts.any(b => {
+    is_any_clear = scores_by_layout.any(a => scores_by_layout.any(b => {
       Measure.all.any(measure => difference(a, b, measure).finding(strictness) != :too_close)
     }))
 
@@ -138,9 +142,11 @@ test "luck alone shows a clear difference for any type in at most 5% of explanat
       List.filled_by(60, _ => Score { left_behind: rng.below(2) })
     }))
 
-    is_any_clear = types.any(layouts => layouts.any(a => layouts.any(b => {
-      difference(a, b, :left_behind).finding(strictness) != :too_close
-    })))
+    is_any_clear = types.any(
+      scores_by_layout => scores_by_layout.any(a => scores_by_layout.any(b => {
+        difference(a, b, :left_behind).finding(strictness) != :too_close
+      }))
+    )
 
     if is_any_clear { false_alarms += 1 }
   }
@@ -150,8 +156,8 @@ test "luck alone shows a clear difference for any type in at most 5% of explanat
 
 test "the noise that's shown agrees with the finding" (gaps: List<i8>) {
   if gaps.is_empty() { return }
-  days = gaps.map(gap => Score { left_behind: 200 + Int(gap) })
-  found = difference(days, steady_days(gaps.size, left_behind: 200), :left_behind)
+  scores = gaps.map(gap => Score { left_behind: 200 + Int(gap) })
+  found = difference(scores, steady_days(gaps.size, left_behind: 200), :left_behind)
   margin = found.per_day().abs() - found.noise(9)
   expect if found.finding(9) == :too_close { margin < 1e-9 } else { margin > 0.0 }
 }
@@ -161,12 +167,12 @@ test "the noise that's shown agrees with the finding" (gaps: List<i8>) {
 fn wins(days: Size, chance_of_bad_day: F64) -> List<Int> {
   var rng = random.new(7), counts = List.filled(3, 0)
   for _ in 0..500 {
-    layouts = [chance_of_bad_day, 0.3, 0.3].map(chance => List.filled_by(days, _ => {
+    scores_by_layout = [chance_of_bad_day, 0.3, 0.3].map(chance => List.filled_by(days, _ => {
       badness = if rng.chance(chance) { rng.below(20).pow(2) } else { 0 }
       Score { left_behind: badness, road_time: badness * rng.below(60) }
     }))
 
-    if winner_of(layouts) is some(best) { counts[best] += 1 }
+    if winner_of(scores_by_layout) is some(best) { counts[best] += 1 }
   }
 
   counts

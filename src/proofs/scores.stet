@@ -12,10 +12,10 @@ proof fn lists_each_once(waits: [Wait], vehicles: [Vehicle]) {
 proof fn stranded_are_left_behind(waits: [Wait], timetable: Timetable, vehicles: [Vehicle]) {
   require every vehicle: Vehicle { times_listed(waits, vehicle) == vehicles.count_of(vehicle) }
 
-  spec delayed = waits.count(wait => wait.misses(timetable) > 0)
-  claim delayed <= waits.sum(wait => wait.misses(timetable))
+  spec missed_a_sailing = waits.count(wait => wait.misses(timetable) > 0)
+  claim missed_a_sailing <= waits.sum(wait => wait.misses(timetable))
   claim if every vehicle in vehicles { timetable.has_ferry_for(vehicle) } {
-    waits.count(wait => wait.gone == timetable.sailings.size) <= delayed
+    waits.count(wait => wait.gone == timetable.sailings.size) <= missed_a_sailing
   }
 
   prove every wait in waits { vehicles.has(wait.vehicle) }
