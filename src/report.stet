@@ -2,6 +2,7 @@
 part report_explanation
 
 import unicode
+import ./contest { Contest }
 import ./day { Sailing }
 import ./explanation { Account, Explanation }
 import ./numbers { average, figure, meters_text, minutes }
@@ -18,34 +19,40 @@ import ./verdict { Difference, Strictness }
 const enough_days = 500
 
 pub fn comparison(ferry_port: Port, trial: Trial, preferred: Measure?) -> Text {
+  spec judged = Contest {
+    names: ferry_port.layouts.map(layout => layout.name),
+    scores_by_layout: trial.scores_by_layout,
+    strictness: verdict.strictness_for(ferry_port.layouts.size),
+  }
+
   // The tables don't depend on the preference. After them comes the conclusion for these layouts,
   // at the strictness for this many of them, and then any caution.
   claim result
-    == tables(ferry_port, trial)
-      + conclusion(
-        ferry_port.layouts.map(layout => layout.name),
-        trial,
-        verdict.strictness_for(ferry_port.layouts.size),
-        preferred,
-      )
+    == before_conclusion(ferry_port, trial.seed, judged)
+      + conclusion(judged, preferred)
       + caution(trial.days)
 
-  names = ferry_port.layouts.map(layout => layout.name)
-  strictness = verdict.strictness_for(names.size)
-  tables(ferry_port, trial) + conclusion(names, trial, strictness, preferred) + caution(trial.days)
+  contest = Contest {
+    names: layout_names(ferry_port),
+    scores_by_layout: trial.scores_by_layout,
+    strictness: verdict.strictness_for(ferry_port.layouts.size),
+  }
+
+  before_conclusion(ferry_port, trial.seed, contest)
+    + conclusion(contest, preferred)
+    + caution(trial.days)
 }
 
-// Returns all of a comparison that comes before its conclusion.
-fn tables(ferry_port: Port, trial: Trial) -> Text {
-  names = ferry_port.layouts.map(layout => layout.name)
-  strictness = verdict.strictness_for(names.size)
-  sections: List<Text> = [
-    opening(ferry_port, trial.seed, trial.scores_by_layout[0]),
-    averages(names, trial),
-    head_to_head(names, trial, :left_behind, strictness),
-    head_to_head(names, trial, :stranded, strictness),
-    head_to_head(names, trial, :road_time, strictness),
+fn layout_names(ferry_port: Port) -> List<Text> { ferry_port.layouts.map(layout => layout.name) }
+
+fn before_conclusion(ferry_port: Port, seed: u64, contest: Contest) -> Text {
+  var sections: List<Text> = [
+    opening(ferry_port, seed, contest.scores_by_layout[0]),
+    averages_table(contest),
   ]
+  for measure in Measure.all {
+    sections.push(pairs_table(contest, measure, title_for(measure)))
+  }
 
   sections.join("\n") + "\n"
 }
@@ -74,21 +81,21 @@ fn how_vehicles_fared(scores: [Score]) -> List<Text> {
   ]
 }
 
-fn averages(names: [Text], trial: Trial) -> Text {
+fn averages_table(contest: Contest) -> Text {
   var rows: List<List<Text>> = [
     ["", "Left behind", "Stranded", "Missed a", "Mean wait", "Longest wait", "On the road"],
     ["Layout", "a day", "a day", "sailing", "min", "min", "min a day"],
   ]
 
-  for index, scores in trial.scores_by_layout {
+  for index, scores in contest.scores_by_layout {
     road = minutes(average(scores.sum(day => day.road_time), scores.size)).to_fixed(2)
-    rows.push([names[index]] + how_vehicles_fared(scores) + [road])
+    rows.push([contest.names[index]] + how_vehicles_fared(scores) + [road])
   }
 
   unicode.format_table(rows, [:left, :right, :right, :right, :right, :right, :right])
 }
 
-table heading(measure: Measure) -> Str {
+table title_for(measure: Measure) -> Str {
   :left_behind => "Vehicles left behind a day"
   :stranded    => "Vehicles stranded a day"
   :road_time   => "Minutes on the road a day"
@@ -113,19 +120,9 @@ fn figures(difference: Difference, measure: Measure, strictness: Strictness) -> 
   (figure(gap, extra), figure(noise, extra))
 }
 
-fn head_to_head(names: [Text], trial: Trial, measure: Measure, strictness: Strictness) -> Text {
-  pairs_table(heading(measure), names, trial.scores_by_layout, measure, strictness)
-}
-
 // With `only`, it shows just that layout's pairs.
-fn pairs_table(
-  title: Str,
-  names: [Text],
-  scores_by_layout: [List<Score>],
-  measure: Measure,
-  strictness: Strictness,
-  only: Size? = none,
-) -> Text {
+fn pairs_table(contest: Contest, measure: Measure, title: Str, only: Size? = none) -> Text {
+  Contest { names, scores_by_layout, strictness } = contest
   var rows: List<List<Text>> = [[title, "Difference", "Noise", "Clearly better"]]
   for base in 0..names.size {
     for rival in base + 1..names.size {
@@ -153,58 +150,65 @@ table preference_line(preferred: Measure?) -> Str {
   some(:road_time)   => "Preferred: fewer minutes on the road.\n"
 }
 
-fn conclusion(
-  names: [Text],
-  trial: Trial,
-  strictness: Strictness,
-  preferred: Measure? = none,
-) -> Text {
-  claim match verdict.winner(trial.scores_by_layout, strictness, preferred) {
-    some(best) => result.starts_with("{preference_line(preferred)}Winner: {names[best]}\n")
+fn conclusion(contest: Contest, preferred: Measure? = none) -> Text {
+  claim match verdict.winner(contest.scores_by_layout, contest.strictness, preferred) {
+    some(best) => result.starts_with("{preference_line(preferred)}Winner: {contest.names[best]}\n")
     none => result.starts_with("{preference_line(preferred)}No winner:")
   }
 
-  if verdict.winner(trial.scores_by_layout, strictness, preferred) is some(best) {
-    why = if verdict.winner(trial.scores_by_layout, strictness, none) == best {
-      "Against every other layout, it's clearly better on at least one measure and clearly worse on none."
-    } else {
-      "It wins only by that preference, and is clearly worse on another measure."
-    }
-
-    fallbacks = fallback_lines(names, trial, best, strictness, preferred)
-    return "{preference_line(preferred)}Winner: {names[best]}\n{why}\n{fallbacks}"
+  winner = verdict.winner(contest.scores_by_layout, contest.strictness, preferred)
+  outcome = match winner {
+    some(best) => "Winner: {contest.names[best]}\n{why_it_wins(contest, best)}\n"
+    none => "No winner: no layout stands clear of all the others.\n{ruled_out_lines(contest, preferred)}{too_few_days_line(contest)}"
   }
 
-  var text = "{preference_line(preferred)}No winner: no layout stands clear of all the others.\n"
-  for index, scores in trial.scores_by_layout {
-    if trial.scores_by_layout.find_where(
+  // Where the preference didn't decide, the conclusion ends by saying why.
+  caveats: Text = match (preferred, winner) {
+    (none, _) => ""
+    (some(measure), some(best)) => too_close_lines(contest, measure, best)
+    (some(measure), none) => stranding_lines(contest, measure)
+  }
+
+  "{preference_line(preferred)}{outcome}{caveats}"
+}
+
+fn why_it_wins(contest: Contest, best: Size) -> Text {
+  if verdict.winner(contest.scores_by_layout, contest.strictness, none) == best {
+    "Against every other layout, it's clearly better on at least one measure and clearly worse on none."
+  } else {
+    "It wins only by that preference, and is clearly worse on another measure."
+  }
+}
+
+// Names each layout that's beaten, and the first that beats it.
+fn ruled_out_lines(contest: Contest, preferred: Measure?) -> Text {
+  Contest { names, scores_by_layout, strictness } = contest
+  var text = ""
+  for loser, scores in scores_by_layout {
+    beaten_by = scores_by_layout.find_where(
       rival => verdict.beats(rival, scores, strictness, preferred)
-    ) is some(rival) {
-      text.add("Ruled out: {names[index]}, which is beaten by {names[rival]}.\n")
-    }
+    ) else continue
+    text.add("Ruled out: {names[loser]}, which is beaten by {names[beaten_by]}.\n")
   }
 
-  // Even the steadiest difference needs more days than this to stand clear.
-  if trial.days <= strictness {
-    text.add("It takes at least {strictness + 1} days to tell {names.size} layouts apart.\n")
-  }
+  text
+}
 
-  text + stranding_lines(names, trial, strictness, preferred)
+// Even the steadiest difference needs more days than the strictness to stand clear.
+fn too_few_days_line(contest: Contest) -> Text {
+  Contest { names, scores_by_layout, strictness } = contest
+  days = scores_by_layout[0].size
+  if days > strictness { return "" }
+  "It takes at least {strictness + 1} days to tell {names.size} layouts apart.\n"
 }
 
 // Names each layout that the winner didn't beat on the preferred measure.
-fn fallback_lines(
-  names: [Text],
-  trial: Trial,
-  best: Size,
-  strictness: Strictness,
-  preferred: Measure?,
-) -> Text {
-  measure = preferred else return ""
+fn too_close_lines(contest: Contest, preferred: Measure, best: Size) -> Text {
+  Contest { names, scores_by_layout, strictness } = contest
   var text = ""
-  for other, scores in trial.scores_by_layout {
+  for other, scores in scores_by_layout {
     if other != best
-        and verdict.is_too_close(trial.scores_by_layout[best], scores, strictness, measure) {
+        and verdict.is_too_close(scores_by_layout[best], scores, strictness, preferred) {
       text.add(
         "Against {names[other]}, the preferred measure is too close to call, so the other measures decided.\n"
       )
@@ -215,17 +219,12 @@ fn fallback_lines(
 }
 
 // Names each pair in which stranding cancels a lead on the preferred measure.
-fn stranding_lines(
-  names: [Text],
-  trial: Trial,
-  strictness: Strictness,
-  preferred: Measure?,
-) -> Text {
-  measure = preferred else return ""
+fn stranding_lines(contest: Contest, preferred: Measure) -> Text {
+  Contest { names, scores_by_layout, strictness } = contest
   var text = ""
-  for first, scores in trial.scores_by_layout {
-    for second, rival in trial.scores_by_layout {
-      if verdict.stranding_outweighs(scores, rival, strictness, measure) {
+  for first, scores in scores_by_layout {
+    for second, rival in scores_by_layout {
+      if verdict.stranding_outweighs(scores, rival, strictness, preferred) {
         text.add(
           "Stranding outweighs the preference: {names[first]} clearly strands more than {names[second]}.\n"
         )

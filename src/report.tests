@@ -1,107 +1,75 @@
 import random { Rng }
-import ./samples { rows_of, steady_days }
+import ./samples { contest_of, rows_of, steady_days }
 
 test "with no winner, the layouts that were beaten are still ruled out" {
-  trial = Trial {
-    seed: 1,
-    days: 50,
-    scores_by_layout: [
-      steady_days(50, left_behind: 9),
-      steady_days(50, left_behind: 1),
-      steady_days(50, left_behind: 1),
-    ],
-  }
+  scores_by_layout = [
+    steady_days(50, left_behind: 9),
+    steady_days(50, left_behind: 1),
+    steady_days(50, left_behind: 1),
+  ]
 
-  expect conclusion(["a", "b", "c"], trial, strictness: 11)
+  expect conclusion(contest_of(scores_by_layout, strictness: 11))
     == "No winner: no layout stands clear of all the others.\nRuled out: a, which is beaten by b.\n"
 }
 
 test "a layout isn't ruled out by one that strands more, but may be by one that strands fewer" {
   strands_some = steady_days(50, left_behind: 2, stranded: 1)
-  trial = Trial {
-    seed: 1,
-    days: 50,
-    scores_by_layout: [strands_some, steady_days(50, left_behind: 9)],
-  }
+  scores_by_layout = [strands_some, steady_days(50, left_behind: 9)]
+  expect not conclusion(contest_of(scores_by_layout, strictness: 10)).contains("Ruled out")
 
-  expect not conclusion(["a", "b"], trial, strictness: 10).contains("Ruled out")
+  with_ties = [strands_some, steady_days(50, left_behind: 2), steady_days(50, left_behind: 2)]
 
-  with_ties = Trial {
-    ..trial,
-    scores_by_layout: [
-      strands_some,
-      steady_days(50, left_behind: 2),
-      steady_days(50, left_behind: 2),
-    ],
-  }
-
-  expect conclusion(["a", "b", "c"], with_ties, strictness: 12)
+  expect conclusion(contest_of(with_ties, strictness: 12))
     .ends_with("\nRuled out: a, which is beaten by b.\n")
 }
 
 test "a winner is said to need its preference if it does against any one layout" {
   on_road = steady_days(50, left_behind: 1, road_time: 60)
-  trial = Trial {
-    seed: 1,
-    days: 50,
-    scores_by_layout: [steady_days(50, left_behind: 9), steady_days(50, left_behind: 5), on_road],
-  }
-
-  expect conclusion(["a", "b", "c"], trial, strictness: 12, preferred: :road_time).lines() == [
-    "Preferred: fewer minutes on the road.",
-    "Winner: b",
-    "It wins only by that preference, and is clearly worse on another measure.",
-    "Against a, the preferred measure is too close to call, so the other measures decided.",
-  ]
+  scores_by_layout = [steady_days(50, left_behind: 9), steady_days(50, left_behind: 5), on_road]
+  expect conclusion(contest_of(scores_by_layout, strictness: 12), preferred: :road_time).lines()
+    == [
+      "Preferred: fewer minutes on the road.",
+      "Winner: b",
+      "It wins only by that preference, and is clearly worse on another measure.",
+      "Against a, the preferred measure is too close to call, so the other measures decided.",
+    ]
 }
 
 test "with a preference, a layout still isn't ruled out by one that strands more" {
   on_road = steady_days(50, left_behind: 1, road_time: 60)
   strands_some = steady_days(50, left_behind: 2, stranded: 1)
-  trial = Trial {
-    seed: 1,
-    days: 50,
-    scores_by_layout: [on_road, strands_some, steady_days(50, left_behind: 9)],
-  }
-
-  expect conclusion(["a", "b", "c"], trial, strictness: 12, preferred: :road_time).lines() == [
-    "Preferred: fewer minutes on the road.",
-    "No winner: no layout stands clear of all the others.",
-    "Ruled out: a, which is beaten by c.",
-    "Stranding outweighs the preference: b clearly strands more than a.",
-  ]
+  scores_by_layout = [on_road, strands_some, steady_days(50, left_behind: 9)]
+  expect conclusion(contest_of(scores_by_layout, strictness: 12), preferred: :road_time).lines()
+    == [
+      "Preferred: fewer minutes on the road.",
+      "No winner: no layout stands clear of all the others.",
+      "Ruled out: a, which is beaten by c.",
+      "Stranding outweighs the preference: b clearly strands more than a.",
+    ]
 }
 
 // The freak days hide the road's differences with b, so left behind decides those pairs.
 test "layouts that beat each other in a circle are all ruled out" {
   freak_days = steady_days(1, left_behind: 2, road_time: 9000) + steady_days(49, left_behind: 2)
   on_road = steady_days(50, left_behind: 1, road_time: 60)
-  trial = Trial {
-    seed: 1,
-    days: 50,
-    scores_by_layout: [steady_days(50, left_behind: 3), freak_days, on_road],
-  }
-
-  expect conclusion(["a", "b", "c"], trial, strictness: 12, preferred: :road_time).lines()[2..] == [
-    "Ruled out: a, which is beaten by b.",
-    "Ruled out: b, which is beaten by c.",
-    "Ruled out: c, which is beaten by a.",
-  ]
+  scores_by_layout = [steady_days(50, left_behind: 3), freak_days, on_road]
+  expect conclusion(contest_of(scores_by_layout, strictness: 12), preferred: :road_time)
+      .lines()[2..]
+    == [
+      "Ruled out: a, which is beaten by b.",
+      "Ruled out: b, which is beaten by c.",
+      "Ruled out: c, which is beaten by a.",
+    ]
 }
 
 test "each pair of layouts is compared once, and the better one is named whichever is first" {
-  scores: List<List<Score>> = [
+  scores_by_layout = [
     steady_days(50, left_behind: 5),
     steady_days(50, left_behind: 9),
     steady_days(50, left_behind: 1),
     steady_days(50, left_behind: 5),
   ]
-  pairs = head_to_head(
-    ["a", "b", "c", "d"],
-    Trial { seed: 1, days: 50, scores_by_layout: scores },
-    :left_behind,
-    8,
-  )
+  pairs = pairs_table(contest_of(scores_by_layout, strictness: 8), :left_behind, "Pair")
   expect rows_of(pairs)[1..] == [
     "b vs a +4.00 1.60 a",
     "c vs a -4.00 1.60 c",
@@ -131,7 +99,8 @@ test "each column has its own average" {
     longest_wait: 3000,
   }
 
-  row = averages(["a"], Trial { seed: 1, days: 2, scores_by_layout: [[first, second]] }).lines()[2]
+  scores_by_layout: List<List<Score>> = [[first, second]]
+  row = averages_table(contest_of(scores_by_layout, strictness: 10)).lines()[2]
   expect row.words().list() == ["a", "3.50", "0.50", "12.5%", "15.0", "50", "0.75"]
 }
 
@@ -140,8 +109,7 @@ fn row_for(gaps: [Int], measure: Measure, strictness: Strictness) -> Text {
   rival =
     gaps.map(gap => Score { left_behind: 200 + gap, stranded: 200 + gap, road_time: 200 + gap })
   base = gaps.map(_ => Score { left_behind: 200, stranded: 200, road_time: 200 })
-  trial = Trial { seed: 1, days: gaps.size, scores_by_layout: [base, rival] }
-  rows_of(head_to_head(["a", "b"], trial, measure, strictness))[1]
+  rows_of(pairs_table(contest_of([base, rival], strictness), measure, "Pair"))[1]
 }
 
 test "a difference that's only just clear is shown as larger than its noise" {
@@ -183,8 +151,8 @@ test "each of a sailing's columns has its own average, and no deck has no share 
 const three_names: List<Text> = ["a", "b", "c"]
 
 // A freak day may make any of a layout's differences too close to call.
-fn some_trial(edit rng: Rng) -> Trial {
-  scores = three_names.map(_ => {
+fn some_scores(edit rng: Rng) -> List<List<Score>> {
+  three_names.map(_ => {
     usual = Score { left_behind: rng.below(3), stranded: rng.below(2), road_time: rng.below(3) }
     var daily = List.filled(20, usual)
     if rng.chance(0.2) { daily[0].left_behind = 900 }
@@ -192,13 +160,11 @@ fn some_trial(edit rng: Rng) -> Trial {
     if rng.chance(0.2) { daily[2].road_time = 900 }
     daily
   })
-
-  Trial { seed: 1, days: 20, scores_by_layout: scores }
 }
 
 // Returns what the planner reads under "Clearly better" for this pair.
-fn shown_better(trial: Trial, measure: Measure, one: Str, other: Str) -> Text {
-  rows = head_to_head(three_names, trial, measure, strictness: 12).lines()
+fn shown_better(contest: Contest, measure: Measure, one: Str, other: Str) -> Text {
+  rows = pairs_table(contest, measure, "Pair").lines()
   row = rows.first_where(
     line => line.starts_with("{one} vs {other}") or line.starts_with("{other} vs {one}")
   ) else panic("each pair has a row")
@@ -208,14 +174,15 @@ fn shown_better(trial: Trial, measure: Measure, one: Str, other: Str) -> Text {
 test "a winner is shown as better on the preferred measure, or else said not to be" (seed: u64) {
   var rng = random.new(seed)
   for _ in 0..10 {
-    trial = some_trial(edit rng)
-    expect not conclusion(three_names, trial, strictness: 12).contains("prefer")
+    scores_by_layout = some_scores(edit rng)
+    contest = contest_of(scores_by_layout, strictness: 12)
+    expect not conclusion(contest).contains("prefer")
     for preferred in Measure.all {
-      lines = conclusion(three_names, trial, strictness: 12, preferred).lines()
+      lines = conclusion(contest, preferred).lines()
       best = lines[1].strip_prefix("Winner: ") else continue
       expect lines[3..].map(line => Text(line))
         == three_names
-          .filter(other => other != best and shown_better(trial, preferred, best, other) != best)
+          .filter(other => other != best and shown_better(contest, preferred, best, other) != best)
           .map(
             other => "Against {other}, the preferred measure is too close to call, so the other measures decided."
           )
@@ -226,14 +193,15 @@ test "a winner is shown as better on the preferred measure, or else said not to 
 test "with no winner, a lead on the preferred measure counts, or stranding is blamed" (seed: u64) {
   var rng = random.new(seed)
   for _ in 0..10 {
-    trial = some_trial(edit rng)
+    scores_by_layout = some_scores(edit rng)
+    contest = contest_of(scores_by_layout, strictness: 12)
     for preferred in Measure.all {
-      text = conclusion(three_names, trial, strictness: 12, preferred)
+      text = conclusion(contest, preferred)
       var reasons = List<Text>()
       for first in three_names {
         for second in three_names.filter(name => name != first) {
-          if shown_better(trial, preferred, first, second) != first { continue }
-          if shown_better(trial, :stranded, first, second) == second {
+          if shown_better(contest, preferred, first, second) != first { continue }
+          if shown_better(contest, :stranded, first, second) == second {
             reasons.push(
               "Stranding outweighs the preference: {first} clearly strands more than {second}.\n"
             )

@@ -13,12 +13,12 @@ pub fn explanation(ferry_port: Port, explained: Explanation, only: Size?) -> Tex
     sections.push(by_lane(layout, ferry_port.traffic.types, account))
   }
 
-  names = ferry_port.layouts.map(layout => layout.name)
-  strictness = verdict.strictness_for_types(names.size, ferry_port.traffic.types.size)
+  strictness = verdict.strictness_for_types(ferry_port.layouts.size, ferry_port.traffic.types.size)
   for index, vehicle_type in ferry_port.traffic.types {
     title = "Left behind a day: {vehicle_type.name}"
     scores_by_layout = explained.accounts.map(account => account.scores_by_type[index])
-    sections.push(pairs_table(title, names, scores_by_layout, :left_behind, strictness, only))
+    contest = Contest { names: layout_names(ferry_port), scores_by_layout, strictness }
+    sections.push(pairs_table(contest, :left_behind, title, only))
   }
 
   warning = caution(explained.days)

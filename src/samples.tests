@@ -1,10 +1,12 @@
 // Vehicles, lanes, scores and ports for the other tests, and a way to read a table.
+import ./contest { Contest }
 import ./day { Sailing, Timetable }
 import ./lanes { LanePlan }
 import ./scores { Score }
 import ./terminal { Approach, Booths, Layout }
 import ./traffic { Vehicle }
 import ./units { Length, Seconds }
+import ./verdict { Strictness }
 
 pub fn car(number: Size, arrives: Seconds = 0, check_in: Seconds = 10) -> Vehicle {
   Vehicle { number, type_index: 0, length: 5, arrives, check_in }
@@ -48,6 +50,12 @@ pub fn steady_days(
   road_time: Seconds = 0,
 ) -> List<Score> {
   List.filled(count, Score { left_behind, stranded, road_time })
+}
+
+// The layouts are named a, b, c and d.
+pub fn contest_of(scores_by_layout: [List<Score>], strictness: Strictness) -> Contest {
+  names: List<Text> = ["a", "b", "c", "d"]
+  Contest { names: copy names[..scores_by_layout.size], scores_by_layout, strictness }
 }
 
 // A morning at a small port, where the second layout has room for more trucks.
