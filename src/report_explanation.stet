@@ -1,6 +1,8 @@
 // Words an explanation of who was left behind, when and why.
 part of report
 
+import ./tables
+
 // With `only`, it shows just that layout, and the pairs that include it.
 pub fn explanation(ferry_port: Port, explained: Explanation, only: Size?) -> Text {
   var sections: List<Text> = [opening(ferry_port, explained.seed, explained.accounts[0].scores)]
