@@ -37,6 +37,10 @@ pub fn Timetable.closes(self) -> Seconds {
   @sailings[@sailings.size - 1].departs
 }
 
+// A vehicle that arrives at this moment or after it is late for the sailing. It may be before
+// 00:00.
+pub fn Timetable.late_from(self, sailing: Sailing) -> Int { sailing.departs - @cutoff }
+
 // The vehicle was in time for this sailing, and one of its deck lanes is meant for such a vehicle.
 pub spec fn could_have_taken(vehicle: Vehicle, sailing: Sailing, cutoff: Int) -> Bool {
   sailing.departs - vehicle.arrives > cutoff and any lane in sailing.deck {

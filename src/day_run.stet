@@ -202,7 +202,7 @@ fn Run.load_one_round(edit self) -> Bool {
   }
 
   proof ferry_is_still_here(self)
-  late_from = @crossings[@crossings.size - 1].sailing.departs - @timetable.cutoff
+  late_from = @timetable.late_from(@crossings[@crossings.size - 1].sailing)
   moves = @terminal.load(edit @crossings[@crossings.size - 1].deck, late_from)
 
   // Whoever boarded had checked in by now. Saying so here keeps the proof quick.

@@ -254,7 +254,7 @@ fn Port.check_served(self, flow: Flow, type_index: TypeIndex) {
   }
 
   has_ferry = @timetable.sailings.any(sailing => {
-    sailing.departs - @timetable.cutoff >= flow.to and sailing.can_carry(type_index, length)
+    @timetable.late_from(sailing) >= flow.to and sailing.can_carry(type_index, length)
   })
 
   if not has_ferry {

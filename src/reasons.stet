@@ -164,7 +164,7 @@ pub fn tally_sailings(day: Day, timetable: Timetable) -> List<Tally> {
       seen == 0
     }
 
-    late_from = sailing.departs - timetable.cutoff
+    late_from = timetable.late_from(sailing)
     in_time = waits.partition_point(wait => wait.vehicle.arrives < late_from)
     proof keeps_those_waiting(waits, seen, in_time, index)
     waiting.extend(waits[seen..in_time])

@@ -116,8 +116,7 @@ pub fn Wait.missed_sailings(self, timetable: Timetable) -> List<Size> {
 
   proof departures_are_in_order(timetable)
   sailings = timetable.sailings[..@gone]
-  first =
-    sailings.partition_point(sailing => sailing.departs - timetable.cutoff <= @vehicle.arrives)
+  first = sailings.partition_point(sailing => timetable.late_from(sailing) <= @vehicle.arrives)
   var missed = List<Size>()
   for index in first..@gone {
     if sailings[index].can_carry(@vehicle.type_index, @vehicle.length) { missed.push(index) }
