@@ -9,7 +9,7 @@ import ./logbook {
 }
 import ./terminal { Layout, Parking, Terminal, is_held_up }
 import ./traffic { TypeIndex, Vehicle }
-import ./units { Length, Seconds }
+import ./units { Length, Meters, Seconds }
 
 // The ferry's ramp is open from `loads_from` until it departs.
 pub data Sailing { loads_from: Seconds, departs: Seconds, ferry: Text, deck: List<LanePlan> }
@@ -59,6 +59,10 @@ pub spec fn Timetable.outlasts(self, vehicles: [Vehicle]) -> Bool {
 
 // A sailing, and the vehicles aboard it.
 pub data Crossing { sailing: Sailing, deck: List<Lane> }
+
+pub fn Crossing.carried(self) -> Int { @deck.sum(lane => lane.vehicles.size) }
+pub fn Crossing.length_used(self) -> Meters { @deck.sum(lane => lane.used) }
+pub fn Crossing.deck_length(self) -> Meters { @deck.sum(lane => Meters(lane.plan.length)) }
 
 // `stranded` has the vehicles that were still waiting when the day ended.
 pub data Day { crossings: List<Crossing>, stranded: List<Vehicle>, log: List<Entry> }

@@ -85,9 +85,9 @@ fn tally_sailing(
 
   stuck = reckon(crossing.deck, late_from, left).stuck
   var tally = Tally {
-    carried: crossing.deck.sum(lane => lane.vehicles.size),
-    aboard: crossing.deck.sum(lane => lane.used),
-    deck: crossing.deck.sum(lane => Meters(lane.plan.length)),
+    carried: crossing.carried(),
+    aboard: crossing.length_used(),
+    deck: crossing.deck_length(),
     no_room: left.size - stuck.size,
   }
 

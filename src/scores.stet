@@ -125,12 +125,14 @@ pub fn Wait.missed_sailings(self, timetable: Timetable) -> List<Size> {
   missed
 }
 
-fn Score.add_vehicle(edit self, wait: Seconds, missed: Size) {
+fn Score.add_vehicle(edit self, wait: Wait, timetable: Timetable) {
+  missed = wait.missed_sailings(timetable).size
+  seconds = Seconds(wait.ended - wait.vehicle.arrives)
   @vehicles += 1
   @left_behind += missed
   if missed > 0 { @missed_a_sailing += 1 }
-  @total_wait += wait
-  @longest_wait = max(@longest_wait, wait)
+  @total_wait += seconds
+  @longest_wait = max(@longest_wait, seconds)
 }
 
 // The number of seconds before `closes` at whose end the log has the road as blocked.
@@ -174,11 +176,7 @@ pub fn score(day: Day, timetable: Timetable) -> Score {
   claim result.road_time == road_time(day, timetable.closes())
 
   var score = Score { stranded: day.stranded.size, road_time: road_time(day, timetable.closes()) }
-  for wait in list_waits(day, timetable) {
-    missed = wait.missed_sailings(timetable).size
-    score.add_vehicle(wait: wait.ended - wait.vehicle.arrives, missed)
-  }
-
+  for wait in list_waits(day, timetable) { score.add_vehicle(wait, timetable) }
   score
 }
 
@@ -199,8 +197,7 @@ pub fn score_types(day: Day, timetable: Timetable, type_count: Size) -> List<Sco
 
   var scores = List.filled(type_count, Score {})
   for wait in list_waits(day, timetable) {
-    missed = wait.missed_sailings(timetable).size
-    scores[wait.vehicle.type_index].add_vehicle(wait: wait.ended - wait.vehicle.arrives, missed)
+    scores[wait.vehicle.type_index].add_vehicle(wait, timetable)
   }
 
   for vehicle in day.stranded { scores[vehicle.type_index].stranded += 1 }

@@ -9,7 +9,7 @@ import ./snapshot { Snapshot }
 import ./terminal { Layout }
 import ./traffic { Vehicle }
 import ./trial { DayCount, DayNumber }
-import ./units { Meters, Seconds, TimeOfDay, minute }
+import ./units { Seconds, TimeOfDay, minute }
 
 // The terminal's state is shown this often, even if nothing notable happens.
 const snapshot_interval = 30 * minute
@@ -79,11 +79,10 @@ fn Narrator.describe(self, happening: Happening) -> Text {
 }
 
 fn Narrator.describe_sailing(self, index: Size) -> Text {
-  Crossing { sailing, deck } = @crossings[index]
-  aboard = deck.sum(lane => lane.vehicles.size)
-  used = meters_text(deck.sum(lane => lane.used))
-  length = meters_text(deck.sum(lane => Meters(lane.plan.length)))
-  "{sailing.ferry} sails with {aboard} ({used} of {length} m), leaving {@left_behind[index]} behind"
+  crossing = @crossings[index]
+  used = meters_text(crossing.length_used())
+  length = meters_text(crossing.deck_length())
+  "{crossing.sailing.ferry} sails with {crossing.carried()} ({used} of {length} m), leaving {@left_behind[index]} behind"
 }
 
 fn story(ferry_port: Port, layout: Layout, day: Day, shows_every_move: Bool) -> Text {
