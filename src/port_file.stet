@@ -98,56 +98,65 @@ pub fn read(source: [u8]) -> Port {
   }
 
   entry = json.decode_strict<PortEntry>(source) catch e { fail InvalidPort { message: "{e}" } }
-  type_names = index_names("vehicle types", entry.vehicle_types.map(each => Text(each.name)))
-  _ = index_names("layouts", entry.layouts.map(each => Text(each.name)))
+  refuse_repeats("vehicle types", entry.vehicle_types.map(each => Text(each.name)))
+  refuse_repeats("layouts", entry.layouts.map(each => Text(each.name)))
 
-  types = entry.vehicle_types.map(each => {
-    VehicleType { name: each.name, length: each.length_m, check_in: each.check_in_seconds }
-  })
+  catalog = TypeCatalog(entry.vehicle_types)
+  flows = entry.traffic.map(flow => catalog.flow(flow))
+  expected = Traffic { types: catalog.types, flows, daily_swing: entry.daily_swing_percent }
+  builder = Builder {
+    catalog,
+    coming: expected.types_that_come(),
+    traffic_starts: expected.starts(),
+  }
 
-  flows = entry.traffic.map(flow => flow.resolve(types, type_names))
-  expected = Traffic { types, flows, daily_swing: entry.daily_swing_percent }
-  coming = expected.types_that_come()
   described = Port {
     name: entry.name,
     traffic: expected,
-    timetable: entry.timetable(type_names, coming, expected.starts()),
-    layouts: entry.layouts.map(layout => layout.resolve(type_names, coming)),
+    timetable: builder.timetable(entry.ferries, cutoff: entry.cutoff_minutes * minute),
+    layouts: entry.layouts.map(layout => builder.layout(layout)),
   }
 
   described.check_all_served()
   described
 }
 
-// Each name's position in its list.
-type NameIndex { positions: Map<NameKey, Size> }
-
-// Refuses a name that's repeated.
-fn index_names(what: Str, names: [Text]) -> NameIndex {
-  var positions = Map<NameKey, Size>()
-  for position, name in names {
+fn refuse_repeats(what: Str, names: [Text]) {
+  var seen = Set<NameKey>()
+  for name in names {
     key = key_of(name)
-    if positions.has(key) {
+    if seen.has(key) {
       fail InvalidPort { message: "two {what} are named \"{name}\"" }
     }
 
-    positions[key] = position
+    seen.add(key)
   }
-
-  NameIndex { positions }
 }
 
-fn find_type(type_names: NameIndex, name: Str) -> TypeIndex {
-  type_names.positions.get(key_of(name))
+// The port's vehicle types, and where to find each by its name.
+type TypeCatalog { types: List<VehicleType>, positions: Map<NameKey, TypeIndex> }
+
+fn TypeCatalog.new(entries: [TypeEntry]) -> TypeCatalog {
+  types = entries.map(each => {
+    VehicleType { name: each.name, length: each.length_m, check_in: each.check_in_seconds }
+  })
+
+  var positions = Map<NameKey, TypeIndex>()
+  for position, entry in entries { positions[key_of(entry.name)] = position }
+  TypeCatalog { types, positions }
+}
+
+fn TypeCatalog.find(self, name: Str) -> TypeIndex {
+  @positions.get(key_of(name))
     else fail InvalidPort { message: "there's no vehicle type named \"{name}\"" }
 }
 
-fn FlowEntry.resolve(self, types: [VehicleType], type_names: NameIndex) -> Flow {
+fn TypeCatalog.flow(self, entry: FlowEntry) -> Flow {
   var mix = List<Share>()
-  for name, weight in @mix {
-    type_index = find_type(type_names, name)
+  for name, weight in entry.mix {
+    type_index = @find(name)
     if mix.any(share => share.type_index == type_index) {
-      fail InvalidPort { message: "a mix names \"{types[type_index].name}\" twice" }
+      fail InvalidPort { message: "a mix names \"{@types[type_index].name}\" twice" }
     }
 
     mix.push(Share { type_index, weight })
@@ -155,64 +164,75 @@ fn FlowEntry.resolve(self, types: [VehicleType], type_names: NameIndex) -> Flow 
 
   // The order of a JSON object's names means nothing, so it mustn't change the result.
   mix.sort_by(share => share.type_index)
-  Flow { from: @from.seconds, to: @to.seconds, per_hour: @per_hour, mix }
+  Flow { from: entry.from.seconds, to: entry.to.seconds, per_hour: entry.per_hour, mix }
 }
 
-fn LaneEntry.resolve(self, type_names: NameIndex, coming: Set<TypeIndex>) -> LanePlan {
-  listed = @takes else return LanePlan(@length_m, type_names.positions.values(), coming)
+fn TypeCatalog.taken_by(self, lane: LaneEntry) -> List<TypeIndex> {
+  listed = lane.takes else return @positions.values()
   var takes = List<TypeIndex>()
-  for name in listed { takes.push_unique(find_type(type_names, name)) }
-  LanePlan(@length_m, takes, coming)
+  for name in listed { takes.push_unique(@find(name)) }
+  takes
 }
 
-fn resolve_lanes(
-  lanes: [LaneEntry],
-  type_names: NameIndex,
-  coming: Set<TypeIndex>,
-) -> List<LanePlan> {
-  claim if succeeds { count_only(result, coming) }
+// Builds the layouts and the timetable, which both depend on the port's traffic.
+type Builder { catalog: TypeCatalog, coming: Set<TypeIndex>, traffic_starts: Seconds? }
 
-  lanes.map(lane => lane.resolve(type_names, coming))
+fn Builder.lanes(self, entries: [LaneEntry]) -> List<LanePlan> {
+  claim if succeeds { count_only(result, @coming) }
+
+  entries.map(entry => LanePlan(entry.length_m, @catalog.taken_by(entry), @coming))
 }
 
-fn LayoutEntry.resolve(self, type_names: NameIndex, coming: Set<TypeIndex>) -> Layout {
-  claim if succeeds { count_only(result.lanes, coming) }
+fn Builder.layout(self, entry: LayoutEntry) -> Layout {
+  claim if succeeds { count_only(result.lanes, @coming) }
 
-  lanes = resolve_lanes(@lanes, type_names, coming)
-  Layout { name: @name, booths: @booths, approach: @approach_m, lanes, loading: @loading }
+  Layout {
+    name: entry.name,
+    booths: entry.booths,
+    approach: entry.approach_m,
+    lanes: @lanes(entry.lanes),
+    loading: entry.loading,
+  }
 }
 
-fn PortEntry.timetable(
-  self,
-  type_names: NameIndex,
-  coming: Set<TypeIndex>,
-  traffic_starts: Seconds?,
-) -> Timetable {
+fn Builder.timetable(self, ferries: [FerryEntry], cutoff: Seconds) -> Timetable {
   claim if succeeds {
-    every sailing in result.sailings { count_only(sailing.deck, coming) }
+    every sailing in result.sailings { count_only(sailing.deck, @coming) }
   }
 
-  claim if succeeds and traffic_starts is some(start) {
+  claim if succeeds and @traffic_starts is some(start) {
     every sailing in result.sailings { start < sailing.departs }
   }
 
   var sailings = List<Sailing>()
-  for ferry in @ferries {
-    deck = resolve_lanes(ferry.deck, type_names, coming)
+  for ferry in ferries {
+    deck = @lanes(ferry.deck)
     for time in ferry.departs {
       // This comes first, since it's the likelier cause of the other refusals.
-      if traffic_starts is some(start) and time.seconds <= start {
-        fail InvalidPort {
-          message: "the {time} sailing leaves before any traffic, which starts at {TimeOfDay { seconds: start }}. Times after midnight go on from 24:00",
-        }
-      }
-
-      loads_from = Seconds.of(time.seconds - ferry.loading_minutes * minute)
-        else fail InvalidPort { message: "the {time} sailing would start loading before 00:00" }
+      @check_traffic_starts_before(time)
+      loads_from = ferry.starts_loading(time)
       sailings.push(Sailing { loads_from, departs: time.seconds, ferry: ferry.name, deck })
     }
   }
 
+  timetable_for_one_berth(sailings, cutoff)
+}
+
+fn Builder.check_traffic_starts_before(self, departs: TimeOfDay) {
+  if @traffic_starts is some(start) and departs.seconds <= start {
+    fail InvalidPort {
+      message: "the {departs} sailing leaves before any traffic, which starts at {TimeOfDay { seconds: start }}. Times after midnight go on from 24:00",
+    }
+  }
+}
+
+fn FerryEntry.starts_loading(self, departs: TimeOfDay) -> Seconds {
+  Seconds.of(departs.seconds - @loading_minutes * minute)
+    else fail InvalidPort { message: "the {departs} sailing would start loading before 00:00" }
+}
+
+// Puts the sailings in order. There has to be at least one, and they have to take turns.
+fn timetable_for_one_berth(take sailings: List<Sailing>, cutoff: Seconds) -> Timetable {
   if sailings.is_empty() { fail InvalidPort { message: "no ferry ever departs" } }
   sailings.sort_by(sailing => sailing.departs)
   for index in 1..sailings.size {
@@ -224,7 +244,7 @@ fn PortEntry.timetable(
     }
   }
 
-  Timetable { sailings, cutoff: @cutoff_minutes * minute }
+  Timetable { sailings, cutoff }
 }
 
 fn Port.check_all_served(self) {
