@@ -13,7 +13,7 @@ pub fn LanePlan.new(length: Length, takes: List<TypeIndex>, coming: Set<TypeInde
 }
 
 // Each lane is shared by just those of its types that are `coming`.
-pub spec fn count_only(plans: [LanePlan], coming: Set<TypeIndex>) -> Bool {
+pub spec fn shared_by_counts_only(plans: [LanePlan], coming: Set<TypeIndex>) -> Bool {
   every plan in plans {
     plan.shared_by == plan.takes.count(type_index => coming.has(type_index))
   }

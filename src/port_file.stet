@@ -2,7 +2,7 @@
 import json { Json }
 import system
 import ./day { Sailing, Timetable }
-import ./lanes { LanePlan, count_only }
+import ./lanes { LanePlan, shared_by_counts_only }
 import ./loading { Policy }
 import ./names { NameKey, key_of }
 import ./terminal { Approach, Booths, Layout }
@@ -60,26 +60,19 @@ data LayoutEntry {
   loading: Policy = :first_come,
 }
 
-// The vehicle has a lane in every layout, and is in time for a ferry that can carry it.
-spec fn Port.serves(self, vehicle: Vehicle) -> Bool {
-  @timetable.has_ferry_for(vehicle) and every layout in @layouts { layout.has_lane_for(vehicle) }
-}
-
-spec fn Port.serves_all(self, flow: Flow, type_index: Int) -> Bool {
-  every vehicle: Vehicle {
-    if vehicle.type_index == type_index
-        and vehicle.arrives < flow.to
-        and vehicle.is_true_to_type(@traffic.types) {
-      @serves(vehicle)
-    }
-  }
+spec fn Port.has_lanes_for(self, vehicle: Vehicle) -> Bool {
+  every layout in @layouts { layout.has_lane_for(vehicle) }
 }
 
 pub fn read(source: [u8]) -> Port {
+  // Any vehicle that may come has a lane in every layout, and is in time for a ferry that can carry
+  // it.
   claim if succeeds {
     every vehicle: Vehicle {
       if result.traffic.may_bring(vehicle) {
-        result.serves(vehicle) and vehicle.arrives < result.timetable.closes()
+        result.has_lanes_for(vehicle)
+          and result.timetable.has_ferry_for(vehicle)
+          and vehicle.arrives < result.timetable.closes()
       }
     }
   }
@@ -91,9 +84,11 @@ pub fn read(source: [u8]) -> Port {
 
   // Only the types that come count as sharing a holding lane or a deck lane.
   claim if succeeds {
-    (every layout in result.layouts { count_only(layout.lanes, result.traffic.types_that_come()) })
+    (every layout in result.layouts {
+      shared_by_counts_only(layout.lanes, result.traffic.types_that_come())
+    })
       and every sailing in result.timetable.sailings {
-        count_only(sailing.deck, result.traffic.types_that_come())
+        shared_by_counts_only(sailing.deck, result.traffic.types_that_come())
       }
   }
 
@@ -117,7 +112,7 @@ pub fn read(source: [u8]) -> Port {
     layouts: entry.layouts.map(layout => builder.layout(layout)),
   }
 
-  described.check_all_served()
+  described.check_lanes_and_ferries()
   described
 }
 
@@ -178,13 +173,13 @@ fn TypeCatalog.taken_by(self, lane: LaneEntry) -> List<TypeIndex> {
 type Builder { catalog: TypeCatalog, coming: Set<TypeIndex>, traffic_starts: Seconds? }
 
 fn Builder.lanes(self, entries: [LaneEntry]) -> List<LanePlan> {
-  claim if succeeds { count_only(result, @coming) }
+  claim if succeeds { shared_by_counts_only(result, @coming) }
 
   entries.map(entry => LanePlan(entry.length_m, @catalog.taken_by(entry), @coming))
 }
 
 fn Builder.layout(self, entry: LayoutEntry) -> Layout {
-  claim if succeeds { count_only(result.lanes, @coming) }
+  claim if succeeds { shared_by_counts_only(result.lanes, @coming) }
 
   Layout {
     name: entry.name,
@@ -197,7 +192,7 @@ fn Builder.layout(self, entry: LayoutEntry) -> Layout {
 
 fn Builder.timetable(self, ferries: [FerryEntry], cutoff: Seconds) -> Timetable {
   claim if succeeds {
-    every sailing in result.sailings { count_only(sailing.deck, @coming) }
+    every sailing in result.sailings { shared_by_counts_only(sailing.deck, @coming) }
   }
 
   claim if succeeds and @traffic_starts is some(start) {
@@ -247,22 +242,33 @@ fn timetable_for_one_berth(take sailings: List<Sailing>, cutoff: Seconds) -> Tim
   Timetable { sailings, cutoff }
 }
 
-fn Port.check_all_served(self) {
+// Every flow is checked, even one with 0 an hour, since the planner may turn that on.
+fn Port.check_lanes_and_ferries(self) {
   claim if succeeds {
     every vehicle: Vehicle {
-      if @traffic.may_bring(vehicle) { @serves(vehicle) }
+      if @traffic.may_bring(vehicle) {
+        @has_lanes_for(vehicle) and @timetable.has_ferry_for(vehicle)
+      }
     }
   }
 
   for flow in @traffic.flows {
-    for share in flow.mix { @check_served(flow, share.type_index) }
+    for share in flow.mix {
+      @check_lanes(share.type_index)
+      @check_ferry(share.type_index, until: flow.to)
+    }
   }
 }
 
-// A vehicle with no lane would block a booth all day, and one with no ferry would be stranded
-// without ever missing a sailing. Either would make the figures meaningless.
-fn Port.check_served(self, flow: Flow, type_index: TypeIndex) {
-  claim if succeeds { @serves_all(flow, type_index) }
+// A vehicle with no lane would block a booth all day.
+fn Port.check_lanes(self, type_index: TypeIndex) {
+  claim if succeeds {
+    every vehicle: Vehicle {
+      if vehicle.type_index == type_index and vehicle.is_true_to_type(@traffic.types) {
+        @has_lanes_for(vehicle)
+      }
+    }
+  }
 
   VehicleType { name, length, .. } = @traffic.types[type_index]
   for layout in @layouts {
@@ -272,15 +278,28 @@ fn Port.check_served(self, flow: Flow, type_index: TypeIndex) {
       }
     }
   }
+}
 
+// A vehicle with no ferry would be stranded without ever missing a sailing.
+fn Port.check_ferry(self, type_index: TypeIndex, until: Seconds) {
+  claim if succeeds {
+    every vehicle: Vehicle {
+      if vehicle.type_index == type_index
+          and vehicle.arrives < until
+          and vehicle.is_true_to_type(@traffic.types) {
+        @timetable.has_ferry_for(vehicle)
+      }
+    }
+  }
+
+  VehicleType { name, length, .. } = @traffic.types[type_index]
   has_ferry = @timetable.sailings.any(sailing => {
-    @timetable.late_from(sailing) >= flow.to and sailing.can_carry(type_index, length)
+    @timetable.late_from(sailing) >= until and sailing.can_carry(type_index, length)
   })
 
   if not has_ferry {
-    until = TimeOfDay { seconds: flow.to }
     fail InvalidPort {
-      message: "a {name} may arrive until {until}, which isn't in time for any ferry that can carry it",
+      message: "a {name} may arrive until {TimeOfDay { seconds: until }}, which isn't in time for any ferry that can carry it",
     }
   }
 }
