@@ -1,6 +1,6 @@
 // What the tables and the conclusion both judge.
 import ./scores { Score }
-import ./verdict { Strictness }
+import ./significance { Strictness }
 
 // The layouts in listed order, with each one's score on each day, and how clear a difference
 // between two of them has to be. The scores are borrowed, since a long trial has millions.

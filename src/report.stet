@@ -10,12 +10,12 @@ import ./numbers { average, meters_text, minutes }
 import ./port_file { Port }
 import ./reasons { Tally }
 import ./scores { Measure, Score }
+import ./significance
 import ./tables { averages_table, how_vehicles_fared, pairs_table, title_for }
 import ./terminal { Layout }
 import ./traffic { VehicleType }
 import ./trial { DayCount, Trial }
 import ./units { TimeOfDay }
-import ./verdict
 
 // A shorter trial's report carries a caution, since it gets passed on without README.md.
 const enough_days = 500
@@ -24,7 +24,7 @@ pub fn comparison(ferry_port: Port, trial: Trial, preferred: Measure?) -> Text {
   spec judged = Contest {
     names: ferry_port.layouts.map(layout => layout.name),
     scores_by_layout: trial.scores_by_layout,
-    strictness: verdict.strictness_for(ferry_port.layouts.size),
+    strictness: significance.strictness_for(ferry_port.layouts.size),
   }
 
   // The tables don't depend on the preference. After them comes the conclusion for these layouts,
@@ -37,7 +37,7 @@ pub fn comparison(ferry_port: Port, trial: Trial, preferred: Measure?) -> Text {
   contest = Contest {
     names: layout_names(ferry_port),
     scores_by_layout: trial.scores_by_layout,
-    strictness: verdict.strictness_for(ferry_port.layouts.size),
+    strictness: significance.strictness_for(ferry_port.layouts.size),
   }
 
   before_conclusion(ferry_port, trial.seed, contest)

@@ -15,7 +15,8 @@ pub fn explanation(ferry_port: Port, explained: Explanation, only: Size?) -> Tex
     sections.push(by_lane(layout, ferry_port.traffic.types, account))
   }
 
-  strictness = verdict.strictness_for_types(ferry_port.layouts.size, ferry_port.traffic.types.size)
+  strictness =
+    significance.strictness_for_types(ferry_port.layouts.size, ferry_port.traffic.types.size)
   for index, vehicle_type in ferry_port.traffic.types {
     title = "Left behind a day: {vehicle_type.name}"
     scores_by_layout = explained.accounts.map(account => account.scores_by_type[index])

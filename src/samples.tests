@@ -3,10 +3,10 @@ import ./contest { Contest }
 import ./day { Sailing, Timetable }
 import ./lanes { LanePlan }
 import ./scores { Score }
+import ./significance { Strictness }
 import ./terminal { Approach, Booths, Layout }
 import ./traffic { Vehicle }
 import ./units { Length, Seconds }
-import ./verdict { Strictness }
 
 pub fn car(number: Size, arrives: Seconds = 0, check_in: Seconds = 10) -> Vehicle {
   Vehicle { number, type_index: 0, length: 5, arrives, check_in }

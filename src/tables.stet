@@ -3,7 +3,7 @@ import unicode
 import ./contest { Contest }
 import ./numbers { average, figure, minutes }
 import ./scores { Measure, Score }
-import ./verdict { Difference, Strictness }
+import ./significance { Difference, Strictness }
 
 // Returns the cells from "Left behind" to "Longest wait".
 pub fn how_vehicles_fared(scores: [Score]) -> List<Text> {
@@ -66,7 +66,7 @@ pub fn pairs_table(contest: Contest, measure: Measure, title: Str, only: Size? =
   for base in 0..names.size {
     for rival in base + 1..names.size {
       if only is some(chosen) and chosen != base and chosen != rival { continue }
-      difference = verdict.difference(scores_by_layout[rival], scores_by_layout[base], measure)
+      difference = significance.difference(scores_by_layout[rival], scores_by_layout[base], measure)
       (gap, noise) = gap_and_noise(difference, measure, strictness)
       sign = if difference.total > 0 { "+" } else { "" }
       better: Text = match difference.finding(strictness) {

@@ -1,49 +1,52 @@
-// Lemmas that the proofs about a preference use along the way. None of this is built.
+// How the winner with a preference compares with the winner without one. None of this is built.
 part of verdict
 
-proof fn gaps_mirror(a: [Score], b: [Score], measure: Measure, days: Int) {
-  claim total_gap(a, b, measure, days) == -total_gap(b, a, measure, days)
-  claim squared_gaps(a, b, measure, days) == squared_gaps(b, a, measure, days)
-
-  if days > 0 { gaps_mirror(a, b, measure, days - 1) }
-}
-
-proof fn gaps_add_up(a: [Score], b: [Score], measure: Measure, days: Int) {
-  require a.size == b.size, 0 <= days <= a.size
-  claim total_gap(a, b, measure, days)
-    == a[..days].sum(score => score.of(measure)) - b[..days].sum(score => score.of(measure))
-  claim squared_gaps(a, b, measure, days) >= 0
-
-  if days > 0 { gaps_add_up(a, b, measure, days - 1) }
-}
-
-proof fn clear_either_way(a: [Score], b: [Score], strictness: Int) {
-  require a.size == b.size
-  claim every measure: Measure {
-    stands_clear(a, b, measure, strictness) == stands_clear(b, a, measure, strictness)
+pub proof fn preference_keeps_a_winner(
+  scores_by_layout: [List<Score>],
+  strictness: Strictness,
+  preferred: Measure,
+) {
+  require every scores in scores_by_layout { scores.size == scores_by_layout[0].size }
+  claim if winner(scores_by_layout, strictness, none) is some(best) {
+    winner(scores_by_layout, strictness, preferred) == best
   }
 
-  prove every measure: Measure {
-    stands_clear(a, b, measure, strictness) == stands_clear(b, a, measure, strictness)
-  } by {
-    gaps_mirror(a, b, measure, a.size)
+  if winner(scores_by_layout, strictness, none) is some(best) {
+    prove is_best(scores_by_layout, best, strictness, preferred)
+    if winner(scores_by_layout, strictness, preferred) is some(other) {
+      clear_either_way(scores_by_layout[best], scores_by_layout[other], strictness)
+    }
   }
 }
 
-proof fn clear_gap_has_a_side(a: [Score], b: [Score], strictness: Strictness) {
-  require a.size == b.size
-  claim every measure: Measure {
-    if stands_clear(a, b, measure, strictness) and not is_lower(a, b, measure) {
-      is_clearly_lower(b, a, measure, strictness)
+// The report says this of a layout that only wins by a preference.
+pub proof fn new_winner_is_worse_on_another_measure(
+  scores_by_layout: [List<Score>],
+  strictness: Strictness,
+  preferred: Measure,
+) {
+  require every scores in scores_by_layout { scores.size == scores_by_layout[0].size }
+  claim if winner(scores_by_layout, strictness, preferred) is some(best)
+      and winner(scores_by_layout, strictness, none) != best {
+    any scores in scores_by_layout {
+      any measure: Measure {
+        measure != preferred
+          and is_clearly_lower(scores, scores_by_layout[best], measure, strictness)
+      }
     }
   }
 
-  clear_either_way(a, b, strictness)
-  prove every measure: Measure {
-    if stands_clear(a, b, measure, strictness) {
-      is_lower(a, b, measure) or is_lower(b, a, measure)
+  preference_keeps_a_winner(scores_by_layout, strictness, preferred)
+  if winner(scores_by_layout, strictness, preferred) is some(best) {
+    prove every scores in scores_by_layout {
+      every measure: Measure {
+        if stands_clear(scores_by_layout[best], scores, measure, strictness)
+            and not is_lower(scores_by_layout[best], scores, measure) {
+          is_clearly_lower(scores, scores_by_layout[best], measure, strictness)
+        }
+      }
+    } by {
+      clear_gap_has_a_side(scores_by_layout[best], scores, strictness)
     }
-  } by {
-    gaps_add_up(a, b, measure, a.size)
   }
 }
