@@ -7,11 +7,12 @@ import ./significance {
   stands_clear,
 }
 
-// Clearly better on at least one measure, and clearly worse on none.
+// The rule is in these four spec functions, and the code below is proved to follow it.
+
+// Without a preference, `a` has to be clearly better on at least one measure, and clearly worse on
+// none.
 spec fn is_better(a: [Score], b: [Score], strictness: Int) -> Bool {
-  (any measure: Measure {
-    stands_clear(a, b, measure, strictness) and is_lower(a, b, measure)
-  })
+  (any measure: Measure { is_clearly_lower(a, b, measure, strictness) })
     and every measure: Measure {
       not stands_clear(a, b, measure, strictness) or is_lower(a, b, measure)
     }
@@ -22,13 +23,25 @@ spec fn clearly_strands_more(a: [Score], b: [Score], strictness: Int) -> Bool {
     and stands_clear(a, b, :stranded, strictness)
 }
 
-// Better with no preference, or else clearly better on the preferred measure without clearly
+// `a` beats `b` if it's better, or else clearly better on the preferred measure without clearly
 // stranding more.
 spec fn prevails(a: [Score], b: [Score], strictness: Int, preferred: Measure?) -> Bool {
   is_better(a, b, strictness)
     or (preferred is some(measure)
       and is_clearly_lower(a, b, measure, strictness)
       and not clearly_strands_more(a, b, strictness))
+}
+
+// The winner beats every other layout.
+spec fn is_best(
+  scores_by_layout: [List<Score>],
+  index: Int,
+  strictness: Int,
+  preferred: Measure?,
+) -> Bool {
+  0 <= index < scores_by_layout.size and every other, scores in scores_by_layout {
+    other == index or prevails(scores_by_layout[index], scores, strictness, preferred)
+  }
 }
 
 pub fn beats(a: [Score], b: [Score], strictness: Strictness, preferred: Measure?) -> Bool {
@@ -50,39 +63,7 @@ pub fn beats(a: [Score], b: [Score], strictness: Strictness, preferred: Measure?
   findings.has(:lower) and not findings.has(:higher)
 }
 
-pub fn is_too_close(a: [Score], b: [Score], strictness: Strictness, preferred: Measure) -> Bool {
-  require a.size == b.size
-  claim result == not stands_clear(a, b, preferred, strictness)
-
-  // A win is either clear on the preferred measure, or else it's the other measures' doing.
-  claim if prevails(a, b, strictness, preferred) {
-    if result { is_better(a, b, strictness) } else { is_lower(a, b, preferred) }
-  }
-
-  difference(a, b, preferred).finding(strictness) == :too_close
-}
-
-pub fn stranding_outweighs(
-  a: [Score],
-  b: [Score],
-  strictness: Strictness,
-  preferred: Measure,
-) -> Bool {
-  require a.size == b.size
-  claim result
-    == (is_clearly_lower(a, b, preferred, strictness) and clearly_strands_more(a, b, strictness))
-
-  // A clear lead on the preferred measure never goes unrewarded for any other reason.
-  claim if is_clearly_lower(a, b, preferred, strictness) {
-    result != prevails(a, b, strictness, preferred)
-  }
-
-  difference(a, b, preferred).finding(strictness) == :lower
-    and difference(a, b, :stranded).finding(strictness) == :higher
-}
-
-// Returns the layout that beats every other. `scores_by_layout` has each layout's score on each
-// day.
+// Returns the position of the layout that beats every other.
 pub fn winner(
   scores_by_layout: [List<Score>],
   strictness: Strictness,
@@ -122,17 +103,6 @@ pub fn winner(
   none
 }
 
-spec fn is_best(
-  scores_by_layout: [List<Score>],
-  index: Int,
-  strictness: Int,
-  preferred: Measure?,
-) -> Bool {
-  0 <= index < scores_by_layout.size and every other, scores in scores_by_layout {
-    other == index or prevails(scores_by_layout[index], scores, strictness, preferred)
-  }
-}
-
 fn beats_the_rest(
   scores_by_layout: [List<Score>],
   index: Size,
@@ -150,4 +120,36 @@ fn beats_the_rest(
   }
 
   true
+}
+
+// The conclusion asks these two why a preference did or didn't decide a pair.
+pub fn is_too_close(a: [Score], b: [Score], strictness: Strictness, preferred: Measure) -> Bool {
+  require a.size == b.size
+  claim result == not stands_clear(a, b, preferred, strictness)
+
+  // A win is either clear on the preferred measure, or else it's the other measures' doing.
+  claim if prevails(a, b, strictness, preferred) {
+    if result { is_better(a, b, strictness) } else { is_lower(a, b, preferred) }
+  }
+
+  difference(a, b, preferred).finding(strictness) == :too_close
+}
+
+pub fn stranding_outweighs(
+  a: [Score],
+  b: [Score],
+  strictness: Strictness,
+  preferred: Measure,
+) -> Bool {
+  require a.size == b.size
+  claim result
+    == (is_clearly_lower(a, b, preferred, strictness) and clearly_strands_more(a, b, strictness))
+
+  // A clear lead on the preferred measure never goes unrewarded for any other reason.
+  claim if is_clearly_lower(a, b, preferred, strictness) {
+    result != prevails(a, b, strictness, preferred)
+  }
+
+  difference(a, b, preferred).finding(strictness) == :lower
+    and difference(a, b, :stranded).finding(strictness) == :higher
 }
