@@ -125,7 +125,8 @@ pub fn Wait.missed_sailings(self, timetable: Timetable) -> List<Size> {
   missed
 }
 
-fn Score.add_vehicle(edit self, wait: Wait, timetable: Timetable) {
+// This runs for every vehicle, and a trial is about 2% slower if it isn't inline.
+inline fn Score.add_vehicle(edit self, wait: Wait, timetable: Timetable) {
   missed = wait.missed_sailings(timetable).size
   seconds = Seconds(wait.ended - wait.vehicle.arrives)
   @vehicles += 1
