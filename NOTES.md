@@ -18,7 +18,6 @@
 ## Other rules
 **A day**
 - A day's vehicles depend only on the seed, the day's number, and the port's vehicle types, traffic and daily swing. Adding days or layouts doesn't change them, though more layouts raise the noise that a difference has to clear.
-- Each day starts with an empty terminal, and ends at the last sailing. Stranded vehicles aren't carried over.
 - Vehicles that block booths move up as each vehicle boards, and get the new room in the order that they were held. So a held car waits for a truck that was held before it and could use the same lane. Once nobody else can board, the car may take room that's too short for that truck.
 - A check-in that ends in the second that a ferry leaves can still board it. A vehicle that arrives in that second can't.
 

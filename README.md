@@ -1,10 +1,12 @@
 # Ferry Lane Layout Trials
-Would another truck lane help? Describe your booths, lanes, sailings and traffic. This command plays the same simulated days through each layout, and shows which leaves fewer vehicles behind, strands fewer and keeps the queue off the road. Its random numbers come from the GNU C library's `erand48`.
+This program helps a ferry port's planner to choose a layout before repainting the holding yard. Would another truck lane help, or another booth? You describe your booths, lanes, sailings and traffic in a file. The program plays the same simulated days through each layout, and shows which one leaves fewer vehicles behind, strands fewer and keeps the queue off the road. It only names a winner if the difference stands clear of the day-to-day noise.
 
-Build it with `stet release -o out/ferry-trials`, which needs a C compiler, and keep the whole of out/ together.
+It has three commands. `compare` judges the layouts, `explain` shows who is left behind and why, and `replay` shows one day as a timeline.
 
 ## Comparing layouts
-ports/gannet-sound.json is a made-up port to start from. `--days N` (500 by default) and `--seed N` (1) choose the days.
+Build the program in this folder with `stet release -o out/ferry-trials`, which takes a few minutes. It needs a C compiler, since the random numbers come from the GNU C library's `erand48`. If you move the program, keep the whole of out/ together.
+
+Then compare the three layouts of Gannet Sound, a made-up port that you can copy to describe your own. The program plays 500 days with seed 1, unless you choose others with `--days N` and `--seed N`. The same file, days and seed always give the same result.
 ```
 $ out/ferry-trials compare ports/gannet-sound.json
 Gannet Sound: 500 days, seed 1, 493.1 vehicles a day
@@ -40,6 +42,11 @@ Against every other layout, it's clearly better on at least one measure and clea
 - A layout beats another if it's clearly better on at least one of the three measures and clearly worse on none. So stranding alone can decide a trial, and a trade-off has no winner unless you prefer a measure.
 - A difference is clear only if it's larger than the **noise**. The noise comes from the day-by-day differences, by Hoeffding's inequality, and more days make it smaller. If each day's difference is as likely to fall one way as the other, at most 5% of trials show any clear difference, over all three measures. It takes at least 11 days to tell two layouts apart, and 13 for three.
 - A few freak days can't decide a trial, and a short one may not meet any. So it can favor a layout that's a little better on most days and far worse on a few. Use at least the default 500 days for a decision. A shorter comparison ends with a caution that says so.
+
+## Before you trust the figures
+- **Each day starts empty,** and ends at the last sailing. Stranded vehicles aren't carried over to the next day. That flatters a port that never closes and can't keep up, since its real backlog would grow from day to day.
+- **The figures depend heavily on `loading_minutes`,** which is 0 if you leave it out. Gannet Sound's ferries load for 10 minutes. With that left out, "today" leaves 85.87 vehicles behind a day, and not 7.51.
+- **Waits are shown but not judged,** so the winner can have the longest. Look at the two columns of waits yourself.
 
 ## Saying which measure matters most
 In ports/otter-bay.json, a long approach keeps the queue off the road, but a second booth leaves fewer behind. That's a trade-off, so there's no winner. `--prefer MEASURE` can settle it, where MEASURE is `left-behind`, `stranded` or `road`.
@@ -131,7 +138,7 @@ Of the 1.50 that the winner still leaves, 1.43 had no room aboard, mostly at 18:
 **"No room aboard" doesn't clear the layout.** It can come from an earlier sailing's backlog, which a better layout might have cleared. At 12:00, today's layout has no room for 0.44 vehicles a day, and "two truck lanes" for only 0.05, with the same ferry and the same traffic.
 
 ## Replaying the worst day
-`--layout NAME` chooses a layout other than the first, `--day N` shows a day other than the worst, and `--every-move` follows each vehicle. Give it the same `--days` and `--seed` as the comparison. The columns show the vehicles in the queue, the booths that are blocked, and the meters in use in each lane.
+`replay` shows the day that left the most vehicles behind. A tie goes to the longer time on the road, and then to the earlier day. `--layout NAME` chooses a layout other than the first, `--day N` shows a day other than the worst, and `--every-move` follows each vehicle. Give it the same `--days` and `--seed` as the comparison. The columns show the vehicles in the queue, the booths that are blocked, and the meters in use in each lane.
 ```
 $ out/ferry-trials replay ports/gannet-sound.json
 Gannet Sound, layout "today": day 337, the worst of 500, seed 1
@@ -152,16 +159,26 @@ Minutes on the road: 403.5
 08:58:05     12        0     0     0     0     0     0     0     0  the road is clear
 ...
 ```
-All three commands exit with 1 for a bad port file, 2 for a bad option, 3 if output was lost, and 4 if C gave a bad random number.
+
+## Exit codes
+All three commands use the same codes.
+
+| Code | What it means |
+|-|-|
+| 0 | The report was printed, with or without a winner. |
+| 1 | The port file couldn't be read, or was refused. |
+| 2 | An option was wrong, or named a layout that the port doesn't have. |
+| 3 | Some of the output was lost. |
+| 4 | C gave a bad random number, so there are no results. |
 
 ## Describing a port
-Vehicles join one queue for the booths, check in, and park in a holding lane. One that finds no room blocks its booth. While a ferry loads, vehicles board from the fronts of the lanes, and those held at the booths move up behind them. The file is JSON, and a `?` marks what may be left out.
+Vehicles join one queue for the booths, check in, and park in a holding lane. One that finds no room blocks its booth. While a ferry loads, vehicles board from the fronts of the lanes, and those held at the booths move up behind them. Nobody overtakes in the queue or in a lane, so a vehicle that doesn't fit aboard holds up those behind it. The file is JSON, and a `?` marks what may be left out.
 
 | Field | What it holds |
 |-|-|
 | `name` | The port's name. |
 | `vehicle_types` | Each has a `name`, a `length_m` that includes the gap to the next vehicle, and `check_in_seconds` with the `fastest`, `typical` and `slowest` time. |
-| `traffic` | Flows, which add up where they overlap. Each has `from`, `to`, `per_hour`, and a `mix` of whole-number weights, as in `{"car": 9, "truck": 1}`. Vehicles arrive at random at that rate. |
+| `traffic` | Flows, which add up where they overlap. Each has `from`, `to`, `per_hour`, and a `mix` of whole-number weights, as in `{"car": 9, "truck": 1}`. A weight is at least 1, so leave a type out of the mix if none of it comes. Vehicles arrive at random at that rate. |
 | `daily_swing_percent`? | The most that a whole day may be busier or quieter than expected. 0 by default. |
 | `ferries` | Each has a `name`, the times that it `departs`, a `deck` of lanes, and `loading_minutes`? (0 by default), for which its ramp is open. |
 | `cutoff_minutes`? | A vehicle is in time for a sailing if it arrives more than this long before it. 0 by default. |
@@ -179,7 +196,7 @@ Times run from `00:00` to `48:00`, for a day that goes past midnight. Lengths ar
 - **Even a very rare type counts, so the lanes' order matters.** With one van a year, a lane for cars and vans is as shared as one for cars and trucks. Cars then fill whichever is listed first, even if it's the trucks' only lane. So list first the lanes that should fill first.
 - **Longer lanes can lose.** Cars may park behind trucks while other shared lanes stand empty, and are then held up when a truck can't board. Shorter lanes fill sooner, which spreads the vehicles out. The lanes' peaks in `explain` show whether some go unused.
 
-**Latecomers board last.** A latecomer isn't in time for the sailing that's being loaded. It only boards when no vehicle that was in time is at the front of a lane and fits aboard. But nobody overtakes in a lane, and no deck room is saved for a vehicle that hasn't reached the front of one. So a latecomer that got through the booths first can still take the last room.
+**Latecomers board last.** A latecomer isn't in time for the sailing that's being loaded, though it may be for the next. It only boards when no vehicle that was in time is at the front of a lane and fits aboard, and `loading` then chooses among the latecomers. But nobody overtakes in a lane, and no deck room is saved for a vehicle that hasn't reached the front of one. So a latecomer that got through the booths first can still take the last room.
 
 **A car may pass a held truck.** A car that has just checked in may take room that's too short for a truck that's held at its booth. Several cars may then sail in that truck's place. So a short shared lane can leave fewer vehicles behind than a long one, at the trucks' cost. `explain` shows whether it does.
 
