@@ -201,49 +201,38 @@ Times run from `00:00` to `48:00`, for a day that goes past midnight. Lengths ar
 **A car may pass a held truck.** A car that has just checked in may take room that's too short for a truck that's held at its booth. Several cars may then sail in that truck's place. So a short shared lane can leave fewer vehicles behind than a long one, at the trucks' cost. `explain` shows whether it does.
 
 ## What's proved
-The proofs start from the port as it was read, and hold for any numbers that C gives. They're about runs that finish: it isn't proved that the program never panics or always ends.
+The compiler proves these rules for every port, as it was read, and for any numbers that C gives. They're about runs that finish: it isn't proved that the program never crashes or always ends.
 
-**The vehicles**
-- Each vehicle has its type's length, and comes from a flow that has its type in the mix. They're numbered in order of arrival. How many come is only tested.
-- If a port is accepted, every vehicle has a lane in each layout, and is in time for a ferry that can carry it.
-- If a port is accepted and has traffic, every sailing leaves after the start of some flow with more than 0 an hour.
-- A comparison draws each day's vehicles once, and plays exactly those once through each layout. Each score is filed under its own layout and day.
-- All three commands ask for a day's vehicles in the same way, by your seed and the day's number. That asking again gives the same vehicles, and that another seed or day gives others, is only tested.
+**The trial is fair.**
+- Each day's vehicles are drawn once, and every layout gets exactly those. All three commands ask for them by your seed and the day's number.
+- Each vehicle has its type's length, and comes from a flow with that type in its mix. It has a lane in every layout, and is in time for a ferry that can carry it.
+- If there's any traffic, some of it starts before each sailing leaves.
 
-**A day**
-- Each sailing in the timetable is made once, in order, with its own deck.
-- Each vehicle ends the day on one ferry or stranded. None vanishes or doubles, and no other appears.
-- No holding lane or deck lane ever holds more than its length, or a type that it isn't meant for. No more booths are in use than the layout has.
-- No vehicle sails before it has arrived and checked in.
-- A vehicle arrives when it's due, only queues while every booth is in use, and takes just its own time to check in.
-- A vehicle only blocks its booth while no lane has room for it, or while vehicles are boarding and the room is being saved for one that was held before it.
-- If a ferry leaves without a vehicle that had already checked in, then either that vehicle doesn't fit aboard, or another that's waiting, and could share a holding lane with it, doesn't. That the other is really in front of it is only tested.
-- A latecomer is never chosen to board while a vehicle that was in time for that sailing is at the front of a lane and fits aboard.
-- Nobody overtakes in the queue or in a lane. A vehicle goes to the lane with room that takes the fewest types that come, and then to the first that's listed. The layout's `loading` picks who boards next, with latecomers last. These are proved of each single choice. That a whole day is made of those choices is only tested, and so is the rule that a type that never comes changes no figure of a comparison.
+**A day keeps the rules.**
+- Each sailing is made once, in order. Each vehicle ends the day on one ferry or stranded, and none sails before it has checked in.
+- No holding lane or deck lane holds more than its length, or a type that it isn't meant for. No more booths are in use than the layout has.
+- A vehicle only queues while every booth is in use. It only blocks a booth while no lane has room for it, or the room is saved for one that was held before it.
+- A ferry only leaves a vehicle that had already checked in if it doesn't fit aboard, or another that's waiting and could share its holding lane doesn't.
+- Each single choice of a lane, or of who boards next, is made as described above, with latecomers last.
 
-**The scores**
-- A day's score counts each of its vehicles once. Left behind, missed a sailing, stranded, and the total and longest wait are as defined above, and a stranded vehicle always counts as left behind.
-- The time on the road is the number of seconds for which the queue is longer than the approach.
-- Without `--day`, a replay plays the chosen layout's worst day: the one with the most left behind, then the longest on the road, and then the earliest.
+**The scores and the winner follow from the days.** Here "clearly" means by more than the noise.
+- Each day's left behind, missed a sailing, stranded, waits and time on the road are as defined above. A stranded vehicle always counts as left behind.
+- The conclusion names a winner exactly when one layout beats every other, by the rules above. A layout that clearly strands more than another never beats it.
+- `--prefer` changes only the conclusion. A layout that wins without it also wins with it, and one that only wins with it is clearly worse than some layout on another measure.
+- Without `--day`, a replay plays the layout's worst day.
 
-**The winner**
+**An explanation adds up.**
+- It scores each layout as a comparison does. Before rounding, its types add up to the total left behind, and so do its sailings' four reasons.
+- Those that are called stuck would all fit aboard together, beside those that were in time and sailed. None of the rest would fit in the gaps that remain.
 
-Here "clearly" means by more than the noise. That the noise is the right size for the 5% promised above is only tested.
-- The conclusion names a winner exactly when one layout beats every other, and otherwise says that there's none.
-- One layout beats another if it's clearly better on at least one measure and clearly worse on none. With `--prefer`, it's also enough to be clearly better on that measure, unless it clearly strands more.
-- Whatever is preferred, a layout that clearly strands more vehicles than another never beats it, and is never the winner. One that strands more by less than the noise can still win.
-- A layout never beats one that's clearly better on the preferred measure.
-- Where one layout beats another although the preferred measure is too close to call, it's clearly better on another measure and clearly worse on none. And only clearly stranding more can keep a clear lead on the preferred measure from beating a layout. That the conclusion has a line for just the right pairs is only tested.
-- `--prefer` changes only the conclusion. A layout that wins without it also wins with it. One that only wins with it is clearly worse than some layout on another measure.
+## What's checked on every run
+Each number from C has to be at least 0 and below 1, or the program stops with no results. It's proved that no number gets past this check. The program also stops if it draws an arrival outside its flow's hours, or a check-in time outside its type's range.
 
-**The explanation**
-- It scores each layout just as a comparison does.
-- Before rounding, a layout's total left behind is exactly the sum over its types, and exactly the sum over its sailings' four reasons.
-- On each day, a type's left behind counts only its own vehicles, and a sailing gives one reason for each vehicle that it left. That each day's counts are added to the right row is only tested.
-- Those that are counted as stuck at a sailing were left behind by it, and would all fit aboard together, beside those that were in time and sailed on it. None of the rest would fit in the gaps that remain, though repacking the deck might make room. The order in which they're tried, and where a stuck vehicle stood, are only tested.
-
-**Checked by the compiler:** C's numbers only come in through the function that checks them, and the days are played with no clock, file or other source of chance.
-
-**Checked at run time:** every number from C is at least 0 and below 1, or the program stops with no results. It's proved that this check lets no bad number through, and changes no good one. Each arrival is also checked to be within its flow's hours, and each check-in time within its type's range, or the program panics.
-
-**Also only tested:** the C code, against the formula in POSIX; the traffic's distributions, and its three separate streams; the order of events within a second, and of held vehicles; whole days, against a model that ticks a second at a time; an explanation's own 5%; what each sailing carried, each type's other figures, and each lane's peak and time full; that the port is read as the file describes it, and that a fair one is accepted; which names are the same, and that a name is found exactly when it would be refused as a repeat; reading the options; and printing. So are the averages, the "Noise" and "Clearly better" columns, the "Preferred" and "Ruled out" lines, the sentences under the winner, the caution and the timeline.
+## What's only tested
+Tests try these on examples, and many of them on generated inputs too.
+- **The random days.** The C code follows the formula in POSIX, and the traffic has the right rates, mixes and check-in times, from three separate streams. The same seed and day give the same vehicles, and others give different ones.
+- **The noise.** It's the right size for the 5% that's promised, in a comparison and in an explanation.
+- **Whole days.** They agree with a slow model that ticks a second at a time. That covers the order of events and of held vehicles, and that a day is made of just the choices that are proved. A type that never comes changes no figure of a comparison.
+- **An explanation's details.** These are the row that each count goes in, the order in which vehicles are tried on deck, where a stuck one stood, what each sailing carried, each type's other figures, and each lane's peak and time full.
+- **The input.** The port and the options are read as they're written, and a fair port is accepted. A name is found exactly when it would be refused as a repeat.
+- **The printing.** This takes in the averages, the "Noise" and "Clearly better" columns, all of the conclusion but who wins, the caution, the timeline and the exit codes.
