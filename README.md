@@ -201,10 +201,10 @@ Times run from `00:00` to `48:00`, for a day that goes past midnight. Lengths ar
 **A car may pass a held truck.** A car that has just checked in may take room that's too short for a truck that's held at its booth. Several cars may then sail in that truck's place. So a short shared lane can leave fewer vehicles behind than a long one, at the trucks' cost. `explain` shows whether it does.
 
 ## What's proved
-The compiler proves these rules for every port, as it was read, and for any numbers that C gives. They're about runs that finish: it isn't proved that the program never crashes or always ends.
+The compiler proves these rules for every port that's accepted, as it was read, and for any numbers that C gives. They're about runs that finish: it isn't proved that the program never crashes or always ends.
 
 **The trial is fair.**
-- Each day's vehicles are drawn once, and every layout gets exactly those. All three commands ask for them by your seed and the day's number.
+- Each day's vehicles are drawn once, and every layout gets exactly those. All three commands ask for them by your seed and the day's number, and the days use no clock, file or other source of chance.
 - Each vehicle has its type's length, and comes from a flow with that type in its mix. It has a lane in every layout, and is in time for a ferry that can carry it.
 - If there's any traffic, some of it starts before each sailing leaves.
 
@@ -212,7 +212,7 @@ The compiler proves these rules for every port, as it was read, and for any numb
 - Each sailing is made once, in order. Each vehicle ends the day on one ferry or stranded, and none sails before it has checked in.
 - No holding lane or deck lane holds more than its length, or a type that it isn't meant for. No more booths are in use than the layout has.
 - A vehicle only queues while every booth is in use. It only blocks a booth while no lane has room for it, or the room is saved for one that was held before it.
-- A ferry only leaves a vehicle that had already checked in if it doesn't fit aboard, or another that's waiting and could share its holding lane doesn't.
+- A ferry only leaves a vehicle that had already checked in if it doesn't fit aboard, or another that's waiting and could share a holding lane with it doesn't.
 - Each single choice of a lane, or of who boards next, is made as described above, with latecomers last.
 
 **The scores and the winner follow from the days.** Here "clearly" means by more than the noise.
@@ -226,13 +226,13 @@ The compiler proves these rules for every port, as it was read, and for any numb
 - Those that are called stuck would all fit aboard together, beside those that were in time and sailed. None of the rest would fit in the gaps that remain.
 
 ## What's checked on every run
-Each number from C has to be at least 0 and below 1, or the program stops with no results. It's proved that no number gets past this check. The program also stops if it draws an arrival outside its flow's hours, or a check-in time outside its type's range.
+Each number from C has to be at least 0 and below 1, or the program stops with no results. It's proved that this check lets no bad number through, and changes no good one. The program also stops if it draws an arrival outside its flow's hours, or a check-in time outside its type's range.
 
 ## What's only tested
 Tests try these on examples, and many of them on generated inputs too.
 - **The random days.** The C code follows the formula in POSIX, and the traffic has the right rates, mixes and check-in times, from three separate streams. The same seed and day give the same vehicles, and others give different ones.
 - **The noise.** It's the right size for the 5% that's promised, in a comparison and in an explanation.
-- **Whole days.** They agree with a slow model that ticks a second at a time. That covers the order of events and of held vehicles, and that a day is made of just the choices that are proved. A type that never comes changes no figure of a comparison.
+- **Whole days.** They agree with a slow model that ticks a second at a time. That covers the order of events and of held vehicles, who is in front of whom, and that a day is made of just the choices that are proved. A type that never comes changes no figure of a comparison.
 - **An explanation's details.** These are the row that each count goes in, the order in which vehicles are tried on deck, where a stuck one stood, what each sailing carried, each type's other figures, and each lane's peak and time full.
 - **The input.** The port and the options are read as they're written, and a fair port is accepted. A name is found exactly when it would be refused as a repeat.
 - **The printing.** This takes in the averages, the "Noise" and "Clearly better" columns, all of the conclusion but who wins, the caution, the timeline and the exit codes.
